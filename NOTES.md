@@ -1,0 +1,27 @@
+# Notes
+
+## Open questions about the spec
+- **What should happen to a request that arrives after its block was summarized?** Excluding it
+  would make its group depend on something other than where and when it was made. So it gets its
+  usual label, and the summary is corrected and counts it in `late_events`. The price is that a
+  summary is only final if the sender keeps the promise that it makes with CLOCK.
+- **When does a neighbor taint a trip?** A request gives only its zone, so here a trip is excluded
+  if any touching zone had the other setting at any time in the washout before it. A schedule that
+  always keeps touching zones on opposite settings therefore excludes every trip.
+- **What is the setting outside the schedule?** Here the rule is off. So a zone's first `on` block
+  begins with a switch, and its first `off` block doesn't.
+- **Whose clock times a trip out?** Here it's the sender's, moved by CLOCK, so that a replay of
+  last week gives the same answers as the live stream did.
+- **What is compared?** The spec names no measure. Here they are the rates of completion,
+  cancellation and timeout, the fare per request, and the wait for a pickup.
+
+## Rules that must always hold
+1. A trip's group depends only on where and when it was requested. Nothing afterward changes it.
+2. No trip is included if its zone, or one that touches it, had the other setting during the
+   washout before the request. No other trip in a block is excluded.
+3. Every request is counted exactly once, as included or as excluded with a reason, however often
+   it's sent.
+4. A block isn't summarized until it's over and all of its trips have ended or timed out.
+5. A summary doesn't change unless an event arrives late or the clock is rewound.
+6. In the comparison, a busy block counts for no more than a quiet one.
+7. Whatever was answered with OK survives a crash.
