@@ -1,0 +1,15 @@
+// The values that clients send. Each one's range is part of its type, so it's checked once, where
+// it's read.
+
+const max_seconds = 30 * 24 * 60 * 60
+
+// The name of an experiment, a zone or a trip.
+pub type Name = Text where is_name(it)
+
+pub type WashoutSeconds = Int where 0 <= it <= max_seconds
+pub type TimeoutSeconds = Int where 1 <= it <= max_seconds
+
+fn is_name(text: Str) -> Bool {
+  1 <= text.size <= 64
+    and text.bytes.all(c => c is 'a'..='z' | 'A'..='Z' | '0'..='9' | '-' | '_' | '.' | ':')
+}
