@@ -12,6 +12,10 @@ pub fn reply(edit state: State, experiment: Name, command: Command) -> Text {
 fn run(edit state: State, experiment: Name, command: Command) -> Text {
   match command {
     :create(washout, timeout) => plans.create(edit state, experiment, washout, timeout)
+    :schedule(zone, schedule) => plans.add_schedule(edit state, experiment, zone, schedule)
+    :touch(first, second) => plans.touch(edit state, experiment, first, second)
+    :start => plans.start(edit state, experiment)
+    :discard => plans.discard(edit state, experiment)
   }
 
   "OK"

@@ -4,8 +4,21 @@ import ./protocol
 import ./queries
 import ./state { State }
 
+// Writes out each time of day, so that a test can say 08:00 for 2026-03-02T08:00:00Z.
+pub fn with_dates(lines: Str) -> Text {
+  lines.lines().map(line => line.words().map(word => with_date(word)).join(" ")).join("\n")
+}
+
+fn with_date(word: Str) -> Text {
+  match word.count(":") {
+    1 if word.size == 5 => "2026-03-02T{word}:00Z"
+    2 if word.size == 8 => "2026-03-02T{word}Z"
+    else => word
+  }
+}
+
 pub fn send(edit state: State, line: Str) -> Text {
-  message = protocol.parse(line) catch rejection { return rejection.reply() }
+  message = protocol.parse(with_dates(line)) catch rejection { return rejection.reply() }
   match message {
     :command(name, command) => commands.reply(edit state, name, command)
     :query(name, query) => queries.reply(state, name, query)

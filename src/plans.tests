@@ -1,8 +1,61 @@
-import ./helpers { send_all, verdict }
+import ./helpers { send, send_all, verdict }
+
+const plan: List<Str> = [
+  "EXPERIMENT x 300 3600",
+  "SCHEDULE x a 08:00 on 09:00 off 10:00 gap 12:00 on 13:00",
+  "SCHEDULE x b 08:00 off 10:00",
+  "SCHEDULE x c 08:00 on 10:00",
+  "TOUCH x a b",
+]
 
 test "an experiment can be sent again, but not changed" {
   var state = State {}
   send_all(edit state, ["EXPERIMENT x 300 3600", "EXPERIMENT x 300 3600", "EXPERIMENT y 0 1"])
   expect verdict(edit state, "EXPERIMENT x 301 3600") == "conflict"
   expect verdict(edit state, "EXPERIMENT x 300 3601") == "conflict"
+}
+
+test "a plan is checked as it's built" {
+  var state = State {}
+  expect verdict(edit state, "SCHEDULE x a 08:00 on 09:00") == "unknown_experiment"
+  send_all(edit state, ["EXPERIMENT x 300 3600"])
+  expect verdict(edit state, "START x") == "no_zones"
+
+  send_all(edit state, plan)
+  expect verdict(edit state, "SCHEDULE x b 08:00 on 10:00") == "conflict"
+  expect verdict(edit state, "TOUCH x a a") == "same_zone"
+  expect verdict(edit state, "TOUCH x a typo") == "unknown_zone"
+  expect verdict(edit state, "TOUCH x typo a") == "unknown_zone"
+  expect send(edit state, "STATUS x").contains(`"zones":3,"blocks":5,"started":false`)
+  expect state.neighbors_of("x", "a") == ["b"] and state.neighbors_of("x", "b") == ["a"]
+}
+
+test "a started plan can be sent again, but not changed" {
+  var state = State {}
+  for _ in 0..2 { send_all(edit state, plan + ["TOUCH x b a", "START x"]) }
+
+  for line in ["SCHEDULE x d 08:00 on 09:00", "TOUCH x a c", "DISCARD x"] {
+    expect verdict(edit state, line) == "started"
+  }
+
+  expect send(edit state, "STATUS x").contains(`"zones":3,"blocks":5,"started":true`)
+}
+
+test "a discarded plan leaves nothing behind, and other experiments alone" {
+  var state = State {}
+  send_all(edit state, plan + ["EXPERIMENT xy 0 1", "SCHEDULE xy a 08:00 on 09:00", "DISCARD x"])
+  expect verdict(edit state, "STATUS x") == "unknown_experiment"
+  expect state.schedules.all().keys() == [("xy", "a")]
+  expect state.neighbors.size() == 0
+}
+
+test "an experiment has at most 10,000 zones, and a zone has at most 100 neighbors" {
+  var state = State {}
+  send_all(edit state, ["EXPERIMENT x 0 1"])
+  for zone in 0..10_000 { send_all(edit state, ["SCHEDULE x {zone} 08:00 on 09:00"]) }
+  expect verdict(edit state, "SCHEDULE x more 08:00 on 09:00") == "too_large"
+
+  for zone in 1..=100 { send_all(edit state, ["TOUCH x 0 {zone}"]) }
+  expect verdict(edit state, "TOUCH x 0 101") == "too_large"
+  expect verdict(edit state, "TOUCH x 101 0") == "too_large"
 }

@@ -1,5 +1,7 @@
 // Parses a line into a message. README.md lists the commands.
+import time
 import ./rejection { Rejection }
+import ./schedule { Arm, Block, Schedule }
 import ./values { Name, TimeoutSeconds, WashoutSeconds }
 
 // Every line names its experiment, so a connection has no state of its own.
@@ -7,11 +9,16 @@ pub type Message =
   | command(experiment: Name, command: Command)
   | query(experiment: Name, query: Query)
 
-pub type Command = create(washout: WashoutSeconds, timeout: TimeoutSeconds)
+pub type Command =
+  | create(washout: WashoutSeconds, timeout: TimeoutSeconds)
+  | schedule(zone: Name, schedule: Schedule)
+  | touch(first: Name, second: Name)
+  | start
+  | discard
 
 pub type Query = status
 
-const verbs: List<Text> = ["EXPERIMENT", "STATUS"]
+const verbs: List<Text> = ["EXPERIMENT", "SCHEDULE", "TOUCH", "START", "DISCARD", "STATUS"]
 
 pub fn parse(line: [u8]) -> Message {
   text = line.utf8_lossy()
@@ -35,9 +42,35 @@ fn parse_query(verb: Str, arguments: [Str]) -> Query? {
 fn parse_command(verb: Str, arguments: [Str]) -> Command {
   match (verb, arguments) {
     ("EXPERIMENT", [washout, timeout]) => :create(parse_washout(washout), parse_timeout(timeout))
+    ("SCHEDULE", [zone, ..]) => :schedule(parse_name(zone), parse_schedule(arguments[1..]))
+    ("TOUCH", [first, second]) => :touch(parse_name(first), parse_name(second))
+    ("START", []) => :start
+    ("DISCARD", []) => :discard
     else => fail Rejection.bad_arguments
   }
 }
+
+// The words are times, and between each two is what applies from one to the next.
+fn parse_schedule(words: [Str]) -> Schedule {
+  if words.size % 2 == 0 { fail Rejection.bad_schedule }
+
+  var blocks = List<Block>(), start = parse_time(words[0])
+  for at in 1..words.size by 2 {
+    end = parse_time(words[at + 1])
+    if end <= start { fail Rejection.bad_schedule }
+    if words[at] != "gap" {
+      arm = Arm.from_name(words[at]) else fail Rejection.bad_schedule
+      blocks.push(Block { start, end, arm })
+    }
+
+    start = end
+  }
+
+  if blocks.is_empty() { fail Rejection.bad_schedule }
+  Schedule.of_blocks(blocks) else panic("the times were rising")
+}
+
+fn parse_time(word: Str) -> Moment { time.parse(word) else fail Rejection.bad_time }
 
 fn parse_name(word: Str) -> Name { Name.of(word) else fail Rejection.bad_name }
 

@@ -1,3 +1,5 @@
+import ./helpers { with_dates }
+
 test "a malformed line is told what's wrong with it" {
   for (line, rejection) in [
     ("HELLO", Rejection.unknown_command),
@@ -10,8 +12,18 @@ test "a malformed line is told what's wrong with it" {
     ("EXPERIMENT x 0 0", :bad_seconds),
     ("EXPERIMENT x 2592001 60", :bad_seconds),
     ("EXPERIMENT x 0 99999999999999999999", :bad_seconds),
+    ("SCHEDULE x", :bad_arguments),
+    ("SCHEDULE x a", :bad_schedule),
+    ("SCHEDULE x a 08:00", :bad_schedule),
+    ("SCHEDULE x a 08:00 on", :bad_schedule),
+    ("SCHEDULE x a 08:00 on 08:00", :bad_schedule),
+    ("SCHEDULE x a 08:00 on 09:00 gap 08:30 off 10:00", :bad_schedule),
+    ("SCHEDULE x a 08:00 maybe 09:00", :bad_schedule),
+    ("SCHEDULE x a 08:00 gap 09:00", :bad_schedule),
+    ("SCHEDULE x a 08:00 on 25:00", :bad_time),
+    ("TOUCH x a", :bad_arguments),
   ] {
-    _ = parse(line) catch actual {
+    _ = parse(with_dates(line)) catch actual {
       expect actual == rejection
       continue
     }

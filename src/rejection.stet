@@ -4,6 +4,13 @@ pub table Rejection  | message: Str {
   bad_arguments      | "the command has the wrong number of arguments"
   bad_name           | "a name is 1 to 64 letters, digits or any of - _ . :"
   bad_seconds        | "a washout is 0 to 2592000 seconds, and a timeout is 1 to 2592000"
+  bad_time           | "a time is written as in 2026-03-01T08:00:00Z"
+  bad_schedule       | "a schedule is rising times, with on, off or gap between each two, and has a block"
+  same_zone          | "a zone can't touch itself"
+  unknown_zone       | "a zone needs a schedule before it can touch another"
+  no_zones           | "an experiment needs a schedule before it can start"
+  too_large          | "the limits are 10000 zones, 1000000 blocks and 100 neighbors for a zone"
+  started            | "the experiment has started, so its plan is fixed"
   unknown_experiment | "there is no such experiment"
   conflict           | "this contradicts an earlier line, which stands"
 }

@@ -2,11 +2,27 @@
 import server/saved_state
 import server/store
 import ./rejection { Rejection }
+import ./schedule { Schedule }
 import ./values { Name, TimeoutSeconds, WashoutSeconds }
 
-pub data Experiment { washout_seconds: WashoutSeconds, timeout_seconds: TimeoutSeconds }
+pub data Experiment {
+  washout_seconds: WashoutSeconds,
+  timeout_seconds: TimeoutSeconds,
+  block_count: Size = 0,
+  is_started: Bool = false,
+}
 
-pub data State { experiments: store.Table<Name, Experiment> = store.Table() }
+pub type ZoneKey = (Name, Name)  // The experiment and the zone.
+
+// The zones that touch one zone. Each of them lists that zone too.
+pub data Neighbors { zones: List<Name> = [] }
+
+pub data State {
+  experiments: store.Table<Name, Experiment> = store.Table(),
+  // A schedule may be long, and is read for every request, so it's shared instead of copied.
+  schedules: store.Table<ZoneKey, Frozen<Schedule>> = store.Table(),
+  neighbors: store.Table<ZoneKey, Neighbors> = store.Table(),
+}
 
 pub State is store.Tables
 
@@ -14,9 +30,32 @@ pub const database = saved_state.Database<State>.new()
 
 pub State is saved_state.Stored {
   // This runs after every change, and nothing is saved if a rule is broken.
-  fn rules(_before: State, _after: State, edit _tx: saved_state.Tx) {}
+  fn rules(before: State, after: State, edit tx: saved_state.Tx) {
+    tx.guard_rule("the plan of a started experiment never changes", keeps_plans(before, after))
+  }
 }
+
+fn keeps_plans(before: State, after: State) -> Bool {
+  after.schedules.all_changes(before.schedules, (key, _, _) => not before.has_started(key.0))
+    and after.neighbors.all_changes(before.neighbors, (key, _, _) => not before.has_started(key.0))
+    and after.experiments.all_changes(before.experiments, (_, earlier, later) => {
+      started = earlier else return true
+      not started.is_started or (later is some(now) and now.has_plan_of(started))
+    })
+}
+
+fn Experiment.has_plan_of(self, other: Experiment) -> Bool {
+  @is_started == other.is_started
+    and @washout_seconds == other.washout_seconds
+    and @timeout_seconds == other.timeout_seconds
+}
+
+fn State.has_started(self, name: Name) -> Bool { @experiments.get(name)?.is_started == true }
 
 pub fn State.experiment(self, name: Name) -> Experiment {
   @experiments.get(name) else fail Rejection.unknown_experiment
+}
+
+pub fn State.neighbors_of(self, name: Name, zone: Name) -> List<Name> {
+  @neighbors.get((name, zone))?.zones else []
 }
