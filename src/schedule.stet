@@ -20,3 +20,72 @@ pub fn Schedule.of_blocks(take blocks: List<Block>) -> Schedule? {
 
   Schedule { blocks }
 }
+
+// The setting in the zone at a moment. Outside the blocks, the rule is off.
+pub spec fn Schedule.setting_at(self, moment: Moment) -> Arm {
+  if any block in @blocks { block.arm is :on and block.start <= moment < block.end } {
+    :on
+  } else {
+    :off
+  }
+}
+
+// Whether the zone had this setting at every moment from `first` through `last`.
+pub spec fn Schedule.always_had(self, arm: Arm, first: Moment, last: Moment) -> Bool {
+  every moment: Moment {
+    if first <= moment <= last { @setting_at(moment) == arm }
+  }
+}
+
+// Returns the position of the first block that ends after this moment.
+pub fn Schedule.first_ending_after(self, moment: Moment) -> Size {
+  @blocks.partition_point(block => block.end <= moment)
+}
+
+pub fn Schedule.block_at(self, moment: Moment) -> Block? {
+  claim if result is some(found) { @blocks.has(found) and found.start <= moment < found.end }
+  claim every block in @blocks {
+    if block.start <= moment < block.end { result == block }
+  }
+
+  block = try @blocks.get(@first_ending_after(moment))
+  if block.start <= moment { block } else { none }
+}
+
+pub fn Schedule.stays(self, arm: Arm, first: Moment, last: Moment) -> Bool {
+  require first <= last
+  claim result == @always_had(arm, first, last)
+
+  match arm {
+    :on => @stays_on(first, last)
+    :off => @stays_off(first, last)
+  }
+}
+
+fn Schedule.stays_on(self, first: Moment, last: Moment) -> Bool {
+  require first <= last
+  claim result == @always_had(:on, first, last)
+
+  var reached = first
+  for at in @first_ending_after(first)..@blocks.size {
+    block = @blocks[at]
+    if block.start > reached or block.arm is :off { return false }
+    if block.end > last { return true }
+    reached = block.end
+  }
+
+  false
+}
+
+fn Schedule.stays_off(self, first: Moment, last: Moment) -> Bool {
+  require first <= last
+  claim result == @always_had(:off, first, last)
+
+  for at in @first_ending_after(first)..@blocks.size {
+    block = @blocks[at]
+    if block.start > last { break }
+    if block.arm is :on { return false }
+  }
+
+  true
+}
