@@ -1,7 +1,10 @@
 // Carries out the commands that write. Each makes all of its checks before its first edit, so one
 // that's rejected has nothing to undo.
+import json
+import ./events
 import ./plans
 import ./protocol { Command }
+import ./reports
 import ./state { State }
 import ./values { Name }
 
@@ -16,6 +19,11 @@ fn run(edit state: State, experiment: Name, command: Command) -> Text {
     :touch(first, second) => plans.touch(edit state, experiment, first, second)
     :start => plans.start(edit state, experiment)
     :discard => plans.discard(edit state, experiment)
+    :request(trip, at, zone) => {
+      request = events.new_request(state, experiment, zone, at)
+      events.record(edit state, experiment, trip, :request(request))
+      return "OK {json.encode(reports.label_report(request.label))}"
+    }
   }
 
   "OK"

@@ -1,4 +1,5 @@
 // Drives a State with lines of the protocol, without a server.
+import json
 import ./commands
 import ./protocol
 import ./queries
@@ -36,4 +37,34 @@ pub fn verdict(edit state: State, line: Str) -> Text {
 
 pub fn send_all(edit state: State, lines: [Str]) {
   for line in lines { expect verdict(edit state, line) == "OK" }
+}
+
+// Returns a query's answer as JSON, or the part of it at a path such as "trips.0.label".
+pub fn ask(edit state: State, line: Str, path: Str) -> Text {
+  reply = send(edit state, line)
+  document = json.parse(reply.strip_prefix("OK ") else panic("the query was rejected"))
+  var node = document.root()
+  for step in path.split('.') {
+    node = if step.to_int() is some(index) { node.item(index) } else { node.at(step) }
+  }
+
+  node.json()
+}
+
+// North and south touch, and differ from 10:00. The airport touches neither. The washout is five
+// minutes, and the timeout is half an hour.
+pub const city: List<Str> = [
+  "EXPERIMENT x 300 1800",
+  "SCHEDULE x north 08:00 off 09:00 on 10:00 off 11:00",
+  "SCHEDULE x south 08:00 off 09:00 on 10:00 on 11:00",
+  "SCHEDULE x airport 08:00 on 09:00 off 10:00",
+  "TOUCH x north south",
+  "START x",
+]
+
+pub fn city_after(lines: [Str]) -> State {
+  var state = State {}
+  send_all(edit state, city)
+  send_all(edit state, lines)
+  state
 }

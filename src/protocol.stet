@@ -15,10 +15,13 @@ pub type Command =
   | touch(first: Name, second: Name)
   | start
   | discard
+  | request(trip: Name, at: Moment, zone: Name)
 
-pub type Query = status
+pub type Query = status | trip(id: Name) | trips(after: Name?)
 
-const verbs: List<Text> = ["EXPERIMENT", "SCHEDULE", "TOUCH", "START", "DISCARD", "STATUS"]
+const verbs: List<Text> = [
+  "EXPERIMENT", "SCHEDULE", "TOUCH", "START", "DISCARD", "REQUEST", "STATUS", "TRIP", "TRIPS",
+]
 
 pub fn parse(line: [u8]) -> Message {
   text = line.utf8_lossy()
@@ -35,6 +38,9 @@ pub fn parse(line: [u8]) -> Message {
 fn parse_query(verb: Str, arguments: [Str]) -> Query? {
   match (verb, arguments) {
     ("STATUS", []) => :status
+    ("TRIP", [trip]) => :trip(parse_name(trip))
+    ("TRIPS", []) => :trips(none)
+    ("TRIPS", [after]) => :trips(parse_name(after))
     else => none
   }
 }
@@ -46,6 +52,7 @@ fn parse_command(verb: Str, arguments: [Str]) -> Command {
     ("TOUCH", [first, second]) => :touch(parse_name(first), parse_name(second))
     ("START", []) => :start
     ("DISCARD", []) => :discard
+    ("REQUEST", [trip, at, zone]) => :request(parse_name(trip), parse_time(at), parse_name(zone))
     else => fail Rejection.bad_arguments
   }
 }

@@ -1,8 +1,12 @@
 // Answers the commands that only read.
 import json { Json }
 import ./protocol { Query }
+import ./rejection { Rejection }
+import ./reports { Excluded, TripReport }
 import ./state { Experiment, State }
 import ./values { Name }
+
+const page_size = 1_000
 
 data Status is Json {
   washout_seconds: Int,
@@ -10,7 +14,14 @@ data Status is Json {
   zones: Int,
   blocks: Int,
   started: Bool,
+  requests: Int,
+  included: Int,
+  excluded: Excluded,
 }
+
+// `next` is what to add to the command to get the following page, or none on the last one.
+data TripPage { trips: List<TripReport>, next: Text? }
+TripPage is Json { writes_null = true }
 
 pub fn reply(state: State, name: Name, query: Query) -> Text {
   ("OK {answer(state, name, query)}") catch rejection { rejection.reply() }
@@ -20,6 +31,11 @@ fn answer(state: State, name: Name, query: Query) -> Text {
   experiment = state.experiment(name)
   match query {
     :status => json.encode(status(state, name, experiment))
+    :trip(id) => {
+      trip = state.trips.get((name, id)) else fail Rejection.unknown_trip
+      json.encode(reports.trip_report(id, trip))
+    }
+    :trips(after) => json.encode(trip_page(state, name, after))
   }
 }
 
@@ -30,5 +46,21 @@ fn status(state: State, name: Name, experiment: Experiment) -> Status {
     zones: state.schedules.count_under(name),
     blocks: experiment.block_count,
     started: experiment.is_started,
+    requests: experiment.counts.requests(),
+    included: experiment.counts.included,
+    excluded: reports.excluded(experiment.counts),
   }
+}
+
+fn trip_page(state: State, name: Name, after: Name?) -> TripPage {
+  var rows = state.trips.all().under(name)
+  if after is some(id) { rows = rows.after((name, id)) }
+
+  var trips = List<TripReport>()
+  for row in take rows {
+    if trips.size == page_size { return TripPage { next: trips.last()?.trip, trips } }
+    trips.push(reports.trip_report(row.key().1, row.value()))
+  }
+
+  TripPage { trips, next: none }
 }

@@ -11,6 +11,8 @@ pub table Rejection  | message: Str {
   no_zones           | "an experiment needs a schedule before it can start"
   too_large          | "the limits are 10000 zones, 1000000 blocks and 100 neighbors for a zone"
   started            | "the experiment has started, so its plan is fixed"
+  not_started        | "the experiment hasn't started"
+  unknown_trip       | "there is no such trip"
   unknown_experiment | "there is no such experiment"
   conflict           | "this contradicts an earlier line, which stands"
 }

@@ -1,8 +1,10 @@
 // The stored data, and the rules that every change to it has to follow.
 import server/saved_state
 import server/store
+import ./counts { Counts }
 import ./rejection { Rejection }
 import ./schedule { Schedule }
+import ./trips { Trip }
 import ./values { Name, TimeoutSeconds, WashoutSeconds }
 
 pub data Experiment {
@@ -10,9 +12,11 @@ pub data Experiment {
   timeout_seconds: TimeoutSeconds,
   block_count: Size = 0,
   is_started: Bool = false,
+  counts: Counts = Counts {},
 }
 
 pub type ZoneKey = (Name, Name)  // The experiment and the zone.
+pub type TripKey = (Name, Name)  // The experiment and the trip.
 
 // The zones that touch one zone. Each of them lists that zone too.
 pub data Neighbors { zones: List<Name> = [] }
@@ -22,6 +26,7 @@ pub data State {
   // A schedule may be long, and is read for every request, so it's shared instead of copied.
   schedules: store.Table<ZoneKey, Frozen<Schedule>> = store.Table(),
   neighbors: store.Table<ZoneKey, Neighbors> = store.Table(),
+  trips: store.Table<TripKey, Trip, store.OnDisk> = store.Table(),
 }
 
 pub State is store.Tables
@@ -32,6 +37,8 @@ pub State is saved_state.Stored {
   // This runs after every change, and nothing is saved if a rule is broken.
   fn rules(before: State, after: State, edit tx: saved_state.Tx) {
     tx.guard_rule("the plan of a started experiment never changes", keeps_plans(before, after))
+    tx.guard_rule("a request and its label never change", keeps_requests(before, after))
+    tx.guard_rule("every request is counted once", counts_requests(before, after))
   }
 }
 
@@ -44,6 +51,17 @@ fn keeps_plans(before: State, after: State) -> Bool {
     })
 }
 
+fn keeps_requests(before: State, after: State) -> Bool {
+  after.trips.all_changes(before.trips, (_, earlier, later) => {
+    earlier?.request is none or earlier?.request == later?.request
+  })
+}
+
+fn counts_requests(before: State, after: State) -> Bool {
+  after.trips.total_change(before.trips, trip => if trip.request is none { 0 } else { 1 })
+    == after.experiments.total_change(before.experiments, row => row.counts.requests())
+}
+
 fn Experiment.has_plan_of(self, other: Experiment) -> Bool {
   @is_started == other.is_started
     and @washout_seconds == other.washout_seconds
@@ -54,6 +72,12 @@ fn State.has_started(self, name: Name) -> Bool { @experiments.get(name)?.is_star
 
 pub fn State.experiment(self, name: Name) -> Experiment {
   @experiments.get(name) else fail Rejection.unknown_experiment
+}
+
+pub fn State.started_experiment(self, name: Name) -> Experiment {
+  experiment = @experiment(name)
+  if not experiment.is_started { fail Rejection.not_started }
+  experiment
 }
 
 pub fn State.neighbors_of(self, name: Name, zone: Name) -> List<Name> {

@@ -10,6 +10,7 @@ fn is_allowed(make_edit: fn(edit State)) -> Bool {
     "SCHEDULE x b 08:00 on 09:00",
     "TOUCH x a b",
     "START x",
+    "REQUEST x first 08:30 a",
   ])
 
   var after = copy before, tx = saved_state.fake_tx("", Moment.epoch())
@@ -25,5 +26,29 @@ test "the plan of a started experiment can't change" {
   expect not is_allowed(state => state.experiments.remove("x"))
   expect not is_allowed(state => {
     _ = state.experiments.update("x", experiment => { experiment.washout_seconds = 0 })
+  })
+}
+
+test "a request can't be changed, or be counted other than once" {
+  expect is_allowed(state => send_all(edit state, ["REQUEST x second 08:30 a"]))
+  expect not is_allowed(state => {
+    var moved = Trip()
+    _ = moved.record(:request(trips.Request {
+      zone: "b",
+      at: Moment.epoch(),
+      label: :unscheduled,
+    })) catch _ {
+      panic("the trip is new")
+    }
+
+    state.trips.put(("x", "first"), moved)
+  })
+
+  expect not is_allowed(state => {
+    state.trips.put(("x", "uncounted"), state.trips.get(("x", "first")) else panic("it's there"))
+  })
+
+  expect not is_allowed(state => {
+    _ = state.experiments.update("x", experiment => { experiment.counts.neighbor += 1 })
   })
 }
