@@ -24,6 +24,10 @@ fn run(edit state: State, experiment: Name, command: Command) -> Text {
       events.record(edit state, experiment, trip, :request(request))
       return "OK {json.encode(reports.label_report(request.label))}"
     }
+    :pickup(trip, at) => events.record(edit state, experiment, trip, :pickup(at))
+    :end(trip, ending) => events.record(edit state, experiment, trip, :end(ending))
+    :advance_clock(to) => events.advance_clock(edit state, experiment, to)
+    :rewind_clock(to) => events.rewind_clock(edit state, experiment, to)
   }
 
   "OK"

@@ -1,13 +1,14 @@
 // Records the events of a started experiment.
 import ./labels
 import ./state { Experiment, State }
-import ./trips { Event, Request, Trip }
+import ./trips { Event, Request, Trip, has_reached }
 import ./values { Name }
 
 // Labels a request, without recording it.
 pub fn new_request(state: State, name: Name, zone: Name, at: Moment) -> Request {
   experiment = state.started_experiment(name)
-  Request { zone, at, label: find_label(state, name, experiment, zone, at) }
+  deadline = at + Duration.from_seconds(experiment.timeout_seconds)
+  Request { zone, at, deadline, label: find_label(state, name, experiment, zone, at) }
 }
 
 fn find_label(
@@ -28,13 +29,29 @@ fn find_label(
 // An event that was recorded before changes nothing, so a client can send it again.
 pub fn record(edit state: State, name: Name, id: Name, event: Event) {
   var experiment = state.started_experiment(name)
-  var trip = state.trips.get((name, id)) else Trip()
+  before = state.trips.get((name, id)) else Trip()
+  var trip = before
   if not trip.record(event) { return }
 
-  match event {
-    :request(request) => experiment.counts = experiment.counts.plus(request.label)
-  }
+  if event is :request(request) { experiment.counts = experiment.counts.plus(request.label) }
+  if before.is_awaiting_request() { experiment.awaiting_request -= 1 }
+  if trip.is_awaiting_request() { experiment.awaiting_request += 1 }
 
   state.trips.put((name, id), trip)
   state.experiments.put(name, experiment)
+}
+
+// An earlier time is ignored, so that a stream can be sent again. Timeouts aren't stored, but are
+// worked out from the clock when they're needed, so there's nothing else to do.
+pub fn advance_clock(edit state: State, name: Name, to: Moment) {
+  experiment = state.started_experiment(name)
+  if has_reached(experiment.clock, to) { return }
+  state.experiments.put(name, Experiment { ..experiment, clock: to })
+}
+
+// Takes back a CLOCK that went too far, such as one with a mistyped year.
+pub fn rewind_clock(edit state: State, name: Name, to: Moment) {
+  experiment = state.started_experiment(name)
+  if not has_reached(experiment.clock, to) { return }
+  state.experiments.put(name, Experiment { ..experiment, clock: to })
 }

@@ -53,3 +53,68 @@ test "trips are listed by name, 1,000 at a time" {
   expect ask(edit state, "TRIPS x 1000", "next") == "null"
   expect send(edit state, "TRIPS x 2000") == `OK {"trips":[],"next":null}`
 }
+
+test "a trip is assembled the same in every order, and keeps the label of its request" {
+  // It's requested while the rule is on, and picked up and completed after the switch.
+  var lines: List<Str> = [
+    "REQUEST x a 09:58 north",
+    "PICKUP x a 10:02:30",
+    "COMPLETE x a 10:20 1850",
+  ]
+  var state = city_after([])
+  for left in reverse 1..=3 { send_all(edit state, [lines.remove(each(0..left))]) }
+
+  expect send(edit state, "TRIP x a")
+    == `OK {"trip":"a","zone":"north",`
+      + `"label":{"block":"2026-03-02T09:00:00Z","arm":"on","included":true,"reason":null},`
+      + `"outcome":"completed","requested_at":"2026-03-02T09:58:00Z",`
+      + `"picked_up_at":"2026-03-02T10:02:30Z","ended_at":"2026-03-02T10:20:00Z",`
+      + `"wait_seconds":270.000,"fare":1850}`
+  expect ask(edit state, "STATUS x", "awaiting_request") == "0"
+}
+
+test "events without a request are kept, but aren't counted as one" {
+  var state = city_after(["PICKUP x a 09:32", "CANCEL x a 09:33", "CLOCK x 23:00"])
+  expect ask(edit state, "TRIP x a", "outcome") == `"awaiting_request"`
+  expect ask(edit state, "STATUS x", "awaiting_request") == "1"
+  expect ask(edit state, "STATUS x", "requests") == "0"
+}
+
+test "a trip has one pickup and one ending" {
+  lines: List<Str> = ["REQUEST x a 09:30 north", "PICKUP x a 09:32", "COMPLETE x a 09:40 900"]
+  var state = city_after(lines + lines)
+  for line in ["PICKUP x a 09:33", "COMPLETE x a 09:40 901", "CANCEL x a 09:40"] {
+    expect verdict(edit state, line) == "conflict"
+  }
+
+  expect ask(edit state, "TRIP x a", "fare") == "900"
+}
+
+test "a trip times out at its deadline, unless it ended before it" {
+  var state = city_after(["REQUEST x a 09:30 north", "REQUEST x b 09:30 north", "CLOCK x 09:59:59"])
+  expect ask(edit state, "TRIP x a", "outcome") == `"open"`
+  send_all(edit state, ["CLOCK x 10:00"])
+  expect ask(edit state, "TRIP x a", "outcome") == `"timed_out"`
+
+  send_all(edit state, ["COMPLETE x a 10:00 900", "CANCEL x b 09:59:59"])
+  expect ask(edit state, "TRIP x a", "outcome") == `"timed_out"`
+  expect ask(edit state, "TRIP x b", "outcome") == `"cancelled"`
+}
+
+test "a pickup before the request, or once the trip is over, gives no wait" {
+  pickup = each("09:29:59", "09:40")
+  var state = city_after(["REQUEST x a 09:30 north", "PICKUP x a {pickup}", "CANCEL x a 09:40"])
+  expect ask(edit state, "TRIP x a", "wait_seconds") == "null"
+}
+
+test "CLOCK only goes forward, and REWIND only goes back" {
+  var state = city_after(["REWIND x 09:00"])
+  expect ask(edit state, "STATUS x", "clock") == "null"
+
+  send_all(edit state, ["REQUEST x a 09:30 north", "CLOCK x 9999-12-31T23:59:59Z", "CLOCK x 09:45"])
+  expect ask(edit state, "TRIP x a", "outcome") == `"timed_out"`
+
+  send_all(edit state, ["REWIND x 09:45", "REWIND x 11:00"])
+  expect ask(edit state, "STATUS x", "clock") == `"2026-03-02T09:45:00Z"`
+  expect ask(edit state, "TRIP x a", "outcome") == `"open"`
+}

@@ -2,7 +2,8 @@
 import time
 import ./rejection { Rejection }
 import ./schedule { Arm, Block, Schedule }
-import ./values { Name, TimeoutSeconds, WashoutSeconds }
+import ./trips { Ending }
+import ./values { Fare, Name, TimeoutSeconds, WashoutSeconds }
 
 // Every line names its experiment, so a connection has no state of its own.
 pub type Message =
@@ -16,11 +17,16 @@ pub type Command =
   | start
   | discard
   | request(trip: Name, at: Moment, zone: Name)
+  | pickup(trip: Name, at: Moment)
+  | end(trip: Name, ending: Ending)
+  | advance_clock(to: Moment)
+  | rewind_clock(to: Moment)
 
 pub type Query = status | trip(id: Name) | trips(after: Name?)
 
 const verbs: List<Text> = [
-  "EXPERIMENT", "SCHEDULE", "TOUCH", "START", "DISCARD", "REQUEST", "STATUS", "TRIP", "TRIPS",
+  "EXPERIMENT", "SCHEDULE", "TOUCH", "START", "DISCARD", "REQUEST", "PICKUP", "CANCEL", "COMPLETE",
+  "CLOCK", "REWIND", "STATUS", "TRIP", "TRIPS",
 ]
 
 pub fn parse(line: [u8]) -> Message {
@@ -53,6 +59,13 @@ fn parse_command(verb: Str, arguments: [Str]) -> Command {
     ("START", []) => :start
     ("DISCARD", []) => :discard
     ("REQUEST", [trip, at, zone]) => :request(parse_name(trip), parse_time(at), parse_name(zone))
+    ("PICKUP", [trip, at]) => :pickup(parse_name(trip), parse_time(at))
+    ("CANCEL", [trip, at]) =>
+      :end(parse_name(trip), Ending { at: parse_time(at), kind: :cancelled })
+    ("COMPLETE", [trip, at, fare]) =>
+      :end(parse_name(trip), Ending { at: parse_time(at), kind: :completed(parse_fare(fare)) })
+    ("CLOCK", [to]) => :advance_clock(parse_time(to))
+    ("REWIND", [to]) => :rewind_clock(parse_time(to))
     else => fail Rejection.bad_arguments
   }
 }
@@ -80,6 +93,10 @@ fn parse_schedule(words: [Str]) -> Schedule {
 fn parse_time(word: Str) -> Moment { time.parse(word) else fail Rejection.bad_time }
 
 fn parse_name(word: Str) -> Name { Name.of(word) else fail Rejection.bad_name }
+
+fn parse_fare(word: Str) -> Fare {
+  Fare.of(word.parse_digits(10) else fail Rejection.bad_fare) else fail Rejection.bad_fare
+}
 
 fn parse_washout(word: Str) -> WashoutSeconds {
   WashoutSeconds.of(parse_seconds(word)) else fail Rejection.bad_seconds

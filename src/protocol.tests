@@ -22,6 +22,11 @@ test "a malformed line is told what's wrong with it" {
     ("SCHEDULE x a 08:00 gap 09:00", :bad_schedule),
     ("SCHEDULE x a 08:00 on 25:00", :bad_time),
     ("TOUCH x a", :bad_arguments),
+    ("REQUEST x t 08:00", :bad_arguments),
+    ("PICKUP x t 2026-03-02T08:00:00", :bad_time),
+    ("COMPLETE x t 08:00 12.50", :bad_fare),
+    ("COMPLETE x t 08:00 -1", :bad_fare),
+    ("COMPLETE x t 08:00 1000000001", :bad_fare),
   ] {
     _ = parse(with_dates(line)) catch actual {
       expect actual == rejection

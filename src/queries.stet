@@ -1,5 +1,6 @@
 // Answers the commands that only read.
 import json { Json }
+import time { Timestamp }
 import ./protocol { Query }
 import ./rejection { Rejection }
 import ./reports { Excluded, TripReport }
@@ -8,16 +9,20 @@ import ./values { Name }
 
 const page_size = 1_000
 
-data Status is Json {
+data Status {
   washout_seconds: Int,
   timeout_seconds: Int,
   zones: Int,
   blocks: Int,
   started: Bool,
+  clock: Timestamp?,
   requests: Int,
   included: Int,
   excluded: Excluded,
+  awaiting_request: Int,
 }
+
+Status is Json { writes_null = true }
 
 // `next` is what to add to the command to get the following page, or none on the last one.
 data TripPage { trips: List<TripReport>, next: Text? }
@@ -33,9 +38,9 @@ fn answer(state: State, name: Name, query: Query) -> Text {
     :status => json.encode(status(state, name, experiment))
     :trip(id) => {
       trip = state.trips.get((name, id)) else fail Rejection.unknown_trip
-      json.encode(reports.trip_report(id, trip))
+      json.encode(reports.trip_report(id, trip, experiment.clock))
     }
-    :trips(after) => json.encode(trip_page(state, name, after))
+    :trips(after) => json.encode(trip_page(state, name, experiment.clock, after))
   }
 }
 
@@ -46,20 +51,22 @@ fn status(state: State, name: Name, experiment: Experiment) -> Status {
     zones: state.schedules.count_under(name),
     blocks: experiment.block_count,
     started: experiment.is_started,
+    clock: reports.timestamp(experiment.clock),
     requests: experiment.counts.requests(),
     included: experiment.counts.included,
     excluded: reports.excluded(experiment.counts),
+    awaiting_request: experiment.awaiting_request,
   }
 }
 
-fn trip_page(state: State, name: Name, after: Name?) -> TripPage {
+fn trip_page(state: State, name: Name, clock: Moment?, after: Name?) -> TripPage {
   var rows = state.trips.all().under(name)
   if after is some(id) { rows = rows.after((name, id)) }
 
   var trips = List<TripReport>()
   for row in take rows {
     if trips.size == page_size { return TripPage { next: trips.last()?.trip, trips } }
-    trips.push(reports.trip_report(row.key().1, row.value()))
+    trips.push(reports.trip_report(row.key().1, row.value(), clock))
   }
 
   TripPage { trips, next: none }

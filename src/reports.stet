@@ -4,7 +4,7 @@ import time { Timestamp }
 import ./counts { Counts }
 import ./labels { Label }
 import ./schedule { Arm }
-import ./trips { Trip }
+import ./trips { Outcome, Trip }
 import ./values { Name }
 
 pub type Reason = recent_switch | neighbor | unscheduled
@@ -28,15 +28,33 @@ pub fn label_report(label: Label) -> LabelReport {
   LabelReport { block: timestamp(block?.start), arm: block?.arm, included: reason is none, reason }
 }
 
-pub data TripReport { trip: Text, zone: Text?, label: LabelReport?, requested_at: Timestamp? }
+pub type Seconds = Decimal(3)
+
+pub data TripReport {
+  trip: Text,
+  zone: Text?,
+  label: LabelReport?,
+  outcome: Outcome,
+  requested_at: Timestamp?,
+  picked_up_at: Timestamp?,
+  ended_at: Timestamp?,
+  wait_seconds: Seconds?,
+  fare: Int?,
+}
+
 pub TripReport is Json { writes_null = true }
 
-pub fn trip_report(id: Name, trip: Trip) -> TripReport {
+pub fn trip_report(id: Name, trip: Trip, clock: Moment?) -> TripReport {
   TripReport {
     trip: id,
     zone: trip.request?.zone,
     label: trip.request.map(request => label_report(request.label)),
+    outcome: trip.outcome(clock),
     requested_at: timestamp(trip.request?.at),
+    picked_up_at: timestamp(trip.picked_up_at),
+    ended_at: timestamp(trip.ending?.at),
+    wait_seconds: trip.wait().map(wait => Seconds.units(wait.ms())),
+    fare: if trip.ending?.kind is some(:completed(fare)) { fare } else { none },
   }
 }
 

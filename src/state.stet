@@ -12,7 +12,9 @@ pub data Experiment {
   timeout_seconds: TimeoutSeconds,
   block_count: Size = 0,
   is_started: Bool = false,
+  clock: Moment? = none,  // The sender has promised that every event before this has been sent.
   counts: Counts = Counts {},
+  awaiting_request: Size = 0,  // The number of trips that have other events, but no request yet.
 }
 
 pub type ZoneKey = (Name, Name)  // The experiment and the zone.

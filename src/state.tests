@@ -36,6 +36,7 @@ test "a request can't be changed, or be counted other than once" {
     _ = moved.record(:request(trips.Request {
       zone: "b",
       at: Moment.epoch(),
+      deadline: Moment.epoch(),
       label: :unscheduled,
     })) catch _ {
       panic("the trip is new")
