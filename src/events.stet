@@ -37,6 +37,10 @@ pub fn record(edit state: State, name: Name, id: Name, event: Event) {
   if before.is_awaiting_request() { experiment.awaiting_request -= 1 }
   if trip.is_awaiting_request() { experiment.awaiting_request += 1 }
 
+  is_late = experiment.clock is some(clock) and event.at() < clock
+  if is_late { experiment.late_events += 1 }
+
+  state.blocks.update(name, id, before, trip, is_late)
   state.trips.put((name, id), trip)
   state.experiments.put(name, experiment)
 }

@@ -22,11 +22,13 @@ pub type Command =
   | advance_clock(to: Moment)
   | rewind_clock(to: Moment)
 
-pub type Query = status | trip(id: Name) | trips(after: Name?)
+pub type Query = status | trip(id: Name) | trips(after: Name?) | summaries(after: BlockId?)
+
+pub data BlockId { zone: Name, start: Moment }
 
 const verbs: List<Text> = [
   "EXPERIMENT", "SCHEDULE", "TOUCH", "START", "DISCARD", "REQUEST", "PICKUP", "CANCEL", "COMPLETE",
-  "CLOCK", "REWIND", "STATUS", "TRIP", "TRIPS",
+  "CLOCK", "REWIND", "STATUS", "TRIP", "TRIPS", "SUMMARIES",
 ]
 
 pub fn parse(line: [u8]) -> Message {
@@ -47,6 +49,9 @@ fn parse_query(verb: Str, arguments: [Str]) -> Query? {
     ("TRIP", [trip]) => :trip(parse_name(trip))
     ("TRIPS", []) => :trips(none)
     ("TRIPS", [after]) => :trips(parse_name(after))
+    ("SUMMARIES", []) => :summaries(none)
+    ("SUMMARIES", [zone, start]) =>
+      :summaries(BlockId { zone: parse_name(zone), start: parse_time(start) })
     else => none
   }
 }

@@ -1,10 +1,11 @@
 // Answers the commands that only read.
 import json { Json }
 import time { Timestamp }
-import ./protocol { Query }
+import ./protocol { BlockId, Query }
 import ./rejection { Rejection }
-import ./reports { Excluded, TripReport }
+import ./reports { Excluded, Summary, TripReport }
 import ./state { Experiment, State }
+import ./trips { has_reached }
 import ./values { Name }
 
 const page_size = 1_000
@@ -20,6 +21,7 @@ data Status {
   included: Int,
   excluded: Excluded,
   awaiting_request: Int,
+  late_events: Int,
 }
 
 Status is Json { writes_null = true }
@@ -27,6 +29,9 @@ Status is Json { writes_null = true }
 // `next` is what to add to the command to get the following page, or none on the last one.
 data TripPage { trips: List<TripReport>, next: Text? }
 TripPage is Json { writes_null = true }
+
+data SummaryPage { blocks: List<Summary>, next: Text? }
+SummaryPage is Json { writes_null = true }
 
 pub fn reply(state: State, name: Name, query: Query) -> Text {
   ("OK {answer(state, name, query)}") catch rejection { rejection.reply() }
@@ -41,6 +46,7 @@ fn answer(state: State, name: Name, query: Query) -> Text {
       json.encode(reports.trip_report(id, trip, experiment.clock))
     }
     :trips(after) => json.encode(trip_page(state, name, experiment.clock, after))
+    :summaries(after) => json.encode(summary_page(state, name, experiment.clock, after))
   }
 }
 
@@ -56,6 +62,7 @@ fn status(state: State, name: Name, experiment: Experiment) -> Status {
     included: experiment.counts.included,
     excluded: reports.excluded(experiment.counts),
     awaiting_request: experiment.awaiting_request,
+    late_events: experiment.late_events,
   }
 }
 
@@ -70,4 +77,29 @@ fn trip_page(state: State, name: Name, clock: Moment?, after: Name?) -> TripPage
   }
 
   TripPage { trips, next: none }
+}
+
+// This goes through the schedules, so that a block with no requests is summarized too.
+fn summary_page(state: State, name: Name, clock: Moment?, after: BlockId?) -> SummaryPage {
+  var rows = state.schedules.all().under(name)
+  if after is some(last) { rows = rows.from((name, last.zone)) }
+
+  var blocks = List<Summary>()
+  for row in take rows {
+    zone = row.key().1
+    for block in row.value().blocks {
+      if after is some(last) and zone == last.zone and block.start <= last.start { continue }
+      if not has_reached(clock, block.end) { break }
+
+      progress = state.blocks.progress_of(name, zone, block)
+      if not state.blocks.is_finished(name, zone, progress, clock) { continue }
+      if blocks.size == page_size {
+        return SummaryPage { next: blocks.last().map(last => "{last.zone} {last.start}"), blocks }
+      }
+
+      blocks.push(reports.summary(zone, progress))
+    }
+  }
+
+  SummaryPage { blocks, next: none }
 }

@@ -1,6 +1,7 @@
 // What clients are sent, as JSON. README.md explains the fields.
 import json { Json }
 import time { Timestamp }
+import ./blocks { Progress }
 import ./counts { Counts }
 import ./labels { Label }
 import ./schedule { Arm }
@@ -65,6 +66,45 @@ pub fn excluded(counts: Counts) -> Excluded {
     recent_switch: counts.recent_switch,
     neighbor: counts.neighbor,
     unscheduled: counts.unscheduled,
+  }
+}
+
+// The fields from `completed` to `total_wait_seconds` are about the included trips.
+pub data Summary is Json {
+  zone: Text,
+  start: Timestamp,
+  end: Timestamp,
+  arm: Arm,
+  requests: Int,
+  included: Int,
+  excluded: Excluded,
+  completed: Int,
+  cancelled: Int,
+  timed_out: Int,
+  total_fares: Int,
+  pickups: Int,
+  total_wait_seconds: Seconds,
+  late_events: Int,
+}
+
+// Only for a finished block, in which a trip that didn't end has timed out.
+pub fn summary(zone: Name, progress: Progress) -> Summary {
+  (counts, tally) = (progress.counts, progress.tally)
+  Summary {
+    zone,
+    start: Timestamp.of(progress.block.start),
+    end: Timestamp.of(progress.block.end),
+    arm: progress.block.arm,
+    requests: counts.requests(),
+    included: counts.included,
+    excluded: excluded(counts),
+    completed: tally.completed,
+    cancelled: tally.cancelled,
+    timed_out: progress.timed_out(),
+    total_fares: tally.fares,
+    pickups: tally.pickups,
+    total_wait_seconds: Seconds.units(tally.wait_ms),
+    late_events: progress.late_events,
   }
 }
 

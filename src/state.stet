@@ -1,6 +1,7 @@
 // The stored data, and the rules that every change to it has to follow.
 import server/saved_state
 import server/store
+import ./blocks { Blocks }
 import ./counts { Counts }
 import ./rejection { Rejection }
 import ./schedule { Schedule }
@@ -15,6 +16,7 @@ pub data Experiment {
   clock: Moment? = none,  // The sender has promised that every event before this has been sent.
   counts: Counts = Counts {},
   awaiting_request: Size = 0,  // The number of trips that have other events, but no request yet.
+  late_events: Size = 0,
 }
 
 pub type ZoneKey = (Name, Name)  // The experiment and the zone.
@@ -29,6 +31,7 @@ pub data State {
   schedules: store.Table<ZoneKey, Frozen<Schedule>> = store.Table(),
   neighbors: store.Table<ZoneKey, Neighbors> = store.Table(),
   trips: store.Table<TripKey, Trip, store.OnDisk> = store.Table(),
+  blocks: Blocks = Blocks(),
 }
 
 pub State is store.Tables
@@ -41,6 +44,7 @@ pub State is saved_state.Stored {
     tx.guard_rule("the plan of a started experiment never changes", keeps_plans(before, after))
     tx.guard_rule("a request and its label never change", keeps_requests(before, after))
     tx.guard_rule("every request is counted once", counts_requests(before, after))
+    tx.guard_rule("a block waits for each of its trips", waits_for_trips(before, after))
   }
 }
 
@@ -62,6 +66,15 @@ fn keeps_requests(before: State, after: State) -> Bool {
 fn counts_requests(before: State, after: State) -> Bool {
   after.trips.total_change(before.trips, trip => if trip.request is none { 0 } else { 1 })
     == after.experiments.total_change(before.experiments, row => row.counts.requests())
+}
+
+fn waits_for_trips(before: State, after: State) -> Bool {
+  after.trips.all_changes(before.trips, (key, _, later) => {
+    later is some(trip) and after.blocks.waits_for(key.0, key.1, trip)
+  })
+    and after.blocks.keeps_waiting(before.blocks, (name, id) => {
+      after.trips.get((name, id)) is some(trip) and trip.ending_in_time() is not none
+    })
 }
 
 fn Experiment.has_plan_of(self, other: Experiment) -> Bool {

@@ -53,3 +53,18 @@ test "a request can't be changed, or be counted other than once" {
     _ = state.experiments.update("x", experiment => { experiment.counts.neighbor += 1 })
   })
 }
+
+test "a block can't stop waiting for a trip" {
+  expect is_allowed(state => send_all(edit state, ["CANCEL x first 08:31"]))
+  expect not is_allowed(state => {
+    untouched = copy state.blocks
+    send_all(edit state, ["REQUEST x second 08:30 a"])
+    state.blocks = untouched
+  })
+
+  expect not is_allowed(state => {
+    untouched = copy state.trips
+    send_all(edit state, ["CANCEL x first 08:31"])
+    state.trips = untouched
+  })
+}

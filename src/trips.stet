@@ -13,6 +13,14 @@ pub data Ending { at: Moment, kind: EndingKind }
 
 pub type Event = request(Request) | pickup(Moment) | end(Ending)
 
+pub fn Event.at(self) -> Moment {
+  match self {
+    :request(request) => request.at
+    :pickup(at) => at
+    :end(ending) => ending.at
+  }
+}
+
 pub type Outcome = awaiting_request | open | completed | cancelled | timed_out
 
 // Other modules can only change a trip through `record`.
