@@ -22,13 +22,18 @@ pub type Command =
   | advance_clock(to: Moment)
   | rewind_clock(to: Moment)
 
-pub type Query = status | trip(id: Name) | trips(after: Name?) | summaries(after: BlockId?)
+pub type Query =
+  | status
+  | trip(id: Name)
+  | trips(after: Name?)
+  | summaries(after: BlockId?)
+  | compare
 
 pub data BlockId { zone: Name, start: Moment }
 
 const verbs: List<Text> = [
   "EXPERIMENT", "SCHEDULE", "TOUCH", "START", "DISCARD", "REQUEST", "PICKUP", "CANCEL", "COMPLETE",
-  "CLOCK", "REWIND", "STATUS", "TRIP", "TRIPS", "SUMMARIES",
+  "CLOCK", "REWIND", "STATUS", "TRIP", "TRIPS", "SUMMARIES", "COMPARE",
 ]
 
 pub fn parse(line: [u8]) -> Message {
@@ -52,6 +57,7 @@ fn parse_query(verb: Str, arguments: [Str]) -> Query? {
     ("SUMMARIES", []) => :summaries(none)
     ("SUMMARIES", [zone, start]) =>
       :summaries(BlockId { zone: parse_name(zone), start: parse_time(start) })
+    ("COMPARE", []) => :compare
     else => none
   }
 }

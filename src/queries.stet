@@ -1,9 +1,10 @@
 // Answers the commands that only read.
 import json { Json }
 import time { Timestamp }
+import ./comparison { Contrast, Measure }
 import ./protocol { BlockId, Query }
 import ./rejection { Rejection }
-import ./reports { Excluded, Summary, TripReport }
+import ./reports { ContrastReport, Excluded, Summary, TripReport }
 import ./state { Experiment, State }
 import ./trips { has_reached }
 import ./values { Name }
@@ -47,6 +48,7 @@ fn answer(state: State, name: Name, query: Query) -> Text {
     }
     :trips(after) => json.encode(trip_page(state, name, experiment.clock, after))
     :summaries(after) => json.encode(summary_page(state, name, experiment.clock, after))
+    :compare => json.encode(compare(state, name, experiment.clock))
   }
 }
 
@@ -102,4 +104,15 @@ fn summary_page(state: State, name: Name, clock: Moment?, after: BlockId?) -> Su
   }
 
   SummaryPage { blocks, next: none }
+}
+
+fn compare(state: State, name: Name, clock: Moment?) -> Map<Text, ContrastReport> {
+  var contrasts = Measure.all.map(measure => Contrast(measure))
+  for row in state.blocks.progress.all().under(name) {
+    progress = row.value()
+    if not state.blocks.is_finished(name, row.key().1, progress, clock) { continue }
+    for edit contrast in contrasts { contrast.add(progress) }
+  }
+
+  Map.of(contrasts, contrast => (Text(contrast.measure.name), reports.contrast_report(contrast)))
 }

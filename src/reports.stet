@@ -2,6 +2,7 @@
 import json { Json }
 import time { Timestamp }
 import ./blocks { Progress }
+import ./comparison { Contrast, Mean }
 import ./counts { Counts }
 import ./labels { Label }
 import ./schedule { Arm }
@@ -105,6 +106,26 @@ pub fn summary(zone: Name, progress: Progress) -> Summary {
     pickups: tally.pickups,
     total_wait_seconds: Seconds.units(tally.wait_ms),
     late_events: progress.late_events,
+  }
+}
+
+pub data ContrastReport {
+  on: Mean?,
+  off: Mean?,
+  difference: Mean?,
+  on_blocks: Int,
+  off_blocks: Int,
+}
+
+pub ContrastReport is Json { writes_null = true }
+
+pub fn contrast_report(contrast: Contrast) -> ContrastReport {
+  ContrastReport {
+    on: contrast.on.mean(),
+    off: contrast.off.mean(),
+    difference: contrast.difference(),
+    on_blocks: contrast.on.blocks,
+    off_blocks: contrast.off.blocks,
   }
 }
 

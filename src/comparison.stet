@@ -1,0 +1,109 @@
+// Compares the two settings. Each block gives one value for a measure, however many trips it has,
+// and a setting's mean is the plain mean of its blocks' values. The arithmetic is in whole
+// millionths, so the order of the blocks can't affect it.
+import ./blocks { Progress }
+
+pub type Mean = Decimal(6)
+
+pub type Measure =
+  | completion_rate
+  | cancellation_rate
+  | timeout_rate
+  | fare_per_request
+  | wait_seconds
+
+// Returns none if the block has nothing to measure, which isn't the same as a value of zero.
+pub fn Measure.value_in(self, progress: Progress) -> Mean? {
+  (included, tally) = (progress.counts.included, progress.tally)
+  match self {
+    :completion_rate => ratio(tally.completed, included)
+    :cancellation_rate => ratio(tally.cancelled, included)
+    :timeout_rate => ratio(progress.timed_out(), included)
+    :fare_per_request => ratio(tally.fares, included)
+    :wait_seconds => ratio(tally.wait_ms, 1_000 * tally.pickups)
+  }
+}
+
+fn ratio(total: Size, count: Size) -> Mean? {
+  claim (result is none) == (count == 0)
+  claim if result is some(mean) { is_nearest(mean.units, 1_000_000 * total, count) }
+
+  if count == 0 { return none }
+  Mean.units(divide_rounding(1_000_000 * i128(total), count))
+}
+
+// Halves are rounded up.
+fn divide_rounding(total: i128, count: Size) -> Int {
+  require total >= 0 and count > 0
+  claim is_nearest(result, total, count)
+
+  Int((2 * total + count) / (2 * i128(count)))
+}
+
+spec fn is_nearest(quotient: Int, total: Int, count: Int) -> Bool {
+  -count < 2 * (quotient * count - total) <= count
+}
+
+// The values that one setting's blocks have given. `values` isn't kept when the program runs.
+pub type Average {
+  pub readonly blocks: Size = 0,
+  total_units: i128 = 0,
+  pub readonly values: ProofOnly<List<Mean>> = proof_only([]),
+}
+  claim @blocks == @values.size and @total_units == @values.sum(value => value.units)
+
+fn Average.add(edit self, value: Mean) {
+  claim @values == old @values + [value]
+
+  @blocks += 1
+  @total_units += value.units
+  @values = proof_only(@values + [value])
+}
+
+pub fn Average.mean(self) -> Mean? {
+  claim (result is none) == @values.is_empty()
+  claim if result is some(mean) {
+    is_nearest(mean.units, @values.sum(value => value.units), @values.size)
+  }
+
+  if @blocks == 0 { return none }
+  Mean.units(divide_rounding(@total_units, @blocks))
+}
+
+pub type Contrast {
+  pub readonly measure: Measure,
+  pub readonly on: Average = Average {},
+  pub readonly off: Average = Average {},
+}
+
+pub fn Contrast.new(measure: Measure) -> Contrast { Contrast { measure } }
+
+pub fn Contrast.add(edit self, finished: Progress) {
+  // A block adds one value to its own setting, and none to the other.
+  claim match (@measure.value_in(finished), finished.block.arm) {
+    (some(value), :on) => @on.values == old @on.values + [value] and @off.values == old @off.values
+    (some(value), :off) => @off.values == old @off.values + [value] and @on.values == old @on.values
+    (none, _) => @on.values == old @on.values and @off.values == old @off.values
+  }
+
+  value = @measure.value_in(finished) else return
+  match finished.block.arm {
+    :on => @on.add(value)
+    :off => @off.add(value)
+  }
+}
+
+pub fn Contrast.difference(self) -> Mean? { (try @on.mean()) - (try @off.mean()) }
+
+// **Harm.** A block that's any number of times as busy, with the same mix of trips, gives the same
+// value.
+pub proof fn size_gives_no_weight(
+  total: Size,
+  count: Size,
+  larger_total: Size,
+  larger_count: Size,
+  factor: Int,
+) {
+  require factor >= 1 and larger_total == factor * total and larger_count == factor * count
+  claim ratio(larger_total, larger_count) == ratio(total, count)
+}
