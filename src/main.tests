@@ -1,5 +1,7 @@
 // These tests run the real main on a simulated network, disk and clock.
-import server/scenarios { checkpoint, power_loss, send_sigterm, start, write_bytes }
+import tasks
+import server/scenarios { checkpoint, power_loss, send_sigterm, set_disk_fault, start, write_bytes }
+import ./helpers { city, with_dates }
 
 with scenarios
 
@@ -9,7 +11,19 @@ fn with_server(scenario: fn()) {
 
 // Sends lines on the named connection, which stays open, and returns the replies.
 fn send(connection: Str, lines: Str) -> Text {
-  write_bytes(connection, "{lines}\n", 10s).bytes().utf8_lossy().trim_end()
+  write_bytes(connection, "{with_dates(lines)}\n", 10s).bytes().utf8_lossy().trim_end()
+}
+
+// Returns "OK" or the word for the rejection, for each reply.
+fn verdicts(replies: Str) -> List<Text> {
+  replies.lines().map(reply => Text(reply.strip_prefix("ERR ")?.cut(' ').0 else reply.cut(' ').0))
+}
+
+fn with_city(scenario: fn()) {
+  with_server(() => {
+    expect verdicts(send("planner", city.join("\n"))) == city.map(_ => Text("OK"))
+    scenario()
+  })
 }
 
 test "an experiment survives a power failure" {
@@ -23,8 +37,9 @@ test "an experiment survives a power failure" {
 
 test "a blank line is skipped, and a rejected one leaves the connection open" {
   with_server(() => {
-    expect send("a", "\r\n  \nSTATUS x\r\nEXPERIMENT x 0 1\r")
-      == "ERR unknown_experiment there is no such experiment\nOK"
+    expect write_bytes("a", "\r\n  \nSTATUS x\r\nEXPERIMENT x 0 1\r\nEXPERIMENT y 0 1\r\n", 1s)
+        .bytes()
+      == "ERR unknown_experiment there is no such experiment\nOK\nOK\n"
   })
 }
 
@@ -45,5 +60,83 @@ test "a shutdown doesn't wait for an idle client" {
     expect since.exit_codes() == [0]
     elapsed_ms = checkpoint().at - since.at
     expect elapsed_ms < 1000
+  })
+}
+
+test "lines that are sent together are answered in order, and one's rejection spares the others" {
+  with_city(() => {
+    replies = send(
+      "feed",
+      """
+        REQUEST x a 09:30 north
+        REQUEST x a 09:31 north
+        PICKUP x a 09:32
+        PICKUP x a soon
+        TRIP x b
+        REQUEST x b 09:40 south
+
+        STATUS x
+        """,
+    )
+    expect verdicts(replies) == ["OK", "conflict", "OK", "bad_time", "unknown_trip", "OK", "OK"]
+    expect replies.contains(`"requests":2`)
+  })
+}
+
+test "a line that has only partly arrived isn't run" {
+  with_city(() => {
+    partial = with_dates("REQUEST x a 09:30 north\nCOMPLETE x a 09:40 12")
+    expect verdicts(write_bytes("feed", partial, 1s).bytes().utf8_lossy()) == ["OK"]
+    expect send("feed", "50") == "OK"
+    expect send("feed", "TRIP x a").contains(`"fare":1250`)
+  })
+}
+
+test "feeds that race with the same trip have it counted once" {
+  with_city(() => {
+    lines: List<Str> = [
+      "REQUEST x a 09:30 north",
+      "REQUEST x a 09:30 north",
+      "COMPLETE x a 09:40 900",
+      "CLOCK x 10:00",
+    ]
+    replies = simulate(only: [], () => tasks.map_index(4, i => send("feed-{i}", lines[i])))
+    expect verdicts(replies.join("\n")) == ["OK", "OK", "OK", "OK"]
+    expect send("reader", "STATUS x").contains(`"requests":1,`)
+    expect send("reader", "COMPARE x").contains(`"fare_per_request":{"on":900.000000,`)
+  })
+}
+
+test "when two feeds disagree about a request at once, only one is believed" {
+  with_city(() => {
+    replies = simulate(only: [], () => {
+      tasks.map_index(2, i => send("feed-{i}", "REQUEST x a 09:3{i} north"))
+    })
+
+    expect verdicts(replies.join("\n")).sorted() == ["OK", "conflict"]
+  })
+}
+
+test "a request that can't be saved isn't confirmed or counted" {
+  with_city(() => {
+    set_disk_fault(:full)
+    expect verdicts(send("feed", "REQUEST x a 09:30 north")) == ["down"]
+    expect send("reader", "STATUS x").contains(`"requests":0,`)
+
+    set_disk_fault(:ok)
+    expect verdicts(send("retry", "REQUEST x a 09:30 north")) == ["OK"]
+  })
+}
+
+// This runs many times, with a crash, a power loss, a full disk or a failed sync at each step.
+test "whatever fails, a confirmed request is kept, and sending it again counts it once" {
+  with_city(() => {
+    stream = "REQUEST x a 09:30 north\nCOMPLETE x a 09:40 900\nCLOCK x 10:00"
+    replies = simulate(() => send("feed", stream))
+    if replies.starts_with("OK") { expect verdicts(send("reader", "TRIP x a")) == ["OK"] }
+
+    expect verdicts(send("retry", stream)) == ["OK", "OK", "OK"]
+    expect send("reader", "STATUS x").contains(`"requests":1,`)
+    expect send("reader", "COMPARE x").contains(`"fare_per_request":{"on":900.000000,`)
   })
 }

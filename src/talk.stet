@@ -6,12 +6,14 @@ import server/listener
 import server/rules
 import server/store
 import ./commands
-import ./protocol
+import ./protocol { Command }
 import ./queries
 import ./rejection { Rejection }
 import ./state { database }
+import ./values { Name }
 
 const max_line_size = 1 << 20
+const max_batch_size = 1_000  // Other writers wait while a batch runs.
 
 pub const options: listener.Options = listener.Options {
   idle_timeout: 1h,  // A feed may be quiet for a long time at night.
@@ -26,7 +28,7 @@ pub fn handle_connection(edit connection: listener.Connection) {
     line = connection.read_line(max_line_size)
     if line.trim().is_empty() { continue }
 
-    reply = respond(line) catch e {
+    reply = respond(edit connection, line) catch e {
       match e {
         // The client may be speaking another protocol, so its later lines mustn't run as commands.
         Rejection(:unknown_command) => {
@@ -44,13 +46,40 @@ pub fn handle_connection(edit connection: listener.Connection) {
   }
 }
 
-fn respond(line: [u8]) -> Text {
+fn respond(edit connection: listener.Connection, line: [u8]) -> Text {
   match protocol.parse(line) {
     :query(name, query) =>
       store.read_state(database.state(), state => queries.reply(state, name, query))
-    :command(name, command) =>
-      database.change(rules.no_caller(), (state, _) => commands.reply(edit state, name, command))
+    :command(name, command) => {
+      var batch: List<(Name, Command)> = [(name, command)]
+      while batch.size < max_batch_size and take_waiting_command(edit connection) is some(next) {
+        batch.push(next)
+      }
+
+      save(batch).join("\n")
+    }
   }
+}
+
+// Consumes the next line if all of it has arrived and it's a command. Any other line is left for
+// `handle_connection`, so that the replies stay in order.
+fn take_waiting_command(edit connection: listener.Connection) -> (Name, Command)? {
+  end = try connection.buffered().first_items(max_line_size).find('\n')
+  message = protocol.parse(connection.buffered()[..end]) catch _ { return none }
+  :command(name, command) = take message else return none
+  if command is :discard { return none }  // Many of these might be too much for one change.
+
+  connection.skip(end + 1)
+  (name, command)
+}
+
+// Runs the commands as one change, so that a stream doesn't wait for the disk after every line.
+fn save(batch: [(Name, Command)]) -> List<Text> {
+  database.change(rules.no_caller(), (state, _) => {
+    var replies = List<Text>()
+    for (name, command) in batch { replies.push(commands.reply(edit state, name, command)) }
+    replies
+  })
 }
 
 pub fn send_goodbye(socket: net.Conn, reason: listener.EndReason) {
