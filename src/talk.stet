@@ -20,6 +20,7 @@ pub const options: listener.Options = listener.Options {
   request_read_timeout: 60s,
   shutdown_timeout: 4s,
   files_per_connection: 0,
+  memory_per_connection: 4 * max_line_size,  // A long schedule and its words, or a page of trips.
 }
 
 pub fn handle_connection(edit connection: listener.Connection) {

@@ -1,0 +1,146 @@
+#!/usr/bin/env python3
+"""Tries the built server on real sockets: a busy day from several feeds, a kill, and the largest
+plan. The runner sets PROGRAM and PORT. For a longer run by hand, pass a number of trips."""
+import datetime
+import json
+import os
+import random
+import socket
+import subprocess
+import sys
+import threading
+import time
+from concurrent.futures import ThreadPoolExecutor
+
+PORT = int(os.environ["PORT"])
+TRIPS = int(sys.argv[1]) if len(sys.argv) > 1 else 30_000
+MIDNIGHT = datetime.datetime(2026, 3, 2)
+
+
+def stamp(second):
+    return (MIDNIGHT + datetime.timedelta(seconds=second)).isoformat() + "Z"
+
+
+def start_server():
+    command = [os.environ["PROGRAM"], "--listen", f"127.0.0.1:{PORT}"]
+    process = subprocess.Popen(command, stdout=subprocess.PIPE)
+    assert process.stdout.readline().startswith(b"listening"), "the server didn't start"
+    return process
+
+
+def send(lines):
+    """Streams the lines while it reads their replies."""
+    with socket.create_connection(("127.0.0.1", PORT), timeout=120) as connection:
+        data = "".join(line + "\n" for line in lines).encode()
+        writer = threading.Thread(target=connection.sendall, args=(data,))
+        writer.start()
+        reader = connection.makefile()
+        replies = [reader.readline().rstrip() for _ in lines]
+        writer.join()
+        return replies
+
+
+def send_all(lines):
+    rejected = [reply for reply in send(lines) if not reply.startswith("OK")]
+    assert not rejected, rejected[:3]
+
+
+def ask(query):
+    [reply] = send([query])
+    assert reply.startswith("OK "), reply
+    return json.loads(reply[3:])
+
+
+def every_item(query, field):
+    page = ask(query)
+    yield from page[field]
+    while page["next"]:
+        page = ask(f"{query} {page['next']}")
+        yield from page[field]
+
+
+def timed(what, action):
+    began = time.monotonic()
+    result = action()
+    print(f"{what}: {time.monotonic() - began:.2f} s", flush=True)
+    return result
+
+
+def busy_day():
+    """Returns a plan, and a feed for each kind of event. The rule adds 150 to every fare."""
+    rng = random.Random(1)
+    arms = [[rng.choice(["on", "off"]) for _ in range(48)] for _ in range(40)]
+    plan = ["EXPERIMENT day 300 3600"]
+    for zone, blocks in enumerate(arms):
+        steps = " ".join(f"{arm} {stamp(1800 * (at + 1))}" for at, arm in enumerate(blocks))
+        plan.append(f"SCHEDULE day z{zone} {stamp(0)} {steps}")
+    plan += [f"TOUCH day z{zone} z{zone + 1}" for zone in range(0, 40, 2)] + ["START day"]
+
+    requests, pickups, endings = [], [], []
+    for number in range(TRIPS):
+        trip, zone, at = f"{rng.getrandbits(128):032x}", rng.randrange(40), number * 86400 // TRIPS
+        fare = 1150 if arms[zone][at // 1800] == "on" else 1000
+        requests.append(f"REQUEST day {trip} {stamp(at)} z{zone}")
+        pickups.append(f"PICKUP day {trip} {stamp(at + 240)}")
+        endings.append(f"COMPLETE day {trip} {stamp(at + 1500)} {fare}")
+    return plan, [requests, pickups, endings]
+
+
+def send_together(feeds):
+    with ThreadPoolExecutor(len(feeds)) as pool:
+        list(pool.map(send_all, feeds))
+
+
+def check_day():
+    status, blocks = ask("STATUS day"), list(every_item("SUMMARIES day", "blocks"))
+    assert status["requests"] == TRIPS == status["included"] + sum(status["excluded"].values())
+    assert len(blocks) == 40 * 48 and sum(block["requests"] for block in blocks) == TRIPS
+    assert sum(block["completed"] for block in blocks) == status["included"] > 0
+    assert sum(trip["wait_seconds"] == 240 for trip in every_item("TRIPS day", "trips")) == TRIPS
+    assert ask("COMPARE day")["fare_per_request"]["difference"] == 150
+
+
+def check_largest_plan():
+    """A million blocks, a zone with 100 neighbors, and a washout that spans all of their blocks."""
+    steps = " on ".join(stamp(second) for second in range(10_001))
+    send_all(["EXPERIMENT big 9900 2592000"])
+    send_all([f"SCHEDULE big z{zone} {steps}" for zone in range(99)])
+    half = " on ".join(stamp(2 * second) for second in range(5_001))
+    send_all([f"SCHEDULE big z{zone} {half}" for zone in (99, 100)])
+    assert send([f"SCHEDULE big more {stamp(0)} on {stamp(1)}"])[0].startswith("ERR too_large")
+
+    send_all([f"TOUCH big z0 z{zone}" for zone in range(1, 101)] + ["START big"])
+    send_all([f"REQUEST big {trip} {stamp(9_999)} z0" for trip in range(100)])
+    send_all([f"COMPLETE big {trip} {stamp(20_000)} 1000000000" for trip in range(100)])
+    send_all([f"CLOCK big {stamp(20_000)}"])
+    assert ask("COMPARE big")["fare_per_request"]["on"] == 1_000_000_000
+    assert len(ask(f"SUMMARIES big z50 {stamp(9_500)}")["blocks"]) == 1_000
+
+
+def check_longest_line():
+    longest = "STATUS day".ljust(1 << 20)
+    assert send([longest])[0].startswith("OK")
+    assert send([longest + " "])[0].startswith("ERR too_long")
+
+
+server = start_server()
+try:
+    plan, feeds = busy_day()
+    send_all(plan)
+    timed(f"{3 * TRIPS} events", lambda: send_together(feeds))
+    send_all([f"CLOCK day {stamp(90_000)}"])
+
+    server.kill()
+    server.wait()
+    server = timed("a restart", start_server)
+    timed("reading everything", check_day)
+    timed("the requests again", lambda: send_all(plan + feeds[0]))
+    assert ask("STATUS day")["requests"] == TRIPS
+
+    timed("the largest plan", check_largest_plan)
+    check_longest_line()
+
+    server.terminate()
+    assert server.wait(20) == 0, "the server didn't stop cleanly"
+finally:
+    server.kill()
