@@ -69,10 +69,17 @@ pub fn Blocks.is_finished(
   progress: Progress,
   clock: Moment?,
 ) -> Bool {
+  claim if result {
+    clock is some(reached)
+      and progress.block.end <= reached
+      and not (progress.last_ending is some(ending) and ending > reached)
+  }
+
   now = clock else return false
   if now < progress.block.end { return false }
   if progress.last_ending is some(last) and now < last { return false }
 
+  // A trip is still open if its deadline is after the clock.
   start = progress.block.start
   @unended.all().under((name, zone, start)).after((name, zone, start, now)).count() == 0
 }

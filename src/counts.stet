@@ -10,19 +10,20 @@ pub data Counts {
 
 pub fn Counts.requests(self) -> Int { @included + @recent_switch + @neighbor + @unscheduled }
 
-// The count that a request with this label is in.
-spec fn Counts.under(self, label: Label) -> Size {
-  match label {
-    :included(_) => @included
-    :tainted(_, :recent_switch) => @recent_switch
-    :tainted(_, :neighbor) => @neighbor
-    :unscheduled => @unscheduled
-  }
+// The label's count has gone up by one, and the others are the same.
+pub spec fn Counts.is_one_more_than(self, earlier: Counts, label: Label) -> Bool {
+  @included == earlier.included + one_if(label is :included(_))
+    and @recent_switch == earlier.recent_switch + one_if(label is :tainted(_, :recent_switch))
+    and @neighbor == earlier.neighbor + one_if(label is :tainted(_, :neighbor))
+    and @unscheduled == earlier.unscheduled + one_if(label is :unscheduled)
+}
+
+spec fn one_if(condition: Bool) -> Int {
+  if condition { 1 } else { 0 }
 }
 
 pub fn Counts.plus(self, label: Label) -> Counts {
-  claim result.requests() == @requests() + 1
-  claim result.under(label) == @under(label) + 1
+  claim result.is_one_more_than(self, label)
 
   match label {
     :included(_) => Counts { ..self, included: @included + 1 }

@@ -28,6 +28,31 @@ fn find_label(
 
 // An event that was recorded before changes nothing, so a client can send it again.
 pub fn record(edit state: State, name: Name, id: Name, event: Event) {
+  spec key = (name, id)
+  spec earlier_request = (old state).trips.row(key)?.request
+
+  // **Counting.** A trip's first request adds one under its label, and nothing else adds anything.
+  claim if succeeds {
+    state.experiments.row(name) is some(now)
+      and (old state).experiments.row(name) is some(was)
+      and if event is :request(request) and earlier_request is none {
+        now.counts.is_one_more_than(was.counts, request.label)
+      } else {
+        now.counts == was.counts
+      }
+  }
+
+  // **Keeping.** A request is stored with its label, and no event changes it or any other trip.
+  claim if succeeds and event is :request(request) { state.trips.row(key)?.request == request }
+  claim if earlier_request is not none { state.trips.row(key)?.request == earlier_request }
+  claim state.trips.differs_only_at((old state).trips, key)
+
+  // An event is only rejected if it contradicts an earlier one, or there's no started experiment.
+  claim fails
+    == ((old state).experiments.row(name)?.is_started != true
+      or ((old state).trips.row(key) is some(known) and known.contradicts(event)))
+  claim if fails { identical(state, old state) }
+
   var experiment = state.started_experiment(name)
   before = state.trips.get((name, id)) else Trip()
   var trip = before
