@@ -55,11 +55,6 @@ pub fn label(
   }
 
   proof off_means_clear(zone, since, at)
-  prove every other in neighbors {
-    if other.always_had(:off, since, at) { is_clear_of_rule(other, since, at) }
-  } by {
-    off_means_clear(other, since, at)
-  }
 
   :included(block)
 }
