@@ -1,3 +1,130 @@
 # Switchback
-A TCP server that labels streamed ride requests for a pricing experiment that's switched on and off
-by zone. SPEC.md says what it's for.
+A TCP server for a pricing experiment that's switched on and off by zone. You send it the schedule
+and which zones touch, and then stream ride requests, pickups, cancellations and completions. It
+labels each trip, excludes those tainted by a recent switch or by a neighboring zone, summarizes
+each finished block, and compares the two settings with every block weighed equally.
+
+    stet build
+    tmp/main --listen 127.0.0.1:7070 --data data
+
+There's no sign-in or encryption, so listen only where you trust everyone who can connect.
+
+## An example
+With the server running, paste this into bash:
+
+```bash
+exec 3<> /dev/tcp/127.0.0.1/7070
+cat >&3 <<'END'
+EXPERIMENT surge 300 3600
+SCHEDULE surge north 2026-03-02T08:00:00Z off 2026-03-02T09:00:00Z on 2026-03-02T10:00:00Z
+SCHEDULE surge south 2026-03-02T08:00:00Z off 2026-03-02T09:30:00Z on 2026-03-02T10:00:00Z
+TOUCH surge north south
+START surge
+REQUEST surge t1 2026-03-02T08:55:00Z north
+PICKUP surge t1 2026-03-02T09:01:00Z
+REQUEST surge t2 2026-03-02T09:02:00Z north
+REQUEST surge t3 2026-03-02T09:10:00Z north
+COMPLETE surge t1 2026-03-02T09:20:00Z 1200
+REQUEST surge t4 2026-03-02T09:40:00Z north
+PICKUP surge t4 2026-03-02T09:44:00Z
+COMPLETE surge t4 2026-03-02T09:58:00Z 1500
+CLOCK surge 2026-03-02T10:30:00Z
+COMPARE surge
+END
+head -n 15 <&3
+```
+
+Each line gets one reply. t1 counts as `off`, though it was driven after the switch. t2 comes too
+soon after that switch, t3 comes while the south is still off, and t4 counts as `on`:
+
+    OK {"block":"2026-03-02T08:00:00Z","arm":"off","included":true,"reason":null}
+    OK {"block":"2026-03-02T09:00:00Z","arm":"on","included":false,"reason":"recent_switch"}
+    OK {"block":"2026-03-02T09:00:00Z","arm":"on","included":false,"reason":"neighbor"}
+    OK {"block":"2026-03-02T09:00:00Z","arm":"on","included":true,"reason":null}
+
+The last reply has an entry like this for each measure:
+
+    "fare_per_request":{"on":1500.000000,"off":1200.000000,"difference":300.000000,"on_blocks":1,"off_blocks":1}
+
+## The protocol
+A command is a line of words, the second of which is the experiment's name. The reply is one line:
+`OK`, `OK` and some JSON, or `ERR`, a word and an explanation (src/rejection.stet lists them). Names
+are 1 to 64 letters, digits or `-_.:`, and times are RFC 3339 with any offset.
+
+| Command | What it does |
+|-|-|
+| `EXPERIMENT x washout timeout` | Begins a plan. Both are in seconds, up to 30 days. |
+| `SCHEDULE x zone time on time off time …` | Gives all of a zone's blocks. Between each two times is `on`, `off` or `gap`. A block includes its start, but not its end. |
+| `TOUCH x zone zone` | Says that two scheduled zones touch each other. |
+| `START x` | Fixes the plan, and opens it for events. |
+| `DISCARD x` | Removes a plan that hasn't started. |
+| `REQUEST x trip time zone` | Records a request, and replies with its label. |
+| `PICKUP x trip time`, `CANCEL x trip time`, `COMPLETE x trip time fare` | Record the rest, in any order, even before the request. A fare is in cents, up to 1,000,000,000. |
+| `CLOCK x time` | Promises that every event before this time has been sent. **Nothing times out or is summarized until you send this.** With several feeds, send the slowest one's time. |
+| `REWIND x time` | Takes back a CLOCK that went too far. |
+| `TRIP x trip`, `TRIPS x` | Give one labeled trip, or all of them by name. |
+| `SUMMARIES x` | Gives the finished blocks, by zone and time. |
+| `COMPARE x` | Compares `on` with `off` over the blocks that have finished so far. |
+| `STATUS x` | Gives the plan's size, the clock, and how many requests were included and excluded. |
+
+A listing has up to 1,000 items. If its `next` isn't null, add that to the command for more.
+
+`OK` means that the line is on disk. Events, CLOCK and the lines that build a plan are harmless to
+repeat, so after `ERR down` or a lost connection, send again whatever had no reply of its own. Send
+many lines at once for speed, but read the replies as you go. The server closes a connection after
+`ERR down`, after an unknown command, and after an hour of silence.
+
+### Labels
+A request belongs to its zone's block at that time. It's included unless one of these applies:
+
+| Reason | Meaning |
+|-|-|
+| `unscheduled` | The zone has no block then, or no schedule at all. |
+| `recent_switch` | Its zone had the other setting within the washout before it. |
+| `neighbor` | Its own zone didn't, but one that touches it did, or does now. |
+
+Outside its blocks, a zone counts as off.
+
+### Summaries and the comparison
+A trip's `outcome` is `completed` or `cancelled` if it ended less than a timeout after its request.
+Otherwise it's `open` until the clock reaches that deadline, and then `timed_out`. A block is
+finished once the clock has reached its end, and the ending or deadline of each of its trips.
+
+A summary counts all of the block's requests, and measures the included ones. An event that's
+stamped before the clock still counts: its block is corrected, or reopened, and adds one to
+`late_events`.
+
+The measures are `completion_rate`, `cancellation_rate`, `timeout_rate`, `fare_per_request` (in
+cents, with nothing for a trip that wasn't completed) and `wait_seconds` (over the trips that were
+picked up). Each is worked out for each block, and then averaged over a setting's blocks, leaving
+out those with nothing to measure. `difference` is on minus off. There's no standard error, since
+the right one depends on how you randomized. Work it out from SUMMARIES.
+
+### Sizes
+An experiment may have 10,000 zones and 1,000,000 blocks, a zone may touch 100 others, and a line
+may be 1 MiB. Trips are kept on disk. On four cores, the server took about 50,000 events a second.
+COMPARE over a million blocks takes a second, and writes may wait for it.
+
+## How far it's checked
+**Proved,** taking the store's word for its tables:
+- Given a zone's schedule and its neighbors', a request gets the block that it was made in, and is
+  excluded exactly when the table above says so. Looking up those schedules is only tested.
+- Recording a trip's first request adds one to the experiment's count for its label. No other event
+  changes those counts, and none changes a recorded request or its label.
+- A trip times out exactly when the clock reaches its deadline and it didn't end before that.
+  Setting the deadline is only tested.
+- Once a trip is over by the clock, an event that isn't late can't change what it adds to its
+  block's measures. An excluded trip adds nothing to them.
+- A block isn't finished before the clock reaches its end. That it also waits for its trips is
+  checked and tested, as below.
+- A block that's added to the comparison gives at most one value for a measure, to its own setting,
+  and a setting's mean is the plain mean of those values, to the nearest millionth. Which blocks are
+  added, and each measure's formula, are only tested.
+
+**Checked on every write,** which isn't saved otherwise: a started plan and a recorded request never
+change, the counts add up to the number of requests, and each trip's block has a record of its
+ending or its deadline to wait for.
+
+**Only tested:** everything else. That includes when a block is finished and what its summary says
+(against a plain model, on random streams), parsing and replies, feeds that race, and that confirmed
+lines survive crashes, power cuts and a failing disk.
