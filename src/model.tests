@@ -1,7 +1,8 @@
-// Compares the server with a plain model, on random plans and streams in any order. The model keeps
-// only what was sent, counts time in whole minutes, and works out each answer from scratch.
+// Compares the server's replies with a plain model's, on random plans and streams in any order. The
+// model keeps only what was sent, and works out each reply from scratch.
 import json
 import random
+import time { Timestamp }
 import server/saved_state
 import ./helpers { send, send_all, verdict }
 import ./state { State }
@@ -9,33 +10,38 @@ import ./state { State }
 const zones: List<Str> = ["a", "b", "c"]
 const trip_count = 12
 
-data Span { zone: Text, start: Int, end: Int, arm: Text }
-data Ask { zone: Text, at: Int }
-data End { at: Int, fare: Int? }  // A cancellation has no fare.
+data Span { zone: Text, start: Moment, end: Moment, arm: Text }
+data Ask { zone: Text, at: Moment }
+data End { at: Moment, fare: Int? }  // A cancellation has no fare.
 
 data Model {
-  washout: Int,
-  timeout: Int,
+  name: Text,
+  washout: Duration,
+  timeout: Duration,
   spans: List<Span> = [],
   borders: List<(Text, Text)> = [],
-  asks: Map<Int, Ask> = Map(),
-  pickups: Map<Int, Int> = Map(),
-  ends: Map<Int, End> = Map(),
-  clock: Int = -1,
+  asks: Map<Text, Ask> = Map(),
+  pickups: Map<Text, Moment> = Map(),
+  ends: Map<Text, End> = Map(),
+  clock: Moment? = none,
+  late: List<Ask?> = [],  // For each late event, its trip's request, if that was known by then.
 }
 
-fn stamp(minute: Int) -> Text { "2026-03-02T08:{minute.zero_pad(2)}:00Z" }
+// ## What the rules say
 
-fn Model.span_at(self, zone: Str, minute: Int) -> Span? {
-  @spans.first_where(span => span.zone == zone and span.start <= minute < span.end)
+fn Model.span_at(self, zone: Str, at: Moment) -> Span? {
+  @spans.first_where(span => span.zone == zone and span.start <= at < span.end)
 }
 
-fn Model.was_different(self, zone: Str, arm: Str, at: Int) -> Bool {
-  for minute in at - @washout..=at {
-    if (@span_at(zone, minute)?.arm else "off") != arm { return true }
+// A setting can only change where a block starts or ends.
+fn Model.was_different(self, zone: Str, arm: Str, at: Moment) -> Bool {
+  since = at - @washout
+  var moments: List<Moment> = [since]
+  for span in @spans {
+    if span.zone == zone { moments.extend([span.start, span.end]) }
   }
 
-  false
+  moments.any(moment => since <= moment <= at and (@span_at(zone, moment)?.arm else "off") != arm)
 }
 
 fn Model.group(self, ask: Ask) -> Text {
@@ -49,115 +55,244 @@ fn Model.group(self, ask: Ask) -> Text {
   "included"
 }
 
-fn Model.over_at(self, id: Int, ask: Ask) -> Int {
-  min(@ends.get(id)?.at else Int.max_value(), ask.at + @timeout)
+fn Model.has_reached(self, moment: Moment) -> Bool { @clock is some(clock) and clock >= moment }
+
+fn Model.over_at(self, id: Str, ask: Ask) -> Moment {
+  min(@ends.get(id)?.at else (ask.at + @timeout), ask.at + @timeout)
+}
+
+fn Model.outcome(self, id: Str) -> Text {
+  ask = @asks.get(id) else return "awaiting_request"
+  if @over_at(id, ask) == ask.at + @timeout {
+    if @has_reached(ask.at + @timeout) { "timed_out" } else { "open" }
+  } else if @ends.get(id)?.fare is none {
+    "cancelled"
+  } else {
+    "completed"
+  }
+}
+
+fn Model.wait_ms(self, id: Str) -> Int? {
+  (ask, pickup) = (try @asks.get(id), try @pickups.get(id))
+  if ask.at <= pickup < @over_at(id, ask) { (pickup - ask.at).micros() / 1_000 } else { none }
 }
 
 // Returns none if the block isn't finished.
 fn Model.figures(self, span: Span) -> Map<Text, Int>? {
-  if @clock < span.end { return none }
+  if not @has_reached(span.end) { return none }
 
   var figures = Map<Text, Int>()
   for id, ask in @asks {
-    if @span_at(ask.zone, ask.at) != span { continue }
-    over = @over_at(id, ask)
-    if @clock < over { return none }
+    if not span.has(ask) { continue }
+    if not @has_reached(@over_at(id, ask)) { return none }
 
+    group = @group(ask)
     figures.increment("requests")
-    figures.increment(@group(ask))
-    if @group(ask) != "included" { continue }
+    figures.increment(group)
+    if group != "included" { continue }
 
-    if over == ask.at + @timeout {
-      figures.increment("timed_out")
-    } else if @ends.get(id)?.fare is some(fare) {
-      figures.increment("completed")
+    figures.increment(@outcome(id))
+    if @outcome(id) == "completed" and @ends.get(id)?.fare is some(fare) {
       figures.get_or_insert("total_fares", 0) += fare
-    } else {
-      figures.increment("cancelled")
     }
 
-    if @pickups.get(id) is some(pickup) and ask.at <= pickup < over {
+    if @wait_ms(id) is some(wait) {
       figures.increment("pickups")
-      figures.get_or_insert("total_wait_seconds", 0) += 60 * (pickup - ask.at)
+      figures.get_or_insert("wait_ms", 0) += wait
     }
   }
 
   figures
 }
 
-fn Model.block_values(self, arm: Str, total: Str, count: Str) -> List<F64> {
-  @spans.filter(span => span.arm == arm).filter_map(span => {
-    figures = try @figures(span)
-    F64(figures.get(total) else 0) / F64(try figures.get(count))
-  })
+fn Span.has(self, ask: Ask) -> Bool { @start <= ask.at < @end and @zone == ask.zone }
+
+// The value of each finished block that has one, in millionths.
+fn block_values(blocks: [Map<Text, Int>], total: Str, count: Str) -> List<Int> {
+  scale = if total == "wait_ms" { 1_000 } else { 1_000_000 }
+  blocks.filter_map(figures => nearest(scale * (figures.get(total) else 0), try figures.get(count)))
 }
 
-fn answer(edit state: State, query: Str) -> json.Doc {
-  json.parse(send(edit state, query).trim_prefix("OK "))
+fn nearest(total: Int, count: Int) -> Int? {
+  if count == 0 { return none }
+  total / count + if 2 * (total % count) >= count { 1 } else { 0 }
 }
 
-fn Model.check_counts(self, edit state: State) {
-  status = answer(edit state, "STATUS x")
-  groups = @asks.values().map(ask => @group(ask))
-  expect status.at("requests").int() == groups.size
-  expect status.at("included").int() == groups.count(group => group == "included")
-  for reason in ["recent_switch", "neighbor", "unscheduled"] {
-    expect status.at("excluded").at(reason).int() == groups.count(group => group == reason)
-  }
+// ## The replies that they call for
 
-  others = Set.of(@pickups.keys() + @ends.keys()).keys()
-  expect status.at("awaiting_request").int() == others.count(id => not @asks.has(id))
+fn stamp(moment: Moment) -> Text { "{Timestamp.of(moment)}" }
+
+fn quoted(text: Text?) -> Text { "\"{text else return "null"}\"" }
+
+fn quoted_time(moment: Moment?) -> Text { quoted(moment.map(known => stamp(known))) }
+
+fn decimal(units: Int?, places: Int) -> Text {
+  known = units else return "null"
+  if places == 0 { return "{known}" }
+  (sign, one) = (if known < 0 { "-" } else { "" }, 10.pow(places))
+  "{sign}{known.abs() / one}.{(known.abs() % one).zero_pad(places)}"
 }
 
-fn Model.check_summaries(self, edit state: State) {
-  page = answer(edit state, "SUMMARIES x")
-  finished = @spans.filter_map(span => (span, try @figures(span)))
-  expect page.at("blocks").items().count() == finished.size
-  for at, (span, figures) in finished {
-    summary = page.at("blocks").item(at)
-    expect summary.at("zone").text() == span.zone and summary.at("arm").text() == span.arm
-    expect summary.at("start").text() == stamp(span.start)
-    for name in [
-      "requests", "included", "completed", "cancelled", "timed_out", "total_fares", "pickups",
-      "total_wait_seconds",
-    ] {
-      expect summary.at(name).float() == F64(figures.get(name) else 0)
-    }
-
-    for reason in ["recent_switch", "neighbor"] {
-      expect summary.at("excluded").at(reason).int() == (figures.get(reason) else 0)
-    }
-  }
+fn object(fields: [(Str, Text)]) -> Text {
+  "\{{fields.map(((name, value)) => "\"{name}\":{value}").join(",")}}"
 }
 
-fn Model.check_comparison(self, edit state: State) {
-  comparison = answer(edit state, "COMPARE x")
+fn only_page(name: Str, items: [Text]) -> Text {
+  object([(name, "[{items.join(",")}]"), ("next", "null")])
+}
+
+fn figure(figures: Map<Text, Int>, name: Str) -> (Str, Text) {
+  (name, "{figures.get(name) else 0}")
+}
+
+fn excluded(figures: Map<Text, Int>) -> Text {
+  object(["recent_switch", "neighbor", "unscheduled"].map(reason => figure(figures, reason)))
+}
+
+fn Model.trip_ids(self) -> List<Text> {
+  Set.of(@asks.keys() + @pickups.keys() + @ends.keys()).keys().sorted()
+}
+
+fn Model.status(self) -> Text {
+  var groups = Map<Text, Int>()
+  for _, ask in @asks { groups.increment(@group(ask)) }
+  object([
+    ("washout_seconds", "{@washout.seconds()}"),
+    ("timeout_seconds", "{@timeout.seconds()}"),
+    ("zones", "{Set.of(@spans.map(span => span.zone)).size}"),
+    ("blocks", "{@spans.size}"),
+    ("started", "true"),
+    ("clock", quoted_time(@clock)),
+    ("requests", "{@asks.size}"),
+    figure(groups, "included"),
+    ("excluded", excluded(groups)),
+    ("awaiting_request", "{@trip_ids().size - @asks.size}"),
+    ("late_events", "{@late.size}"),
+  ])
+}
+
+fn Model.label(self, ask: Ask) -> Text {
+  (span, group) = (@span_at(ask.zone, ask.at), @group(ask))
+  object([
+    ("block", quoted_time(span?.start)),
+    ("arm", quoted(span?.arm)),
+    ("included", "{group == "included"}"),
+    ("reason", if group == "included" { "null" } else { quoted(group) }),
+  ])
+}
+
+fn Model.trip(self, id: Str) -> Text {
+  ask = @asks.get(id)
+  object([
+    ("trip", quoted(id)),
+    ("zone", quoted(ask?.zone)),
+    ("label", ask.map(known => @label(known)) else "null"),
+    ("outcome", quoted(@outcome(id))),
+    ("requested_at", quoted_time(ask?.at)),
+    ("picked_up_at", quoted_time(@pickups.get(id))),
+    ("ended_at", quoted_time(@ends.get(id)?.at)),
+    ("wait_seconds", decimal(@wait_ms(id), 3)),
+    ("fare", decimal(@ends.get(id)?.fare, 0)),
+  ])
+}
+
+// Returns none if the block isn't finished.
+fn Model.summary(self, span: Span) -> Text? {
+  figures = try @figures(span)
+  object([
+    ("zone", quoted(span.zone)),
+    ("start", quoted_time(span.start)),
+    ("end", quoted_time(span.end)),
+    ("arm", quoted(span.arm)),
+    figure(figures, "requests"),
+    figure(figures, "included"),
+    ("excluded", excluded(figures)),
+    figure(figures, "completed"),
+    figure(figures, "cancelled"),
+    figure(figures, "timed_out"),
+    figure(figures, "total_fares"),
+    figure(figures, "pickups"),
+    ("total_wait_seconds", decimal(figures.get("wait_ms") else 0, 3)),
+    ("late_events", "{@late.count(ask => ask is some(known) and span.has(known))}"),
+  ])
+}
+
+fn Model.comparison(self) -> Text {
+  on_blocks = @spans.filter(span => span.arm == "on").filter_map(span => @figures(span))
+  off_blocks = @spans.filter(span => span.arm == "off").filter_map(span => @figures(span))
+  var fields = List<(Str, Text)>()
   for (measure, total, count) in [
     ("completion_rate", "completed", "included"),
     ("cancellation_rate", "cancelled", "included"),
     ("timeout_rate", "timed_out", "included"),
     ("fare_per_request", "total_fares", "included"),
-    ("wait_seconds", "total_wait_seconds", "pickups"),
+    ("wait_seconds", "wait_ms", "pickups"),
   ] {
-    for arm in ["on", "off"] {
-      values = @block_values(arm, total, count)
-      expect comparison.at(measure).at("{arm}_blocks").int() == values.size
-      if values.is_empty() { continue }
-
-      // The server rounds twice, by up to half of a millionth each time.
-      mean = values.sum() / F64(values.size)
-      expect (comparison.at(measure).at(arm).float() - mean).abs() <= 0.000_001
-    }
+    (on, off) = (block_values(on_blocks, total, count), block_values(off_blocks, total, count))
+    fields.push((measure, contrast(on, off)))
   }
+
+  object(fields)
+}
+
+fn contrast(on_values: [Int], off_values: [Int]) -> Text {
+  (on, off) = (nearest(on_values.sum(), on_values.size), nearest(off_values.sum(), off_values.size))
+  difference: Int? = if on is some(first) and off is some(second) { first - second } else { none }
+  object([
+    ("on", decimal(on, 6)),
+    ("off", decimal(off, 6)),
+    ("difference", decimal(difference, 6)),
+    ("on_blocks", "{on_values.size}"),
+    ("off_blocks", "{off_values.size}"),
+  ])
+}
+
+// Sends every kind of query. The listings are also asked for from a random place.
+fn Model.check_queries(self, edit rng: random.Rng, edit state: State) {
+  expect send(edit state, "STATUS {@name}") == "OK {@status()}"
+  expect send(edit state, "COMPARE {@name}") == "OK {@comparison()}"
+
+  (id, ids) = ("{rng.below(trip_count)}", @trip_ids())
+  trips = ids.map(known => @trip(known))
+  later_trips = trips.last_items(ids.count(known => known > id))
+  expect send(edit state, "TRIPS {@name}") == "OK {only_page("trips", trips)}"
+  expect send(edit state, "TRIPS {@name} {id}") == "OK {only_page("trips", later_trips)}"
+  if ids.has(id) {
+    expect send(edit state, "TRIP {@name} {id}") == "OK {@trip(id)}"
+  } else {
+    expect verdict(edit state, "TRIP {@name} {id}") == "unknown_trip"
+  }
+
+  (zone, start) = (zones[rng.below(zones.size)], near(edit rng, rng.below(30)))
+  var blocks = List<Text>(), later_blocks = List<Text>()
+  for span in @spans.sorted_by(span => (span.zone[..], span.start)) {
+    summary = @summary(span) else continue
+    if (span.zone[..], span.start) > (zone, start) { later_blocks.push(summary) }
+    blocks.push(summary)
+  }
+
+  expect send(edit state, "SUMMARIES {@name}") == "OK {only_page("blocks", blocks)}"
+  expect send(edit state, "SUMMARIES {@name} {zone} {stamp(start)}")
+    == "OK {only_page("blocks", later_blocks)}"
+}
+
+// ## Random lines
+
+// A time at or near this second, so that times often tie or just miss. The seconds are counted from
+// shortly before 1970, where a key's sign changes.
+fn near(edit rng: random.Rng, second: Int) -> Moment {
+  Moment.from_seconds(second - 15) + [0s, 0s, 0s, 0s, 1us, -1us, 1_999us, 400ms][rng.below(8)]
 }
 
 fn random_plan(edit rng: random.Rng, edit state: State) -> Model {
-  var model = Model { washout: rng.below(4), timeout: 1 + rng.below(12) }
-  send_all(edit state, ["EXPERIMENT x {60 * model.washout} {60 * model.timeout}"])
+  var model = Model { name: "x", washout: 1s * rng.below(4), timeout: 1s * (1 + rng.below(12)) }
+  send_all(edit state, ["EXPERIMENT x {model.washout.seconds()} {model.timeout.seconds()}"])
   for zone in zones {
-    var start = rng.below(3), line = "SCHEDULE x {zone} {stamp(start)}"
+    var second = rng.below(3), start = near(edit rng, second)
+    var line = "SCHEDULE x {zone} {stamp(start)}"
     for at in 0..5 {
-      (end, arm) = (start + 1 + rng.below(8), ["on", "off", "gap"][rng.below(2 + at % 2)])
+      second += 1 + rng.below(8)
+      (end, arm) = (near(edit rng, second), ["on", "off", "gap"][rng.below(2 + at % 2)])
       line.add(" {arm} {stamp(end)}")
       if arm != "gap" { model.spans.push(Span { zone, start, end, arm }) }
       start = end
@@ -176,39 +311,56 @@ fn random_plan(edit rng: random.Rng, edit state: State) -> Model {
   model
 }
 
+type Offered = new | repeated | conflicting
+
 // The first of each kind of event stands.
-fn offer<T: Equal + Copy + Owned>(edit events: Map<Int, T>, id: Int, event: T) -> Str {
-  if events.get_or_insert(id, event) == event { "OK" } else { "conflict" }
+fn offer<T: Equal + Copy + Owned>(edit events: Map<Text, T>, id: Str, event: T) -> Offered {
+  if events.get(id) is some(first) {
+    return if first == event { :repeated } else { :conflicting }
+  }
+
+  events[id] = event
+  :new
 }
 
-// Returns the line, its time and the verdict that it should get.
-fn Model.random_step(edit self, edit rng: random.Rng) -> (Text, Int, Text) {
-  id = rng.below(trip_count)
-  at = 2 * id + rng.below(8)
-  match rng.below(10) {
+fn Model.verdict_on(edit self, id: Str, at: Moment, offered: Offered) -> Text {
+  if offered is :new and @has_reached(at + 1us) { @late.push(@asks.get(id)) }
+  if offered is :conflicting { "conflict" } else { "OK" }
+}
+
+// `verdict` is the one that the line should get, and `at` is its time.
+data Step { line: Text, verdict: Text = "OK", at: Moment }
+
+fn Model.random_event(edit self, edit rng: random.Rng) -> Step {
+  (kind, number) = (rng.below(10), rng.below(trip_count))
+  (id, at) = ("{number}", near(edit rng, 2 * number + rng.below(if kind <= 2 { 3 } else { 8 })))
+  (line, offered) = match kind {
     0..=2 => {
-      ask = Ask { zone: zones[rng.below(zones.size)], at: 2 * id + rng.below(3) }
-      ("REQUEST x {id} {stamp(ask.at)} {ask.zone}", ask.at, offer(edit @asks, id, ask))
+      ask = Ask { zone: zones[rng.below(zones.size)], at }
+      ("REQUEST {@name} {id} {stamp(at)} {ask.zone}", offer(edit @asks, id, ask))
     }
-    3..=4 => ("PICKUP x {id} {stamp(at)}", at, offer(edit @pickups, id, at))
-    5 => ("CANCEL x {id} {stamp(at)}", at, offer(edit @ends, id, End { at, fare: none }))
+    3..=4 => ("PICKUP {@name} {id} {stamp(at)}", offer(edit @pickups, id, at))
+    5 => ("CANCEL {@name} {id} {stamp(at)}", offer(edit @ends, id, End { at, fare: none }))
     6..=7 => {
       fare = rng.below(5_000)
-      ("COMPLETE x {id} {stamp(at)} {fare}", at, offer(edit @ends, id, End { at, fare }))
+      ("COMPLETE {@name} {id} {stamp(at)} {fare}", offer(edit @ends, id, End { at, fare }))
     }
     8 => {
-      @clock = max(@clock, at + 6)
-      ("CLOCK x {stamp(at + 6)}", at + 6, "OK")
+      if not @has_reached(at + 6s) { @clock = at + 6s }
+      return Step { line: "CLOCK {@name} {stamp(at + 6s)}", at: at + 6s }
     }
     else => {
-      @clock = min(@clock, at + 12)
-      ("REWIND x {stamp(at + 12)}", at + 12, "OK")
+      if @has_reached(at + 12s) { @clock = at + 12s }
+      return Step { line: "REWIND {@name} {stamp(at + 12s)}", at: at + 12s }
     }
   }
+
+  Step { line, verdict: @verdict_on(id, at, offered), at }
 }
 
-fn summaries(edit state: State) -> List<Text> {
-  answer(edit state, "SUMMARIES x").at("blocks").items().map(summary => Text(summary.json()))
+fn summaries(edit state: State, name: Str) -> Set<Text> {
+  page = json.parse(send(edit state, "SUMMARIES {name}").trim_prefix("OK "))
+  Set.of(page.at("blocks").items().map(summary => Text(summary.json())))
 }
 
 test "every answer agrees with the model, and only a late event or REWIND changes a summary" (
@@ -218,18 +370,17 @@ test "every answer agrees with the model, and only a late event or REWIND change
   var rng = random.new(seed), state = State {}
   var model = random_plan(edit rng, edit state)
   for _ in 0..60 {
-    (before, given, clock) = (copy state, summaries(edit state), model.clock)
-    (line, at, expected) = model.random_step(edit rng)
-    expect verdict(edit state, line) == expected
+    (before, given, clock) = (copy state, summaries(edit state, model.name), model.clock)
+    step = model.random_event(edit rng)
+    expect verdict(edit state, step.line) == step.verdict
 
     var tx = saved_state.fake_tx("", Moment.epoch())
     saved_state.run_rules(before, state, edit tx)
     expect tx.broken_rule is none
 
-    model.check_counts(edit state)
-    model.check_summaries(edit state)
-    if at >= clock { expect Set.of(summaries(edit state)).has_all(Set.of(given)) }
+    model.check_queries(edit rng, edit state)
+    if clock is some(reached) and step.at >= reached {
+      expect summaries(edit state, model.name).has_all(given)
+    }
   }
-
-  model.check_comparison(edit state)
 }
