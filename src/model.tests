@@ -1,10 +1,10 @@
-// Compares the server's replies with a plain model's, on random plans and streams in any order. The
-// model keeps only what was sent, and works out each reply from scratch.
+// Compares the server's replies with a plain model's, on random plans and streams in any order. A
+// Model is one experiment. It keeps only what was sent, and works out each reply from scratch.
 import json
 import random
 import time { Timestamp }
 import server/saved_state
-import ./helpers { send, send_all, verdict }
+import ./helpers { send, verdict }
 import ./state { State }
 
 const zones: List<Str> = ["a", "b", "c"]
@@ -18,6 +18,7 @@ data Model {
   name: Text,
   washout: Duration,
   timeout: Duration,
+  is_started: Bool = false,
   spans: List<Span> = [],
   borders: List<(Text, Text)> = [],
   asks: Map<Text, Ask> = Map(),
@@ -161,7 +162,7 @@ fn Model.status(self) -> Text {
     ("timeout_seconds", "{@timeout.seconds()}"),
     ("zones", "{Set.of(@spans.map(span => span.zone)).size}"),
     ("blocks", "{@spans.size}"),
-    ("started", "true"),
+    ("started", "{@is_started}"),
     ("clock", quoted_time(@clock)),
     ("requests", "{@asks.size}"),
     figure(groups, "included"),
@@ -284,32 +285,48 @@ fn near(edit rng: random.Rng, second: Int) -> Moment {
   Moment.from_seconds(second - 15) + [0s, 0s, 0s, 0s, 1us, -1us, 1_999us, 400ms][rng.below(8)]
 }
 
-fn random_plan(edit rng: random.Rng, edit state: State) -> Model {
-  var model = Model { name: "x", washout: 1s * rng.below(4), timeout: 1s * (1 + rng.below(12)) }
-  send_all(edit state, ["EXPERIMENT x {model.washout.seconds()} {model.timeout.seconds()}"])
-  for zone in zones {
-    var second = rng.below(3), start = near(edit rng, second)
-    var line = "SCHEDULE x {zone} {stamp(start)}"
-    for at in 0..5 {
-      second += 1 + rng.below(8)
-      (end, arm) = (near(edit rng, second), ["on", "off", "gap"][rng.below(2 + at % 2)])
-      line.add(" {arm} {stamp(end)}")
-      if arm != "gap" { model.spans.push(Span { zone, start, end, arm }) }
-      start = end
-    }
+// `verdict` is the one that the line should get. `at` is its time, unless it's part of a plan.
+data Step { line: Text, verdict: Text = "OK", at: Moment? = none }
 
-    send_all(edit state, [line])
+fn Model.spans_of(self, zone: Str) -> List<Span> { @spans.filter(span => span.zone == zone) }
+
+fn Model.random_schedule(edit self, edit rng: random.Rng, zone: Str) -> Step {
+  var second = rng.below(3), start = near(edit rng, second)
+  var line = "SCHEDULE {@name} {zone} {stamp(start)}", spans = List<Span>()
+  for at in 0..5 {
+    second += 1 + rng.below(8)
+    (end, arm) = (near(edit rng, second), ["on", "off", "gap"][rng.below(2 + at % 2)])
+    line.add(" {arm} {stamp(end)}")
+    if arm != "gap" { spans.push(Span { zone, start, end, arm }) }
+    start = end
   }
 
-  for (first, second) in [("a", "b"), ("c", "b")] {
-    if rng.below(2) == 0 { continue }
-    model.borders.push((first, second))
-    send_all(edit state, ["TOUCH x {first} {second}"])
-  }
-
-  send_all(edit state, ["START x"])
-  model
+  if @spans_of(zone) == spans { return Step { line } }
+  if not @spans_of(zone).is_empty() { return Step { line, verdict: "conflict" } }
+  if @is_started { return Step { line, verdict: "started" } }
+  @spans.append(spans)
+  Step { line }
 }
+
+fn Model.touch(edit self, first: Text, second: Text) -> Step {
+  line = "TOUCH {@name} {first} {second}"
+  if first == second { return Step { line, verdict: "same_zone" } }
+  if @borders.has((first, second)) or @borders.has((second, first)) { return Step { line } }
+  if @is_started { return Step { line, verdict: "started" } }
+  if @spans_of(first).is_empty() or @spans_of(second).is_empty() {
+    return Step { line, verdict: "unknown_zone" }
+  }
+
+  @borders.push((first, second))
+  Step { line }
+}
+
+fn Model.start(edit self) -> Step {
+  @is_started = not @spans.is_empty()
+  Step { line: "START {@name}", verdict: if @is_started { "OK" } else { "no_zones" } }
+}
+
+fn random_zone(edit rng: random.Rng) -> Text { zones[rng.below(zones.size)] }
 
 type Offered = new | repeated | conflicting
 
@@ -328,15 +345,12 @@ fn Model.verdict_on(edit self, id: Str, at: Moment, offered: Offered) -> Text {
   if offered is :conflicting { "conflict" } else { "OK" }
 }
 
-// `verdict` is the one that the line should get, and `at` is its time.
-data Step { line: Text, verdict: Text = "OK", at: Moment }
-
 fn Model.random_event(edit self, edit rng: random.Rng) -> Step {
   (kind, number) = (rng.below(10), rng.below(trip_count))
   (id, at) = ("{number}", near(edit rng, 2 * number + rng.below(if kind <= 2 { 3 } else { 8 })))
   (line, offered) = match kind {
     0..=2 => {
-      ask = Ask { zone: zones[rng.below(zones.size)], at }
+      ask = Ask { zone: random_zone(edit rng), at }
       ("REQUEST {@name} {id} {stamp(at)} {ask.zone}", offer(edit @asks, id, ask))
     }
     3..=4 => ("PICKUP {@name} {id} {stamp(at)}", offer(edit @pickups, id, at))
@@ -358,29 +372,67 @@ fn Model.random_event(edit self, edit rng: random.Rng) -> Step {
   Step { line, verdict: @verdict_on(id, at, offered), at }
 }
 
+// Most lines suit the experiment's stage, but any may come too early or too late.
+fn Model.random_step(edit self, edit rng: random.Rng) -> Step {
+  is_event = (rng.below(12) > 0) == @is_started
+  if is_event and @is_started { return @random_event(edit rng) }
+  if is_event {
+    var unused = copy self
+    return Step { line: unused.random_event(edit rng).line, verdict: "not_started" }
+  }
+
+  zone = random_zone(edit rng)
+  match rng.below(12) {
+    0..=5 => @random_schedule(edit rng, zone)
+    6..=10 => @touch(zone, random_zone(edit rng))
+    else => @start()
+  }
+}
+
+// Makes a line for the named experiment, which may not exist.
+fn random_line(edit rng: random.Rng, edit models: Map<Text, Model>, name: Str) -> Step {
+  var fresh = Model { name, washout: 1s * rng.below(4), timeout: 1s * (1 + rng.below(12)) }
+  if rng.below(40) < if models.has(name) { 1 } else { 20 } {
+    line = "EXPERIMENT {name} {fresh.washout.seconds()} {fresh.timeout.seconds()}"
+    model = models.get_or_insert(name, fresh)
+    is_same = model.washout == fresh.washout and model.timeout == fresh.timeout
+    return Step { line, verdict: if is_same { "OK" } else { "conflict" } }
+  }
+
+  edit model = models.get(name)
+    else return Step { line: fresh.random_step(edit rng).line, verdict: "unknown_experiment" }
+
+  if rng.below(40) > 0 { return model.random_step(edit rng) }
+  if model.is_started { return Step { line: "DISCARD {name}", verdict: "started" } }
+  _ = models.swap_remove(name)
+  Step { line: "DISCARD {name}" }
+}
+
 fn summaries(edit state: State, name: Str) -> Set<Text> {
   page = json.parse(send(edit state, "SUMMARIES {name}").trim_prefix("OK "))
   Set.of(page.at("blocks").items().map(summary => Text(summary.json())))
 }
 
+// The experiments share their zones' and trips' names, and one's name begins with the other's.
 test "every answer agrees with the model, and only a late event or REWIND changes a summary" (
   seed: u32,
 ) {
   set_time_limit(120s)
-  var rng = random.new(seed), state = State {}
-  var model = random_plan(edit rng, edit state)
-  for _ in 0..60 {
-    (before, given, clock) = (copy state, summaries(edit state, model.name), model.clock)
-    step = model.random_event(edit rng)
+  var rng = random.new(seed), state = State {}, models = Map<Text, Model>()
+  for _ in 0..180 {
+    name = ["x", "xy"][rng.below(2)]
+    clock = models.get(name)?.clock
+    var before = copy state
+    step = random_line(edit rng, edit models, name)
     expect verdict(edit state, step.line) == step.verdict
 
     var tx = saved_state.fake_tx("", Moment.epoch())
     saved_state.run_rules(before, state, edit tx)
     expect tx.broken_rule is none
 
-    model.check_queries(edit rng, edit state)
-    if clock is some(reached) and step.at >= reached {
-      expect summaries(edit state, model.name).has_all(given)
+    for _, model in models { model.check_queries(edit rng, edit state) }
+    if clock is some(reached) and (step.at else reached) >= reached {
+      expect summaries(edit state, name).has_all(summaries(edit before, name))
     }
   }
 }
