@@ -9,10 +9,15 @@ import ./state { State }
 import ./values { Name }
 
 pub fn reply(edit state: State, experiment: Name, command: Command) -> Text {
+  // A rejected line changes nothing. The store can't undo it, since it shares a change with others.
+  claim result.starts_with("OK") or (result.starts_with("ERR") and identical(state, old state))
+
   run(edit state, experiment, command) catch rejection { rejection.reply() }
 }
 
 fn run(edit state: State, experiment: Name, command: Command) -> Text {
+  claim if fails { identical(state, old state) } else { result.starts_with("OK") }
+
   match command {
     :create(washout, timeout) => plans.create(edit state, experiment, washout, timeout)
     :schedule(zone, schedule) => plans.add_schedule(edit state, experiment, zone, schedule)

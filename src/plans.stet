@@ -11,6 +11,15 @@ const max_blocks = 1_000_000
 const max_neighbors = 100
 
 pub fn create(edit state: State, name: Name, washout: WashoutSeconds, timeout: TimeoutSeconds) {
+  claim fails
+    == ((old state).experiments.row(name) is some(was)
+      and (was.washout_seconds != washout or was.timeout_seconds != timeout))
+  claim if succeeds {
+    state.experiments.row(name) is some(now)
+      and now.washout_seconds == washout
+      and now.timeout_seconds == timeout
+  }
+
   if state.experiments.get(name) is some(existing) {
     if existing.washout_seconds == washout and existing.timeout_seconds == timeout { return }
     fail Rejection.conflict
@@ -20,6 +29,19 @@ pub fn create(edit state: State, name: Name, washout: WashoutSeconds, timeout: T
 }
 
 pub fn add_schedule(edit state: State, name: Name, zone: Name, schedule: Schedule) {
+  claim succeeds
+    == ((old state).experiments.row(name) is some(was)
+      and if (old state).schedules.row((name, zone)) is some(earlier) {
+        earlier.blocks == schedule.blocks
+      } else {
+        not was.is_started
+          and (old state).schedules.count_in(:under(name)) < max_zones
+          and was.block_count + schedule.blocks.size <= max_blocks
+      })
+
+  claim if succeeds { state.schedules.row((name, zone))?.blocks == schedule.blocks }
+  claim state.schedules.differs_only_at((old state).schedules, (name, zone))
+
   var experiment = state.experiment(name)
   if state.schedules.get((name, zone)) is some(existing) {
     if existing.blocks == schedule.blocks { return }
@@ -36,6 +58,24 @@ pub fn add_schedule(edit state: State, name: Name, zone: Name, schedule: Schedul
 }
 
 pub fn touch(edit state: State, name: Name, first: Name, second: Name) {
+  // Each zone now touches the other, and no other pair is affected.
+  claim if succeeds and not (old state).touches(name, first, second) {
+    every other: Name, zone: Name, neighbor: Name {
+      state.touches(other, zone, neighbor)
+        == ((old state).touches(other, zone, neighbor)
+          or (other, zone, neighbor) == (name, first, second)
+          or (other, zone, neighbor) == (name, second, first))
+    }
+  }
+
+  claim succeeds
+    == ((old state).experiments.row(name) is some(was)
+      and first != second
+      and ((old state).touches(name, first, second)
+        or (not was.is_started
+          and has_room(old state, name, first)
+          and has_room(old state, name, second))))
+
   experiment = state.experiment(name)
   if first == second { fail Rejection.same_zone }
 
@@ -54,14 +94,25 @@ pub fn touch(edit state: State, name: Name, first: Name, second: Name) {
   state.neighbors.put((name, second), Neighbors { zones: around_second + [first] })
 }
 
+spec fn has_room(state: State, name: Name, zone: Name) -> Bool {
+  state.schedules.row((name, zone)) is not none
+    and (state.neighbors.row((name, zone))?.zones.size else 0) < max_neighbors
+}
+
 // Fixes the plan. Events are only taken after this, so that no label rests on half of a plan.
 pub fn start(edit state: State, name: Name) {
+  claim succeeds == ((old state).experiments.row(name) is some(was) and was.block_count > 0)
+  claim if succeeds { state.experiments.row(name)?.is_started == true }
+
   experiment = state.experiment(name)
   if experiment.block_count == 0 { fail Rejection.no_zones }
   state.experiments.put(name, Experiment { ..experiment, is_started: true })
 }
 
 pub fn discard(edit state: State, name: Name) {
+  claim succeeds == ((old state).experiments.row(name)?.is_started == false)
+  claim if succeeds { state.experiments.row(name) is none }
+
   if state.experiment(name).is_started { fail Rejection.started }
   for key in state.schedules.all().under(name).keys() {
     state.schedules.remove(key)

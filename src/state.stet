@@ -98,3 +98,7 @@ pub fn State.started_experiment(self, name: Name) -> Experiment {
 pub fn State.neighbors_of(self, name: Name, zone: Name) -> List<Name> {
   @neighbors.get((name, zone))?.zones else []
 }
+
+pub spec fn State.touches(self, name: Name, zone: Name, other: Name) -> Bool {
+  @neighbors.row((name, zone)) is some(around) and around.zones.has(other)
+}
