@@ -6,17 +6,20 @@ import ./plans
 import ./protocol { Command }
 import ./reports
 import ./state { State }
+import ./validity { is_valid }
 import ./values { Name }
 
 pub fn reply(edit state: State, experiment: Name, command: Command) -> Text {
   // A rejected line changes nothing. The store can't undo it, since it shares a change with others.
   claim result.starts_with("OK") or (result.starts_with("ERR") and identical(state, old state))
+  claim if is_valid(old state) { is_valid(state) }
 
   run(edit state, experiment, command) catch rejection { rejection.reply() }
 }
 
 fn run(edit state: State, experiment: Name, command: Command) -> Text {
   claim if fails { identical(state, old state) } else { result.starts_with("OK") }
+  claim if is_valid(old state) { is_valid(state) }
 
   match command {
     :create(washout, timeout) => plans.create(edit state, experiment, washout, timeout)

@@ -2,6 +2,7 @@
 import ./labels
 import ./state { Experiment, State }
 import ./trips { Event, Request, Trip, has_reached }
+import ./validity { is_valid }
 import ./values { Name }
 
 // Labels a request, without recording it.
@@ -30,6 +31,8 @@ fn find_label(
 pub fn record(edit state: State, name: Name, id: Name, event: Event) {
   spec key = (name, id)
   spec earlier_request = (old state).trips.row(key)?.request
+
+  claim if is_valid(old state) { is_valid(state) }
 
   // **Counting.** A trip's first request adds one under its label, and nothing else adds anything.
   claim if succeeds {
@@ -73,6 +76,8 @@ pub fn record(edit state: State, name: Name, id: Name, event: Event) {
 // An earlier time is ignored, so that a stream can be sent again. Timeouts aren't stored, but are
 // worked out from the clock when they're needed, so there's nothing else to do.
 pub fn advance_clock(edit state: State, name: Name, to: Moment) {
+  claim if is_valid(old state) { is_valid(state) }
+
   experiment = state.started_experiment(name)
   if has_reached(experiment.clock, to) { return }
   state.experiments.put(name, Experiment { ..experiment, clock: to })
@@ -80,6 +85,8 @@ pub fn advance_clock(edit state: State, name: Name, to: Moment) {
 
 // Takes back a CLOCK that went too far, such as one with a mistyped year.
 pub fn rewind_clock(edit state: State, name: Name, to: Moment) {
+  claim if is_valid(old state) { is_valid(state) }
+
   experiment = state.started_experiment(name)
   if not has_reached(experiment.clock, to) { return }
   state.experiments.put(name, Experiment { ..experiment, clock: to })

@@ -2,7 +2,8 @@
 // send its whole plan again.
 import ./rejection { Rejection }
 import ./schedule { Schedule }
-import ./state { Experiment, Neighbors, State }
+import ./state { Experiment, Neighbors, State, ZoneKey }
+import ./validity { is_valid }
 import ./values { Name, TimeoutSeconds, WashoutSeconds }
 
 // These keep DISCARD, COMPARE and the labeling of a request short. Rejection.too_large quotes them.
@@ -11,6 +12,7 @@ const max_blocks = 1_000_000
 const max_neighbors = 100
 
 pub fn create(edit state: State, name: Name, washout: WashoutSeconds, timeout: TimeoutSeconds) {
+  claim if is_valid(old state) { is_valid(state) }
   claim fails
     == ((old state).experiments.row(name) is some(was)
       and (was.washout_seconds != washout or was.timeout_seconds != timeout))
@@ -29,6 +31,7 @@ pub fn create(edit state: State, name: Name, washout: WashoutSeconds, timeout: T
 }
 
 pub fn add_schedule(edit state: State, name: Name, zone: Name, schedule: Schedule) {
+  claim if is_valid(old state) { is_valid(state) }
   claim succeeds
     == ((old state).experiments.row(name) is some(was)
       and if (old state).schedules.row((name, zone)) is some(earlier) {
@@ -58,6 +61,8 @@ pub fn add_schedule(edit state: State, name: Name, zone: Name, schedule: Schedul
 }
 
 pub fn touch(edit state: State, name: Name, first: Name, second: Name) {
+  claim if is_valid(old state) { is_valid(state) }
+
   // Each zone now touches the other, and no other pair is affected.
   claim if succeeds and not (old state).touches(name, first, second) {
     every other: Name, zone: Name, neighbor: Name {
@@ -101,6 +106,7 @@ spec fn has_room(state: State, name: Name, zone: Name) -> Bool {
 
 // Fixes the plan. Events are only taken after this, so that no label rests on half of a plan.
 pub fn start(edit state: State, name: Name) {
+  claim if is_valid(old state) { is_valid(state) }
   claim succeeds == ((old state).experiments.row(name) is some(was) and was.block_count > 0)
   claim if succeeds { state.experiments.row(name)?.is_started == true }
 
@@ -110,14 +116,41 @@ pub fn start(edit state: State, name: Name) {
 }
 
 pub fn discard(edit state: State, name: Name) {
+  claim if is_valid(old state) { is_valid(state) }
   claim succeeds == ((old state).experiments.row(name)?.is_started == false)
   claim if succeeds { state.experiments.row(name) is none }
 
   if state.experiment(name).is_started { fail Rejection.started }
-  for key in state.schedules.all().under(name).keys() {
-    state.schedules.remove(key)
-    state.neighbors.remove(key)
+  remove_zones(edit state, name)
+  state.experiments.remove(name)
+}
+
+fn remove_zones(edit state: State, name: Name) {
+  claim identical(state, State {
+    ..old state,
+    schedules: state.schedules,
+    neighbors: state.neighbors,
+  })
+
+  claim every key: ZoneKey {
+    if key.0 == name and (old state).schedules.row(key) is not none {
+      state.schedules.row(key) is none and state.neighbors.row(key) is none
+    } else {
+      state.has_same_zone(old state, key)
+    }
   }
 
-  state.experiments.remove(name)
+  keys = state.schedules.all().under(name).keys()
+  for done, removed in keys {
+    invariant every key: ZoneKey {
+      if keys[..done].has(key) {
+        state.schedules.row(key) is none and state.neighbors.row(key) is none
+      } else {
+        state.has_same_zone(old state, key)
+      }
+    }
+
+    state.schedules.remove(removed)
+    state.neighbors.remove(removed)
+  }
 }

@@ -6,6 +6,7 @@ import ./counts { Counts }
 import ./rejection { Rejection }
 import ./schedule { Schedule }
 import ./trips { Trip }
+import ./validity { is_valid }
 import ./values { Name, TimeoutSeconds, WashoutSeconds }
 
 pub data Experiment {
@@ -45,6 +46,11 @@ pub State is saved_state.Stored {
     tx.guard_rule("a request and its label never change", keeps_requests(before, after))
     tx.guard_rule("every request is counted once", counts_requests(before, after))
     tx.guard_rule("a block waits for each of its trips", waits_for_trips(before, after))
+
+    // Only the tests that break a rule on purpose skip this.
+    if not tx.skips_proof {
+      proved require if is_valid(before) { is_valid(after) }
+    }
   }
 }
 
@@ -101,4 +107,9 @@ pub fn State.neighbors_of(self, name: Name, zone: Name) -> List<Name> {
 
 pub spec fn State.touches(self, name: Name, zone: Name, other: Name) -> Bool {
   @neighbors.row((name, zone)) is some(around) and around.zones.has(other)
+}
+
+pub spec fn State.has_same_zone(self, other: State, key: ZoneKey) -> Bool {
+  identical(@schedules.row(key), other.schedules.row(key))
+    and identical(@neighbors.row(key), other.neighbors.row(key))
 }
