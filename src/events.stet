@@ -2,11 +2,16 @@
 import ./labels
 import ./state { Experiment, State }
 import ./trips { Event, Request, Trip, has_reached }
-import ./validity { is_valid }
+import ./validity { follows_plan, is_right_label, is_valid }
 import ./values { Name }
 
 // Labels a request, without recording it.
 pub fn new_request(state: State, name: Name, zone: Name, at: Moment) -> Request {
+  claim succeeds == (state.experiments.row(name)?.is_started == true)
+  claim if succeeds {
+    result.zone == zone and result.at == at and follows_plan(state, name, result)
+  }
+
   experiment = state.started_experiment(name)
   deadline = at + Duration.from_seconds(experiment.timeout_seconds)
   Request { zone, at, deadline, label: find_label(state, name, experiment, zone, at) }
@@ -19,6 +24,9 @@ fn find_label(
   zone: Name,
   at: Moment,
 ) -> labels.Label {
+  spec since = at - Duration.from_seconds(experiment.washout_seconds)
+  claim is_right_label(state, (name, zone), since, at, result)
+
   schedule = state.schedules.get((name, zone)) else return :unscheduled
   neighbors = state.neighbors_of(name, zone).map(other => {
     state.schedules.get((name, other)) else panic("only zones with schedules can touch")
@@ -32,6 +40,7 @@ pub fn record(edit state: State, name: Name, id: Name, event: Event) {
   spec key = (name, id)
   spec earlier_request = (old state).trips.row(key)?.request
 
+  proved require if event is :request(request) { follows_plan(state, name, request) }
   claim if is_valid(old state) { is_valid(state) }
 
   // **Counting.** A trip's first request adds one under its label, and nothing else adds anything.
