@@ -69,19 +69,38 @@ pub fn Blocks.is_finished(
   progress: Progress,
   clock: Moment?,
 ) -> Bool {
-  claim if result {
-    clock is some(reached)
+  claim result
+    == (clock is some(reached)
       and progress.block.end <= reached
       and not (progress.last_ending is some(ending) and ending > reached)
-  }
+      and every deadline: Moment, id: Name {
+        if @is_unended((name, zone, progress.block.start), deadline, id) { deadline <= reached }
+      })
 
   now = clock else return false
   if now < progress.block.end { return false }
   if progress.last_ending is some(last) and now < last { return false }
 
   // A trip is still open if its deadline is after the clock.
-  start = progress.block.start
-  @unended.all().under((name, zone, start)).after((name, zone, start, now)).count() == 0
+  not (@last_deadline((name, zone, progress.block.start)) is some(last) and now < last)
+}
+
+// The latest deadline among the block's trips that haven't ended in time.
+fn Blocks.last_deadline(self, key: BlockKey) -> Moment? {
+  claim if result is some(last) {
+    any id: Name { @is_unended(key, last, id) }
+  }
+
+  claim every deadline: Moment, id: Name {
+    if @is_unended(key, deadline, id) { result is some(last) and deadline <= last }
+  }
+
+  for row in @unended.all().under(key).reversed() { return row.key().3 }
+  none
+}
+
+pub spec fn Blocks.is_unended(self, key: BlockKey, deadline: Moment, id: Name) -> Bool {
+  @unended.row((key.0, key.1, key.2, deadline, id)) is not none
 }
 
 // ## For the store's rules

@@ -1,11 +1,22 @@
 // What's true of the stored data after any series of commands. `State.rules` has every change prove
 // that it keeps this true, so a claim about a command or a query may start from it. It never runs.
+import server/store
+import ./blocks { BlockKey, Blocks }
 import ./labels { Label }
+import ./schedule { Block }
 import ./state { State, TripKey, ZoneKey }
-import ./trips { Request }
+import ./trips { Request, Trip }
 import ./values { Name }
 
-pub spec fn is_valid(state: State) -> Bool { has_valid_plans(state) and has_right_labels(state) }
+pub type Trips = store.Table<TripKey, Trip, store.OnDisk>
+
+pub spec fn is_valid(state: State) -> Bool {
+  has_valid_plans(state)
+    and has_right_labels(state)
+    and has_only_scheduled_blocks(state)
+    and knows_deadlines(state.blocks, state.trips)
+    and knows_endings(state.blocks, state.trips)
+}
 
 pub proof fn new_state_is_valid() { claim is_valid(State {}) }
 
@@ -75,4 +86,95 @@ pub proof fn group_depends_only_on_request(state: State, name: Name, first: Name
       and one.at == other.at {
     one.label == other.label
   }
+}
+
+// ## When a block is finished
+
+pub spec fn is_scheduled(state: State, name: Name, zone: Name, block: Block) -> Bool {
+  state.schedules.row((name, zone)) is some(schedule) and schedule.blocks.has(block)
+}
+
+pub spec fn has_only_scheduled_blocks(state: State) -> Bool {
+  every key: BlockKey {
+    if state.blocks.progress.row(key) is some(progress) {
+      state.experiments.row(key.0)?.is_started == true
+        and progress.block.start == key.2
+        and is_scheduled(state, key.0, key.1, progress.block)
+    }
+  }
+}
+
+// Whether the trip's label puts it in the block of this zone that starts then.
+pub spec fn is_in_block(trip: Trip, zone: Name, start: Moment) -> Bool {
+  trip.request is some(request) and request.zone == zone and request.label.block()?.start == start
+}
+
+// A block has the deadline of each of its trips that hasn't ended in time, and no others.
+pub spec fn knows_deadlines(blocks: Blocks, trips: Trips) -> Bool {
+  opaque
+  every key: BlockKey, deadline: Moment, id: Name {
+    blocks.is_unended(key, deadline, id)
+      == (trips.row((key.0, id)) is some(trip)
+        and is_in_block(trip, key.1, key.2)
+        and trip.request?.deadline == deadline
+        and trip.ending_in_time() is none)
+  }
+}
+
+// A block's `last_ending` is the latest that one of its trips ended in time.
+pub spec fn knows_endings(blocks: Blocks, trips: Trips) -> Bool {
+  opaque
+  (every key: BlockKey, id: Name {
+    if ending_in(trips, key, id) is some(at) {
+      blocks.progress.row(key)?.last_ending is some(last) and at <= last
+    }
+  })
+    and every key: BlockKey {
+      if blocks.progress.row(key)?.last_ending is some(last) {
+        any id: Name { ending_in(trips, key, id) == last }
+      }
+    }
+}
+
+// When the trip ended, if it's in this block and ended in time.
+spec fn ending_in(trips: Trips, key: BlockKey, id: Name) -> Moment? {
+  trip = try trips.row((key.0, id))
+  if is_in_block(trip, key.1, key.2) { trip.ending_in_time()?.at } else { none }
+}
+
+pub spec fn was_requested_in(trip: Trip, zone: Name, block: Block) -> Bool {
+  trip.request is some(request) and request.zone == zone and block.start <= request.at < block.end
+}
+
+// The block is over, and each trip that was requested in it has ended or timed out. This reads
+// only the trips, and not their labels or what's kept for the block.
+pub spec fn is_due(trips: Trips, name: Name, zone: Name, block: Block, clock: Moment?) -> Bool {
+  opaque
+  now = clock else return false
+  block.end <= now and every id: Name {
+    if trips.row((name, id)) is some(trip) and was_requested_in(trip, zone, block) {
+      (trip.ending is some(ending) and ending.at <= now)
+        or (trip.request is some(request) and request.deadline <= now)
+    }
+  }
+}
+
+// A trip is in the block that it was requested in, and in no other.
+pub proof fn labels_find_blocks(state: State, name: Name, zone: Name, block: Block) {
+  require is_valid(state), is_scheduled(state, name, zone, block)
+  claim every id: Name {
+    if state.trips.row((name, id)) is some(trip) {
+      is_in_block(trip, zone, block.start) == was_requested_in(trip, zone, block)
+    }
+  }
+}
+
+// A block is never finished early, and never held back.
+pub proof fn finishes_when_due(state: State, name: Name, zone: Name, block: Block, clock: Moment?) {
+  require is_valid(state), is_scheduled(state, name, zone, block)
+  claim state.blocks.progress_of(name, zone, block).block == block
+  claim state.blocks.is_finished(name, zone, state.blocks.progress_of(name, zone, block), clock)
+    == is_due(state.trips, name, zone, block, clock)
+
+  labels_find_blocks(state, name, zone, block)
 }
