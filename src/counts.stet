@@ -18,7 +18,7 @@ pub spec fn Counts.is_one_more_than(self, earlier: Counts, label: Label) -> Bool
     and @unscheduled == earlier.unscheduled + one_if(label is :unscheduled)
 }
 
-spec fn one_if(condition: Bool) -> Int {
+pub spec fn one_if(condition: Bool) -> Int {
   if condition { 1 } else { 0 }
 }
 

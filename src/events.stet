@@ -1,6 +1,7 @@
 // Records the events of a started experiment.
 import ./labels
 import ./state { Experiment, State }
+import ./totals { Figure, Scope, part, total }
 import ./trips { Event, Request, Trip, has_reached }
 import ./validity { follows_plan, is_right_label, is_valid }
 import ./values { Name }
@@ -80,6 +81,14 @@ pub fn record(edit state: State, name: Name, id: Name, event: Event) {
   state.blocks.update(name, id, before, trip, is_late)
   state.trips.put((name, id), trip)
   state.experiments.put(name, experiment)
+
+  prove every scope: Scope, figure: Figure {
+    total(state.trips, scope, figure) - part(key, state.trips.row(key), scope, figure)
+      == total((old state).trips, scope, figure)
+        - part(key, (old state).trips.row(key), scope, figure)
+  } by {
+    totals.totals_follow_one_trip((old state).trips, state.trips, key, scope, figure)
+  }
 }
 
 // An earlier time is ignored, so that a stream can be sent again. Timeouts aren't stored, but are

@@ -1,14 +1,12 @@
 // What's true of the stored data after any series of commands. `State.rules` has every change prove
 // that it keeps this true, so a claim about a command or a query may start from it. It never runs.
-import server/store
 import ./blocks { BlockKey, Blocks }
 import ./labels { Label }
 import ./schedule { Block }
 import ./state { State, TripKey, ZoneKey }
+import ./totals { Figure, Trips, is_in_block, total }
 import ./trips { Request, Trip }
 import ./values { Name }
-
-pub type Trips = store.Table<TripKey, Trip, store.OnDisk>
 
 pub spec fn is_valid(state: State) -> Bool {
   has_valid_plans(state)
@@ -16,6 +14,9 @@ pub spec fn is_valid(state: State) -> Bool {
     and has_only_scheduled_blocks(state)
     and knows_deadlines(state.blocks, state.trips)
     and knows_endings(state.blocks, state.trips)
+    and blocks_add_up(state.blocks, state.trips)
+    and experiments_add_up(state)
+    and has_no_empty_trips(state.trips)
 }
 
 pub proof fn new_state_is_valid() { claim is_valid(State {}) }
@@ -88,6 +89,29 @@ pub proof fn group_depends_only_on_request(state: State, name: Name, first: Name
   }
 }
 
+// ## Running totals
+
+pub spec fn blocks_add_up(blocks: Blocks, trips: Trips) -> Bool {
+  opaque
+  every key: BlockKey, figure: Figure {
+    figure.in_block(blocks.progress.row(key)) == total(trips, :block(key), figure)
+  }
+}
+
+pub spec fn experiments_add_up(state: State) -> Bool {
+  opaque
+  every name: Name, figure: Figure {
+    (experiment, sum) = (state.experiments.row(name), total(state.trips, :experiment(name), figure))
+    (experiment?.is_started == true or sum == 0)
+      and if experiment is some(row) and figure.in_experiment(row) is some(kept) { kept == sum }
+  }
+}
+
+// A trip is only stored once it has an event.
+pub spec fn has_no_empty_trips(trips: Trips) -> Bool {
+  every key: TripKey { trips.row(key) != Trip() }
+}
+
 // ## When a block is finished
 
 pub spec fn is_scheduled(state: State, name: Name, zone: Name, block: Block) -> Bool {
@@ -102,11 +126,6 @@ pub spec fn has_only_scheduled_blocks(state: State) -> Bool {
         and is_scheduled(state, key.0, key.1, progress.block)
     }
   }
-}
-
-// Whether the trip's label puts it in the block of this zone that starts then.
-pub spec fn is_in_block(trip: Trip, zone: Name, start: Moment) -> Bool {
-  trip.request is some(request) and request.zone == zone and request.label.block()?.start == start
 }
 
 // A block has the deadline of each of its trips that hasn't ended in time, and no others.
