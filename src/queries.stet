@@ -6,7 +6,9 @@ import ./protocol { BlockId, Query }
 import ./rejection { Rejection }
 import ./reports { ContrastReport, Excluded, Summary, TripReport }
 import ./state { Experiment, State }
-import ./trips { has_reached }
+import ./summaries { Listing, counts_exclusions }
+import ./totals { Scope, total }
+import ./validity { is_valid }
 import ./values { Name }
 
 const page_size = 1_000
@@ -47,12 +49,22 @@ fn answer(state: State, name: Name, query: Query) -> Text {
       json.encode(reports.trip_report(id, trip, experiment.clock))
     }
     :trips(after) => json.encode(trip_page(state, name, experiment.clock, after))
-    :summaries(after) => json.encode(summary_page(state, name, experiment.clock, after))
+    :summaries(after) =>
+      json.encode(summary_page(state, Listing { name, clock: experiment.clock, after }))
     :compare => json.encode(compare(state, name, experiment.clock))
   }
 }
 
 fn status(state: State, name: Name, experiment: Experiment) -> Status {
+  spec scope = Scope.experiment(name)
+  proved require state.experiments.row(name) == experiment
+  claim if is_valid(state) {
+    result.requests == total(state.trips, scope, :requests)
+      and result.included == total(state.trips, scope, :included)
+      and counts_exclusions(result.excluded, state.trips, scope)
+      and result.awaiting_request == total(state.trips, scope, :awaiting_request)
+  }
+
   Status {
     washout_seconds: experiment.washout_seconds,
     timeout_seconds: experiment.timeout_seconds,
@@ -81,29 +93,17 @@ fn trip_page(state: State, name: Name, clock: Moment?, after: Name?) -> TripPage
   TripPage { trips, next: none }
 }
 
-// This goes through the schedules, so that a block with no requests is summarized too.
-fn summary_page(state: State, name: Name, clock: Moment?, after: BlockId?) -> SummaryPage {
-  var rows = state.schedules.all().under(name)
-  if after is some(last) { rows = rows.from((name, last.zone)) }
-
-  var blocks = List<Summary>()
-  for row in take rows {
-    zone = row.key().1
-    for block in row.value().blocks {
-      if after is some(last) and zone == last.zone and block.start <= last.start { continue }
-      if not has_reached(clock, block.end) { break }
-
-      progress = state.blocks.progress_of(name, zone, block)
-      if not state.blocks.is_finished(name, zone, progress, clock) { continue }
-      if blocks.size == page_size {
-        return SummaryPage { next: blocks.last().map(last => "{last.zone} {last.start}"), blocks }
-      }
-
-      blocks.push(reports.summary(zone, progress))
-    }
+fn summary_page(state: State, listing: Listing) -> SummaryPage {
+  proved require state.experiments.row(listing.name)?.clock == listing.clock
+  claim if summaries.list(state, listing, page_size + 1) returns listed {
+    result.blocks == listed.first_items(page_size).map(item => item.summary)
+      and (result.next is none) == (listed.size <= page_size)
   }
 
-  SummaryPage { blocks, next: none }
+  items = summaries.list(state, listing, page_size + 1)
+  blocks = items.first_items(page_size).map(item => item.summary)
+  if items.size <= page_size { return SummaryPage { blocks, next: none } }
+  SummaryPage { next: blocks.last().map(last => "{last.zone} {last.start}"), blocks }
 }
 
 fn compare(state: State, name: Name, clock: Moment?) -> Map<Text, ContrastReport> {
