@@ -1,7 +1,8 @@
 // Answers the commands that only read.
 import json { Json }
 import time { Timestamp }
-import ./comparison { Contrast, Measure }
+import ./comparison { Measure }
+import ./contrasts { block_values, due_blocks }
 import ./protocol { BlockId, Query }
 import ./rejection { Rejection }
 import ./reports { ContrastReport, Excluded, Summary, TripReport }
@@ -107,12 +108,17 @@ fn summary_page(state: State, listing: Listing) -> SummaryPage {
 }
 
 fn compare(state: State, name: Name, clock: Moment?) -> Map<Text, ContrastReport> {
-  var contrasts = Measure.all.map(measure => Contrast(measure))
-  for row in state.blocks.progress.all().under(name) {
-    progress = row.value()
-    if not state.blocks.is_finished(name, row.key().1, progress, clock) { continue }
-    for edit contrast in contrasts { contrast.add(progress) }
+  spec due = due_blocks(state, name, clock)
+  proved require state.experiments.row(name)?.clock == clock
+  claim if is_valid(state) {
+    every measure in Measure.all {
+      result.get(measure.name) is some(report)
+        and report.compares(
+          block_values(state, due, measure, :on),
+          block_values(state, due, measure, :off),
+        )
+    }
   }
 
-  Map.of(contrasts, contrast => (Text(contrast.measure.name), reports.contrast_report(contrast)))
+  reports.comparison_report(contrasts.of_finished_blocks(state, name, clock))
 }

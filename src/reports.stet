@@ -2,7 +2,7 @@
 import json { Json }
 import time { Timestamp }
 import ./blocks { Progress }
-import ./comparison { Contrast, Mean }
+import ./comparison { Contrast, Mean, is_nearest }
 import ./counts { Counts }
 import ./labels { Label }
 import ./schedule { Arm }
@@ -119,13 +119,48 @@ pub data ContrastReport {
 
 pub ContrastReport is Json { writes_null = true }
 
-pub fn contrast_report(contrast: Contrast) -> ContrastReport {
+pub fn comparison_report(contrasts: [Contrast]) -> Map<Text, ContrastReport> {
+  claim every contrast in contrasts { result.has(contrast.measure.name) }
+  claim every name, report in result {
+    any contrast in contrasts {
+      contrast.measure.name == name and report.compares(contrast.on.values, contrast.off.values)
+    }
+  }
+
+  Map.of(contrasts, contrast => (Text(contrast.measure.name), contrast_report(contrast)))
+}
+
+fn contrast_report(contrast: Contrast) -> ContrastReport {
+  claim result.compares(contrast.on.values, contrast.off.values)
+
   ContrastReport {
     on: contrast.on.mean(),
     off: contrast.off.mean(),
     difference: contrast.difference(),
     on_blocks: contrast.on.blocks,
     off_blocks: contrast.off.blocks,
+  }
+}
+
+// Whether it gives the plain mean of each setting's values, and the difference between them.
+pub spec fn ContrastReport.compares(self, on_values: [Int], off_values: [Int]) -> Bool {
+  opaque
+  is_mean_of(@on, on_values)
+    and is_mean_of(@off, off_values)
+    and @on_blocks == on_values.size
+    and @off_blocks == off_values.size
+    and if @on is some(on) and @off is some(off) {
+      @difference is some(difference) and difference.units == on.units - off.units
+    } else {
+      @difference is none
+    }
+}
+
+spec fn is_mean_of(mean: Mean?, values: [Int]) -> Bool {
+  if mean is some(known) {
+    is_nearest(known.units, values.sum(), values.size)
+  } else {
+    values.is_empty()
   }
 }
 

@@ -1,0 +1,136 @@
+// Adds an experiment's finished blocks to the comparison.
+import ./blocks { BlockKey, Progress }
+import ./comparison { Contrast, Measure }
+import ./schedule { Arm, Block }
+import ./state { State }
+import ./totals { Scope, Trips, total }
+import ./validity { is_due, is_scheduled, is_valid }
+import ./values { Name }
+
+pub fn of_finished_blocks(state: State, name: Name, clock: Moment?) -> List<Contrast> {
+  spec due = due_blocks(state, name, clock)
+  claim result.map(contrast => contrast.measure) == Measure.all
+  claim if is_valid(state) {
+    every contrast in result { has_values_of(contrast, state, due) }
+  }
+
+  var contrasts = Measure.all.map(measure => Contrast(measure))
+  spec var added: List<BlockKey> = []
+  for row in state.blocks.progress.all().under(name) {
+    invariant contrasts.map(contrast => contrast.measure) == Measure.all
+    invariant if is_valid(state) {
+      every contrast in contrasts { has_values_of(contrast, state, added) }
+    }
+
+    invariant added.strictly_sorted((first, second) => first < second)
+    invariant every done in added {
+      every left: BlockKey {
+        if _rest.rows_left().has(left) { done < left }
+      }
+    }
+
+    invariant if is_valid(state) {
+      every other: BlockKey {
+        added.has(other) == (due.has(other) and not _rest.rows_left().has(other))
+      }
+    }
+
+    (key, progress) = (row.key(), row.value())
+    if not is_finished(state, key, progress, clock) { continue }
+    spec earlier = contrasts
+    add_block(edit contrasts, progress)
+    prove every at, contrast in contrasts {
+      if is_valid(state) { has_values_of(contrast, state, added + [key]) }
+    } by {
+      adding_block_adds_its_value(state, added, key, progress, earlier[at], contrast)
+    }
+
+    spec added = added + [key]
+  }
+
+  proof if is_valid(state) {
+    same_members_sorted(added, due, (first, second) => first < second)
+  }
+
+  contrasts
+}
+
+fn is_finished(state: State, key: BlockKey, progress: Progress, clock: Moment?) -> Bool {
+  proved require state.blocks.progress.row(key) == progress
+  claim if is_valid(state) { result == due_blocks(state, key.0, clock).has(key) }
+
+  proof if is_valid(state) {
+    validity.finishes_when_due(state, key.0, key.1, progress.block, clock)
+  }
+
+  state.blocks.is_finished(key.0, key.1, progress, clock)
+}
+
+fn add_block(edit contrasts: List<Contrast>, progress: Progress) {
+  claim contrasts.size == old contrasts.size
+  claim every at, contrast in contrasts {
+    contrast.is_one_block_more_than((old contrasts)[at], progress)
+  }
+
+  for edit contrast in contrasts { contrast.add(progress) }
+}
+
+// ## For claims
+
+// Each of the experiment's blocks that's due and has a row, once.
+pub spec fn due_blocks(state: State, name: Name, clock: Moment?) -> [BlockKey] {
+  opaque
+
+  claim result.strictly_sorted((first, second) => first < second)
+  claim every key: BlockKey {
+    result.has(key) == (key.0 == name and has_due_row(state, key, clock))
+  }
+
+  keys = state.blocks.progress.entries().map(row => row.0)
+  keys.filter(key => key.0 == name and has_due_row(state, key, clock))
+}
+
+spec fn has_due_row(state: State, key: BlockKey, clock: Moment?) -> Bool {
+  progress = state.blocks.progress.row(key) else return false
+  is_due(state.trips, key.0, key.1, progress.block, clock)
+}
+
+// Each setting has one value from each of its blocks that has anything to measure.
+pub spec fn has_values_of(contrast: Contrast, state: State, blocks: [BlockKey]) -> Bool {
+  opaque
+  contrast.on.values == block_values(state, blocks, contrast.measure, :on)
+    and contrast.off.values == block_values(state, blocks, contrast.measure, :off)
+}
+
+pub spec fn block_values(state: State, blocks: [BlockKey], measure: Measure, arm: Arm) -> [Int] {
+  blocks
+    .filter(key => state.blocks.progress.row(key)?.block.arm == arm)
+    .flat_map(key => value(state.trips, :block(key), measure))
+}
+
+// The measure's value for one block, from its trips.
+spec fn value(trips: Trips, block: Scope, measure: Measure) -> [Int] {
+  opaque
+  measure.value_of(figure => total(trips, block, figure))
+}
+
+proof fn adding_block_adds_its_value(
+  state: State,
+  added: [BlockKey],
+  key: BlockKey,
+  progress: Progress,
+  earlier: Contrast,
+  later: Contrast,
+) {
+  require is_valid(state), state.blocks.progress.row(key) == progress
+  require has_values_of(earlier, state, added), later.is_one_block_more_than(earlier, progress)
+  claim has_values_of(later, state, added + [key])
+
+  prove later.measure.exact_value_in(progress) == value(state.trips, :block(key), later.measure)
+}
+
+// So it does no harm that the comparison only looks at the blocks that have rows.
+pub proof fn block_without_row_has_no_value(state: State, key: BlockKey, measure: Measure) {
+  require is_valid(state), state.blocks.progress.row(key) is none
+  claim value(state.trips, :block(key), measure).is_empty()
+}
