@@ -13,6 +13,7 @@ pub fn reply(edit state: State, experiment: Name, command: Command) -> Text {
   // A rejected line changes nothing. The store can't undo it, since it shares a change with others.
   claim result.starts_with("OK") or (result.starts_with("ERR") and identical(state, old state))
   claim if is_valid(old state) { is_valid(state) }
+  claim state.has_started_plans_of(old state) and state.has_requests_of(old state)
 
   run(edit state, experiment, command) catch rejection { rejection.reply() }
 }
@@ -20,6 +21,7 @@ pub fn reply(edit state: State, experiment: Name, command: Command) -> Text {
 fn run(edit state: State, experiment: Name, command: Command) -> Text {
   claim if fails { identical(state, old state) } else { result.starts_with("OK") }
   claim if is_valid(old state) { is_valid(state) }
+  claim state.has_started_plans_of(old state) and state.has_requests_of(old state)
 
   match command {
     :create(washout, timeout) => plans.create(edit state, experiment, washout, timeout)

@@ -42,8 +42,15 @@ pub const database = saved_state.Database<State>.new()
 pub State is saved_state.Stored {
   // This runs after every change, and nothing is saved if a rule is broken.
   fn rules(before: State, after: State, edit tx: saved_state.Tx) {
-    tx.guard_rule("the plan of a started experiment never changes", keeps_plans(before, after))
-    tx.guard_rule("a request and its label never change", keeps_requests(before, after))
+    kept_plans =
+      tx.keeps_rule("the plan of a started experiment never changes", keeps_plans(before, after))
+    proved require kept_plans
+
+    kept_requests =
+      tx.keeps_rule("a request and its label never change", keeps_requests(before, after))
+    proved require kept_requests
+
+    // These two are only checked. What's proved of them is in `is_valid`.
     tx.guard_rule("every request is counted once", counts_requests(before, after))
     tx.guard_rule("a block waits for each of its trips", waits_for_trips(before, after))
 
@@ -112,4 +119,20 @@ pub spec fn State.touches(self, name: Name, zone: Name, other: Name) -> Bool {
 pub spec fn State.has_same_zone(self, other: State, key: ZoneKey) -> Bool {
   identical(@schedules.row(key), other.schedules.row(key))
     and identical(@neighbors.row(key), other.neighbors.row(key))
+}
+
+pub spec fn State.has_started_plans_of(self, earlier: State) -> Bool {
+  every name: Name {
+    if earlier.experiments.row(name) is some(was) and was.is_started {
+      @experiments.row(name) is some(now)
+        and now.has_plan_of(was)
+        and every zone: Name { @has_same_zone(earlier, (name, zone)) }
+    }
+  }
+}
+
+pub spec fn State.has_requests_of(self, earlier: State) -> Bool {
+  every key: TripKey {
+    if earlier.trips.row(key)?.request is some(request) { @trips.row(key)?.request == request }
+  }
 }

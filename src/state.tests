@@ -1,8 +1,8 @@
 // These tests break each rule in `State.rules` on purpose, which the commands never do.
 import ./helpers { send_all }
 
-// Returns whether the rules allow this edit to an experiment that has started.
-fn is_allowed(make_edit: fn(edit State)) -> Bool {
+// Returns the first rule that this edit breaks, in an experiment that has started.
+fn broken_rule(make_edit: fn(edit State)) -> Text? {
   var before = State {}
   send_all(edit before, [
     "EXPERIMENT x 300 3600",
@@ -16,22 +16,29 @@ fn is_allowed(make_edit: fn(edit State)) -> Bool {
   var after = copy before, tx = saved_state.fake_tx("", Moment.epoch())
   make_edit(edit after)
   saved_state.run_rules(before, after, edit tx)
-  tx.broken_rule is none
+  tx.broken_rule.map(rule => "{rule}")
 }
 
 test "the plan of a started experiment can't change" {
-  expect is_allowed(state => send_all(edit state, ["EXPERIMENT y 0 1"]))
-  expect not is_allowed(state => state.schedules.remove(("x", "a")))
-  expect not is_allowed(state => state.neighbors.remove(("x", "a")))
-  expect not is_allowed(state => state.experiments.remove("x"))
-  expect not is_allowed(state => {
-    _ = state.experiments.update("x", experiment => { experiment.washout_seconds = 0 })
+  rule = "the plan of a started experiment never changes"
+  expect broken_rule(state => send_all(edit state, ["EXPERIMENT y 0 1"])) is none
+  expect rule == broken_rule(state => state.schedules.remove(("x", "a")))
+  expect rule == broken_rule(state => state.neighbors.remove(("x", "a")))
+  expect rule == broken_rule(state => state.experiments.remove("x"))
+  expect rule == broken_rule(state => {
+    _ = state.experiments.update("x", experiment => match each(0..3) {
+      0 => experiment.washout_seconds = 0
+      1 => experiment.timeout_seconds = 1
+      else => experiment.is_started = false
+    })
   })
 }
 
-test "a request can't be changed, or be counted other than once" {
-  expect is_allowed(state => send_all(edit state, ["REQUEST x second 08:30 a"]))
-  expect not is_allowed(state => {
+test "a request can't be changed" {
+  rule = "a request and its label never change"
+  expect broken_rule(state => send_all(edit state, ["PICKUP x first 08:31"])) is none
+  expect rule == broken_rule(state => state.trips.remove(("x", "first")))
+  expect rule == broken_rule(state => {
     var moved = Trip()
     _ = moved.record(:request(trips.Request {
       zone: "b",
@@ -44,25 +51,30 @@ test "a request can't be changed, or be counted other than once" {
 
     state.trips.put(("x", "first"), moved)
   })
+}
 
-  expect not is_allowed(state => {
+test "a request can't be counted other than once" {
+  rule = "every request is counted once"
+  expect broken_rule(state => send_all(edit state, ["REQUEST x second 08:30 a"])) is none
+  expect rule == broken_rule(state => {
     state.trips.put(("x", "uncounted"), state.trips.get(("x", "first")) else panic("it's there"))
   })
 
-  expect not is_allowed(state => {
+  expect rule == broken_rule(state => {
     _ = state.experiments.update("x", experiment => { experiment.counts.neighbor += 1 })
   })
 }
 
 test "a block can't stop waiting for a trip" {
-  expect is_allowed(state => send_all(edit state, ["CANCEL x first 08:31"]))
-  expect not is_allowed(state => {
+  rule = "a block waits for each of its trips"
+  expect broken_rule(state => send_all(edit state, ["CANCEL x first 08:31"])) is none
+  expect rule == broken_rule(state => {
     untouched = copy state.blocks
     send_all(edit state, ["REQUEST x second 08:30 a"])
     state.blocks = untouched
   })
 
-  expect not is_allowed(state => {
+  expect rule == broken_rule(state => {
     untouched = copy state.trips
     send_all(edit state, ["CANCEL x first 08:31"])
     state.trips = untouched
