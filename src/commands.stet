@@ -2,6 +2,7 @@
 // that's rejected has nothing to undo.
 import json
 import ./events
+import ./labels { Label }
 import ./plans
 import ./protocol { Command }
 import ./reports
@@ -22,6 +23,22 @@ fn run(edit state: State, experiment: Name, command: Command) -> Text {
   claim if fails { identical(state, old state) } else { result.starts_with("OK") }
   claim if is_valid(old state) { is_valid(state) }
   claim state.has_started_plans_of(old state) and state.has_requests_of(old state)
+  claim if succeeds { was_carried_out(command, experiment, old state, state) }
+
+  // A request is only refused if the experiment hasn't started, or its trip has a different one.
+  claim if is_valid(old state) and command is :request(id, at, zone) {
+    succeeds
+      == ((old state).experiments.row(experiment)?.is_started == true
+        and if (old state).trips.row((experiment, id))?.request is some(first) {
+          first.at == at and first.zone == zone
+        })
+  }
+
+  // Its reply has the label that's stored.
+  claim if succeeds and command is :request(id, _, _) {
+    state.trips.row((experiment, id))?.request is some(stored)
+      and result == label_reply(stored.label)
+  }
 
   match command {
     :create(washout, timeout) => plans.create(edit state, experiment, washout, timeout)
@@ -32,7 +49,7 @@ fn run(edit state: State, experiment: Name, command: Command) -> Text {
     :request(trip, at, zone) => {
       request = events.new_request(state, experiment, zone, at)
       events.record(edit state, experiment, trip, :request(request))
-      return "OK {json.encode(reports.label_report(request.label))}"
+      return label_reply(request.label)
     }
     :pickup(trip, at) => events.record(edit state, experiment, trip, :pickup(at))
     :end(trip, ending) => events.record(edit state, experiment, trip, :end(ending))
@@ -41,4 +58,26 @@ fn run(edit state: State, experiment: Name, command: Command) -> Text {
   }
 
   "OK"
+}
+
+fn label_reply(label: Label) -> Text { "OK {json.encode(reports.label_report(label))}" }
+
+// What the line said is now what's stored.
+spec fn was_carried_out(command: Command, name: Name, before: State, after: State) -> Bool {
+  (clock, experiment) = (before.experiments.row(name)?.clock, after.experiments.row(name))
+  match command {
+    :create(washout, timeout) =>
+      experiment?.washout_seconds == washout and experiment?.timeout_seconds == timeout
+    :schedule(zone, schedule) => after.schedules.row((name, zone))?.blocks == schedule.blocks
+    :touch(first, second) => after.touches(name, first, second)
+    :start => experiment?.is_started == true
+    :discard => experiment is none
+    :request(id, at, zone) => after.trips.row((name, id))?.request is some(request)
+      and request.at == at
+      and request.zone == zone
+    :pickup(id, at) => after.trips.row((name, id))?.picked_up_at == at
+    :end(id, ending) => after.trips.row((name, id))?.ending == ending
+    :advance_clock(to) => experiment?.clock == max(clock else to, to)
+    :rewind_clock(to) => experiment?.clock == clock.map(now => min(now, to))
+  }
 }

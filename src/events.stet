@@ -57,6 +57,10 @@ pub fn record(edit state: State, name: Name, id: Name, event: Event) {
 
   // **Keeping.** A request is stored with its label, and no event changes it or any other trip.
   claim if succeeds and event is :request(request) { state.trips.row(key)?.request == request }
+  claim if succeeds {
+    state.trips.row(key) == ((old state).trips.row(key) else Trip()).including(event)
+  }
+
   claim if earlier_request is not none { state.trips.row(key)?.request == earlier_request }
   claim state.trips.differs_only_at((old state).trips, key)
 

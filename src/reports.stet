@@ -19,6 +19,12 @@ pub fn label_report(label: Label) -> LabelReport {
   claim result.included == (result.reason is none)
   claim result.included == (label is :included(_))
 
+  // The block, its setting and the reason are the label's own.
+  claim result.block == label.block().map(block => Timestamp.of(block.start))
+  claim result.arm == label.block()?.arm
+  claim (result.reason == :recent_switch) == (label is :tainted(_, :recent_switch))
+  claim (result.reason == :neighbor) == (label is :tainted(_, :neighbor))
+
   reason: Reason? = match label {
     :included(_) => none
     :tainted(_, :recent_switch) => :recent_switch
