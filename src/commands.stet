@@ -7,7 +7,7 @@ import ./plans
 import ./protocol { Command }
 import ./reports
 import ./state { State }
-import ./validity { is_valid }
+import ./validity { is_valid, keeps_summaries }
 import ./values { Name }
 
 pub fn reply(edit state: State, experiment: Name, command: Command) -> Text {
@@ -24,6 +24,11 @@ fn run(edit state: State, experiment: Name, command: Command) -> Text {
   claim if is_valid(old state) { is_valid(state) }
   claim state.has_started_plans_of(old state) and state.has_requests_of(old state)
   claim if succeeds { was_carried_out(command, experiment, old state, state) }
+
+  // Only a late event or a REWIND can change a summary.
+  claim if is_valid(old state) and not revises_past(command, experiment, old state) {
+    keeps_summaries(old state, state)
+  }
 
   // A request is only refused if the experiment hasn't started, or its trip has a different one.
   claim if is_valid(old state) and command is :request(id, at, zone) {
@@ -79,5 +84,13 @@ spec fn was_carried_out(command: Command, name: Name, before: State, after: Stat
     :end(id, ending) => after.trips.row((name, id))?.ending == ending
     :advance_clock(to) => experiment?.clock == max(clock else to, to)
     :rewind_clock(to) => experiment?.clock == clock.map(now => min(now, to))
+  }
+}
+
+spec fn revises_past(command: Command, name: Name, state: State) -> Bool {
+  match command {
+    :request(_, at, _) | :pickup(_, at) | :rewind_clock(at) => state.is_behind_clock(name, at)
+    :end(_, ending) => state.is_behind_clock(name, ending.at)
+    else => false
   }
 }

@@ -1,9 +1,10 @@
 // Records the events of a started experiment.
 import ./labels
+import ./schedule { Block }
 import ./state { Experiment, State }
 import ./totals { Figure, Scope, part, total }
 import ./trips { Event, Request, Trip, has_reached }
-import ./validity { follows_plan, is_right_label, is_valid }
+import ./validity { follows_plan, is_right_label, is_valid, keeps_summaries }
 import ./values { Name }
 
 // Labels a request, without recording it.
@@ -64,6 +65,11 @@ pub fn record(edit state: State, name: Name, id: Name, event: Event) {
   claim if earlier_request is not none { state.trips.row(key)?.request == earlier_request }
   claim state.trips.differs_only_at((old state).trips, key)
 
+  // **Finality.** Only a late event can change a summary.
+  claim if is_valid(old state) and not (old state).is_behind_clock(name, event.at()) {
+    keeps_summaries(old state, state)
+  }
+
   // An event is only rejected if it contradicts an earlier one, or there's no started experiment.
   claim fails
     == ((old state).experiments.row(name)?.is_started != true
@@ -92,6 +98,25 @@ pub fn record(edit state: State, name: Name, id: Name, event: Event) {
         - part(key, (old state).trips.row(key), scope, figure)
   } by {
     totals.totals_follow_one_trip((old state).trips, state.trips, key, scope, figure)
+  }
+
+  // Taking these one at a time keeps each search short.
+  proof if is_valid(old state) {
+    prove validity.has_right_labels(state)
+    prove validity.has_only_scheduled_blocks(state)
+    prove validity.knows_deadlines(state.blocks, state.trips)
+    prove validity.knows_endings(state.blocks, state.trips)
+    prove validity.blocks_add_up(state.blocks, state.trips)
+    prove validity.experiments_add_up(state)
+    prove every zone: Name, block: Block {
+      if not is_late and validity.has_summary(old state, name, zone, block) {
+        validity.has_summary(state, name, zone, block)
+          and state.blocks.progress_of(name, zone, block)
+            == (old state).blocks.progress_of(name, zone, block)
+      }
+    } by {
+      validity.punctual_event_spares_block(old state, name, id, event, zone, block)
+    }
   }
 }
 

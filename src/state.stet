@@ -112,6 +112,8 @@ pub fn State.neighbors_of(self, name: Name, zone: Name) -> List<Name> {
   @neighbors.get((name, zone))?.zones else []
 }
 
+// ## For claims
+
 pub spec fn State.touches(self, name: Name, zone: Name, other: Name) -> Bool {
   @neighbors.row((name, zone)) is some(around) and around.zones.has(other)
 }
@@ -135,4 +137,8 @@ pub spec fn State.has_requests_of(self, earlier: State) -> Bool {
   every key: TripKey {
     if earlier.trips.row(key)?.request is some(request) { @trips.row(key)?.request == request }
   }
+}
+
+pub spec fn State.is_behind_clock(self, name: Name, at: Moment) -> Bool {
+  @experiments.row(name)?.clock is some(clock) and at < clock
 }

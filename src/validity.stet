@@ -4,12 +4,14 @@ import ./blocks { BlockKey, Blocks }
 import ./labels { Label }
 import ./schedule { Block }
 import ./state { State, TripKey, ZoneKey }
+import ./tallies { share_of }
 import ./totals { Figure, Trips, is_in_block, total }
-import ./trips { Request, Trip }
+import ./trips { Event, Request, Trip }
 import ./values { Name }
 
 pub spec fn is_valid(state: State) -> Bool {
   has_valid_plans(state)
+    and has_no_early_clocks(state)
     and has_right_labels(state)
     and has_only_scheduled_blocks(state)
     and knows_deadlines(state.blocks, state.trips)
@@ -31,6 +33,14 @@ pub spec fn has_valid_plans(state: State) -> Bool {
     and every key: ZoneKey {
       if state.schedules.row(key) is not none { state.experiments.row(key.0) is not none }
     }
+}
+
+pub spec fn has_no_early_clocks(state: State) -> Bool {
+  every name: Name {
+    if state.experiments.row(name) is some(experiment) {
+      experiment.is_started or experiment.clock is none
+    }
+  }
 }
 
 // ## Labels
@@ -196,4 +206,51 @@ pub proof fn finishes_when_due(state: State, name: Name, zone: Name, block: Bloc
     == is_due(state.trips, name, zone, block, clock)
 
   labels_find_blocks(state, name, zone, block)
+}
+
+// An event that isn't late can only be for a finished block if its trip is already over.
+pub proof fn punctual_event_spares_block(
+  state: State,
+  name: Name,
+  id: Name,
+  event: Event,
+  zone: Name,
+  block: Block,
+) {
+  spec earlier = state.trips.row((name, id)) else Trip()
+  spec later = earlier.including(event)
+
+  require is_valid(state), has_summary(state, name, zone, block)
+  require not state.is_behind_clock(name, event.at()), not earlier.contradicts(event)
+  require if event is :request(request) { follows_plan(state, name, request) }
+
+  claim if is_in_block(later, zone, block.start) or was_requested_in(later, zone, block) {
+    later.request == earlier.request
+      and later.ending_in_time() == earlier.ending_in_time()
+      and share_of(later) == share_of(earlier)
+      and if later.ending_in_time() is some(ending) {
+        state.blocks.progress_of(name, zone, block).last_ending is some(last) and ending.at <= last
+      }
+  }
+
+  labels_find_blocks(state, name, zone, block)
+  prove if is_in_block(earlier, zone, block.start) {
+    ending_in(state.trips, (name, zone, block.start), id) == earlier.ending_in_time()?.at
+  }
+}
+
+// Every block that was finished still is, with the same numbers, so its summary hasn't changed.
+pub spec fn keeps_summaries(before: State, after: State) -> Bool {
+  every name: Name, zone: Name, block: Block {
+    if has_summary(before, name, zone, block) {
+      has_summary(after, name, zone, block)
+        and after.blocks.progress_of(name, zone, block)
+          == before.blocks.progress_of(name, zone, block)
+    }
+  }
+}
+
+pub spec fn has_summary(state: State, name: Name, zone: Name, block: Block) -> Bool {
+  is_scheduled(state, name, zone, block)
+    and is_due(state.trips, name, zone, block, state.experiments.row(name)?.clock)
 }
