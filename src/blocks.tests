@@ -93,3 +93,26 @@ test "summaries are listed by zone and time, 1,000 at a time" {
   expect ask(edit state, following, "blocks.0.start") == `"1970-01-01T00:06:40Z"`
   expect ask(edit state, following, "next") == "null"
 }
+
+test "a block waits for its trips at both ends of the calendar" {
+  (first, last) = ("0000-01-01T00:00:00Z", "9999-12-31T23:59:59.999999Z")
+  var state = State {}
+  send_all(edit state, [
+    "EXPERIMENT x 2592000 2592000",
+    "SCHEDULE x north {first} off 08:00 on {last}",
+    "START x",
+    "REQUEST x first {first} north",
+    "REQUEST x last 9999-12-31T23:59:59Z north",
+    "CLOCK x 0000-01-30T23:59:59Z",
+  ])
+  expect ask(edit state, "STATUS x", "included") == "2"
+  expect ask(edit state, "TRIP x first", "outcome") == `"open"`
+
+  // No clock can reach the last trip's deadline.
+  send_all(edit state, ["CLOCK x {last}"])
+  expect ask(edit state, "SUMMARIES x", "blocks.0.timed_out") == "1"
+  expect ask(edit state, "SUMMARIES x north {first}", "blocks") == "[]"
+
+  send_all(edit state, ["CANCEL x last {last}"])
+  expect ask(edit state, "SUMMARIES x north {first}", "blocks.0.cancelled") == "1"
+}

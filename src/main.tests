@@ -140,3 +140,77 @@ test "whatever fails, a confirmed request is kept, and sending it again counts i
     expect send("reader", "COMPARE x").contains(`"fare_per_request":{"on":900.000000,`)
   })
 }
+
+test "whatever fails, sending just the lines that had no OK gives an unbroken run's answers" {
+  set_time_limit(120s)
+  with_server(() => {
+    events: List<Str> = [
+      "PICKUP x a 09:32",
+      "REQUEST x a 09:30 north",
+      "COMPLETE x a 09:40 900",
+      "REQUEST x open 09:55 south",
+      "REQUEST x tainted 10:01 south",
+      "CLOCK x 10:05",
+    ]
+
+    // Each part is sent when the one before it has been confirmed.
+    lines = city + events
+    confirmed = simulate(() => {
+      var count = 0
+      for part in lines.chunks(4) {
+        oks = verdicts(send("feed", part.join("\n"))).count(verdict => verdict == "OK")
+        count += oks
+        if oks < part.size { break }
+      }
+
+      count
+    })
+
+    for line in lines[confirmed..] { expect verdicts(send("retry", line)) == ["OK"] }
+
+    var unbroken = helpers.city_after(events)
+    for query in ["STATUS x", "TRIPS x", "SUMMARIES x", "COMPARE x"] {
+      expect send("reader", query) == helpers.send(edit unbroken, query)
+    }
+  })
+}
+
+test "a plan's rejected lines leave no trace in the change that's saved with them" {
+  with_server(() => {
+    rejected: List<Str> = [
+      "EXPERIMENT x 0 1",
+      "SCHEDULE x north 08:00 on 12:00",
+      "TOUCH x north moon",
+      "TOUCH x moon north",
+      "CLOCK x 23:00",
+    ]
+    too_late: List<Str> = ["SCHEDULE x moon 08:00 on 09:00", "TOUCH x north airport", "DISCARD x"]
+    replies = send("planner", (city[..5] + rejected + city[5..] + too_late).join("\n"))
+    expect verdicts(replies).join(" ")
+      == "OK OK OK OK OK conflict conflict unknown_zone unknown_zone not_started "
+        + "OK started started started"
+
+    power_loss()
+    start([])
+    var plain = helpers.city_after([])
+    for line in ["STATUS x", "REQUEST x a 09:30 north", "CLOCK x 23:00", "SUMMARIES x"] {
+      expect send("reader", line) == helpers.send(edit plain, line)
+    }
+  })
+}
+
+test "when TOUCH races with START and a request, the label follows the plan that was confirmed" {
+  with_server(() => {
+    expect verdicts(send("planner", city[..4].join("\n"))) == ["OK", "OK", "OK", "OK"]
+    lines: List<Str> = ["TOUCH x north south", "START x", "REQUEST x a 10:30 north"]
+    replies = simulate(only: [], () => tasks.map_index(3, i => send("client-{i}", lines[i])))
+    expect verdicts(replies[0]) is ["OK"] | ["started"]
+
+    label = send("reader", lines[2])
+    expect label.ends_with(
+      if replies[0] == "OK" { `"reason":"neighbor"}` } else { `"reason":null}` }
+    )
+    expect replies[2] == label or verdicts(replies[2]) == ["not_started"]
+    expect send("reader", "STATUS x").contains(`"requests":1,`)
+  })
+}
