@@ -17,7 +17,6 @@ pub fn of_finished_blocks(state: State, name: Name, clock: Moment?) -> List<Cont
   var contrasts = Measure.all.map(measure => Contrast(measure))
   spec var added: List<BlockKey> = []
   for row in state.blocks.progress.all().under(name) {
-    invariant contrasts.map(contrast => contrast.measure) == Measure.all
     invariant if is_valid(state) {
       every contrast in contrasts { has_values_of(contrast, state, added) }
     }

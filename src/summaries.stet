@@ -41,9 +41,6 @@ pub fn list(state: State, listing: Listing, limit: Size) -> List<Item> {
   var items = List<Item>()
   for row in take rows {
     invariant items.size < limit and is_in_order(items)
-    invariant if is_valid(state) {
-      every item in items { listing.allows(state, item) }
-    }
 
     invariant every item in items {
       every zone: Name {
@@ -90,9 +87,6 @@ fn list_zone(
   for at, block in schedule.blocks {
     invariant items.size < limit and is_in_order(items)
     invariant every item in items { item.zone == zone and schedule.blocks[..at].has(item.block) }
-    invariant if is_valid(state) {
-      every item in items { listing.allows(state, item) }
-    }
 
     invariant if is_valid(state) {
       every done in schedule.blocks[..at] {

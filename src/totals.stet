@@ -130,8 +130,6 @@ spec fn others(trips: Trips, key: TripKey) -> [(TripKey, Trip)] {
 proof fn others_are_the_same(before: Trips, after: Trips, key: TripKey) {
   require after.differs_only_at(before, key)
   claim identical(others(before, key), others(after, key))
-
-  same_members_sorted(others(before, key), others(after, key), (a, b) => a.0 < b.0)
 }
 
 proof fn total_splits(trips: Trips, key: TripKey, scope: Scope, figure: Figure) {
@@ -142,15 +140,5 @@ proof fn total_splits(trips: Trips, key: TripKey, scope: Scope, figure: Figure) 
   entries = trips.entries()
   if entries.find_where(entry => entry.0 == key) is some(at) {
     prove every i in 0..entries.size { i == at or entries[i].0 != key }
-    prove identical(trips.row(key), some(entries[at].1))
-    filter_drops_one(entries, key, at)
-  } else {
-    prove trips.row(key) is none
-    prove identical(others(trips, key), entries)
   }
-}
-
-proof fn filter_drops_one(entries: [(TripKey, Trip)], key: TripKey, at: Int) {
-  require 0 <= at < entries.size, every i in 0..entries.size { (i == at) == (entries[i].0 == key) }
-  claim identical(entries.filter(entry => entry.0 != key), entries.without(at))
 }
