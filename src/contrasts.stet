@@ -1,10 +1,10 @@
 // Adds an experiment's finished blocks to the comparison.
 import ./blocks { BlockKey, Progress }
 import ./comparison { Contrast, Measure }
-import ./schedule { Arm, Block }
+import ./schedule { Arm }
 import ./state { State }
 import ./totals { Scope, Trips, total }
-import ./validity { is_due, is_scheduled, is_valid }
+import ./validity { is_due, is_valid }
 import ./values { Name }
 
 pub fn of_finished_blocks(state: State, name: Name, clock: Moment?) -> List<Contrast> {
