@@ -25,16 +25,20 @@
 5. A summary doesn't change unless an event arrives late or the clock is rewound.
 6. In the comparison, a busy block counts for no more than a quiet one.
 7. Whatever was answered with OK survives a crash.
+8. A rejected line changes nothing, so a REQUEST that's rejected isn't counted.
+9. If one zone touches another, the other touches it.
 
 ## Other rules
 - A trip has one request, one pickup and one ending. A second that differs gets `ERR conflict`, and
   the first stands. So does a second, different schedule for a zone.
-- A rejected line changes nothing, so a REQUEST that gets `ERR` isn't counted.
 - A trip with events but no request is `awaiting_request`. It's in no block, and never times out.
+- A late event that arrives before its trip's request counts in STATUS's `late_events`, but in no
+  block's. One that's only a repeat counts in neither.
 - An ending at or after the deadline is shown on the trip, which has timed out all the same. One
   that's stamped before the request still ends the trip.
 - A pickup gives a wait only if it's at or after the request, and before the trip ended or timed
   out. Waits are measured in whole milliseconds, and times in microseconds.
+- Times are in the years 0 to 9999 in UTC, and a leap second counts as the second after it.
 - A block with no requests is summarized too.
 - SUMMARIES skips unfinished blocks, so to see those that have finished since, list from the start.
 - A CLOCK that's earlier than the clock is ignored, and so is a REWIND that's later. After a REWIND,

@@ -106,25 +106,40 @@ may be 1 MiB. Trips are kept on disk. On four cores, the server took about 50,00
 COMPARE over a million blocks takes a second, and writes may wait for it.
 
 ## How far it's checked
-**Proved,** taking the store's word for its tables:
-- Given a zone's schedule and its neighbors', a request gets the block that it was made in, and is
-  excluded exactly when the table above says so. Looking up those schedules is only tested.
-- Recording a trip's first request adds one to the experiment's count for its label. No other event
-  changes those counts, and none changes a recorded request or its label.
-- A trip times out exactly when the clock reaches its deadline and it didn't end before that.
-  Setting the deadline is only tested.
-- Once a trip is over by the clock, an event that isn't late can't change what it adds to its
-  block's measures. An excluded trip adds nothing to them.
-- A block isn't finished before the clock reaches its end. That it also waits for its trips is
-  checked and tested, as below.
-- A block that's added to the comparison gives at most one value for a measure, to its own setting,
-  and a setting's mean is the plain mean of those values, to the nearest millionth. Which blocks are
-  added, and each measure's formula, are only tested.
+**Proved,** for data that began empty and was written by this server:
+- **Labels.** Every recorded request is in the block that it was made in, and is excluded exactly
+  when the table above says so, by its own experiment's schedules, neighbors and washout. Zones
+  touch both ways. Nothing changes a recorded request, its label or a started plan.
+- **Counting.** STATUS's counts of requests and of trips awaiting one are those of the stored trips,
+  each counted once. Each number in a summary, apart from `late_events`, is the total over the trips
+  that were requested in that block. An excluded trip adds nothing to a measure.
+- **Timeouts.** A trip's deadline is a timeout after its request. It times out exactly when the
+  clock reaches that and it didn't end before.
+- **Finished blocks.** A block is finished exactly when the clock has reached its end, and the
+  ending or deadline of every trip that was requested in it. A page of SUMMARIES has only finished
+  blocks, in order and once each, and skips none.
+- **Finality.** No command but a late event or a REWIND changes or takes back a summary.
+- **The comparison.** Each finished block that has something to measure gives one value to its own
+  setting, worked out from its own trips, and no other block gives any. A setting's mean is the
+  plain mean of those values, and `difference` is on minus off. Values and means are rounded to the
+  nearest millionth.
+- **Commands.** A rejected command changes nothing, and what an accepted one says is stored. An
+  event is rejected only if its experiment hasn't started or it contradicts an earlier one. Each
+  command that builds a plan has a claim that says exactly when it's accepted.
 
-**Checked on every write,** which isn't saved otherwise: a started plan and a recorded request never
-change, the counts add up to the number of requests, and each trip's block has a record of its
-ending or its deadline to wait for.
+**Where the proofs stop:**
+- They go from a parsed command to the values in its reply. They take the store's word for its
+  tables, and for what it saves and reads back.
+- They're about calls that return. They don't rule out a panic, or running out of memory or time.
+  For example, a block's totals could overflow if it had over 27 million trips.
 
-**Only tested:** everything else. That includes when a block is finished and what its summary says
-(against a plain model, on random streams), parsing and replies, feeds that race, and that confirmed
-lines survive crashes, power cuts and a failing disk.
+**Checked on every write** as well, which isn't saved otherwise: a started plan and a recorded
+request never change, the experiments' counts add up to the number of requests, and each trip's
+block has a record of its ending or its deadline to wait for.
+
+**Only tested:** everything else. That includes:
+- Parsing, JSON, passing each query its arguments, the text of `next`, both kinds of `late_events`,
+  the rest of STATUS, and which trips and fields TRIP and TRIPS give. Every query's whole reply is
+  compared with a plain model's after each line of random streams, for two experiments at once.
+- The order of replies, and clients that race.
+- That confirmed lines survive crashes, power cuts and a failing disk.
