@@ -3,7 +3,7 @@ import json { Json }
 import time { Timestamp }
 import ./comparison { Measure }
 import ./contrasts { block_values, due_blocks }
-import ./protocol { BlockId, Query }
+import ./protocol { Query }
 import ./rejection { Rejection }
 import ./reports { ContrastReport, Excluded, Summary, TripReport }
 import ./state { Experiment, State }
