@@ -1,6 +1,7 @@
 #!/usr/bin/env python3
-"""Tries the built server on real sockets: a busy day from several feeds, a kill, and the largest
-plan. The runner sets PROGRAM and PORT. For a longer run by hand, pass a number of trips."""
+"""Tries the built server on real sockets: a busy day from several feeds, a kill, the largest plan,
+and more trips than fit in memory. The runner sets PROGRAM and PORT. For a longer run by hand, pass
+a number of trips."""
 import datetime
 import json
 import os
@@ -21,9 +22,9 @@ def stamp(second):
     return (MIDNIGHT + datetime.timedelta(seconds=second)).isoformat() + "Z"
 
 
-def start_server():
-    command = [os.environ["PROGRAM"], "--listen", f"127.0.0.1:{PORT}"]
-    process = subprocess.Popen(command, stdout=subprocess.PIPE)
+def start_server(data="data", **settings):
+    command = [os.environ["PROGRAM"], "--listen", f"127.0.0.1:{PORT}", "--data", data]
+    process = subprocess.Popen(command, stdout=subprocess.PIPE, env={**os.environ, **settings})
     assert process.stdout.readline().startswith(b"listening"), "the server didn't start"
     return process
 
@@ -123,6 +124,16 @@ def check_longest_line():
     assert send([longest + " "])[0].startswith("ERR too_long")
 
 
+def check_more_trips_than_memory():
+    """A row in memory for each of these trips would be too much for a server that has 48 MB."""
+    rng = random.Random(2)
+    trips = [f"{number:06}{rng.getrandbits(232):058x}" for number in range(600_000)]
+    send_all(["EXPERIMENT m 0 60", f"SCHEDULE m z {stamp(0)} on {stamp(60)}", "START m"])
+    send_all([f"REQUEST m {trip} {stamp(0)} z" for trip in trips])
+    send_all([f"CLOCK m {stamp(60)}"])
+    assert ask("SUMMARIES m")["blocks"][0]["timed_out"] == len(trips)
+
+
 server = start_server()
 try:
     plan, feeds = busy_day()
@@ -142,5 +153,8 @@ try:
 
     server.terminate()
     assert server.wait(20) == 0, "the server didn't stop cleanly"
+
+    server = start_server("small", STET_MEMORY="48M")
+    timed("more trips than fit in memory", check_more_trips_than_memory)
 finally:
     server.kill()
