@@ -125,13 +125,24 @@ def check_longest_line():
 
 
 def check_more_trips_than_memory():
-    """A row in memory for each of these trips would be too much for a server that has 48 MB."""
+    """A row in memory for each of these trips would be too much for a server that has 48 MB.
+    They all go through each stage together, so that no stage can keep one."""
     rng = random.Random(2)
     trips = [f"{number:06}{rng.getrandbits(232):058x}" for number in range(600_000)]
     send_all(["EXPERIMENT m 0 60", f"SCHEDULE m z {stamp(0)} on {stamp(60)}", "START m"])
+    send_all([f"PICKUP m {trip} {stamp(1)}" for trip in trips])
+    assert ask("STATUS m")["awaiting_request"] == len(trips)
+
     send_all([f"REQUEST m {trip} {stamp(0)} z" for trip in trips])
     send_all([f"CLOCK m {stamp(60)}"])
     assert ask("SUMMARIES m")["blocks"][0]["timed_out"] == len(trips)
+
+    send_all([f"COMPLETE m {trip} {stamp(2)} 900" for trip in trips])
+    assert ask("SUMMARIES m")["blocks"][0]["completed"] == len(trips)
+
+    # Nor can there be a row for each trip that's in no block, or for each zone that isn't planned.
+    send_all([f"REQUEST m u{trip[:-1]} {stamp(0)} {trip}" for trip in trips])
+    assert ask("STATUS m")["excluded"]["unscheduled"] == len(trips)
 
 
 server = start_server()
