@@ -102,8 +102,9 @@ the right one depends on how you randomized. Work it out from SUMMARIES.
 
 ### Sizes
 An experiment may have 10,000 zones and 1,000,000 blocks, a zone may touch 100 others, and a line
-may be 1 MiB. Trips are kept on disk. On four cores, the server took about 50,000 events a second.
-COMPARE over a million blocks takes a second, and writes may wait for it.
+may be 1 MiB. Trips are kept on disk. Plans and blocks' totals stay in memory, at 100 to 200 MB for
+a million blocks. On four cores, the server took about 50,000 events a second. COMPARE over a million
+blocks takes under a second, or about five if they all ended less than a timeout ago.
 
 ## How far it's checked
 **Proved,** for data that began empty and was written by this server:

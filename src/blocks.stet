@@ -27,8 +27,9 @@ data Unended {}
 pub type Blocks {
   // A block has no row until its first request.
   pub readonly progress: store.Table<BlockKey, Progress> = store.Table(),
-  // The trips that haven't ended in time, which are open or have timed out.
-  unended: store.Table<DeadlineKey, Unended> = store.Table(),
+  // The trips that haven't ended in time, which are open or have timed out. Nothing limits how many
+  // there are, so they're on disk.
+  unended: store.Table<DeadlineKey, Unended, store.OnDisk> = store.Table(),
 }
 
 pub Blocks is store.Tables

@@ -58,11 +58,7 @@ fn is_finished(state: State, key: BlockKey, progress: Progress, clock: Moment?) 
   proved require state.blocks.progress.row(key) == progress
   claim if is_valid(state) { result == due_blocks(state, key.0, clock).has(key) }
 
-  proof if is_valid(state) {
-    validity.finishes_when_due(state, key.0, key.1, progress.block, clock)
-  }
-
-  state.blocks.is_finished(key.0, key.1, progress, clock)
+  state.is_finished(key.0, key.1, progress, clock)
 }
 
 fn add_block(edit contrasts: List<Contrast>, progress: Progress) {

@@ -96,8 +96,11 @@ fn trip_page(state: State, name: Name, clock: Moment?, after: Name?) -> TripPage
 
 fn summary_page(state: State, listing: Listing) -> SummaryPage {
   proved require state.experiments.row(listing.name)?.clock == listing.clock
-  claim if summaries.list(state, listing, page_size + 1) returns listed {
-    result.blocks == listed.first_items(page_size).map(item => item.summary)
+  claim any summaries.list(searched, wanted, limit) returned listed {
+    identical(searched, state)
+      and wanted == listing
+      and limit == page_size + 1
+      and result.blocks == listed.first_items(page_size).map(item => item.summary)
       and (result.next is none) == (listed.size <= page_size)
   }
 

@@ -1,12 +1,12 @@
 // The stored data, and the rules that every change to it has to follow.
 import server/saved_state
 import server/store
-import ./blocks { Blocks }
+import ./blocks { Blocks, Progress }
 import ./counts { Counts }
 import ./rejection { Rejection }
 import ./schedule { Schedule }
-import ./trips { Trip }
-import ./validity { is_valid }
+import ./trips { Trip, has_reached }
+import ./validity { is_due, is_scheduled, is_valid }
 import ./values { Name, TimeoutSeconds, WashoutSeconds }
 
 pub data Experiment {
@@ -110,6 +110,23 @@ pub fn State.started_experiment(self, name: Name) -> Experiment {
 
 pub fn State.neighbors_of(self, name: Name, zone: Name) -> List<Name> {
   @neighbors.get((name, zone))?.zones else []
+}
+
+pub fn State.is_finished(self, name: Name, zone: Name, progress: Progress, clock: Moment?) -> Bool {
+  spec is_known = is_valid(self) and is_scheduled(self, name, zone, progress.block)
+  proved require if is_valid(self) { progress == @blocks.progress_of(name, zone, progress.block) }
+
+  // A block is never finished early, and never held back.
+  claim if is_known { result == is_due(@trips, name, zone, progress.block, clock) }
+
+  proof if is_known {
+    validity.labels_find_blocks(self, name, zone, progress.block)
+  }
+
+  // Most blocks ended over a timeout ago, and for those there's no need to read the disk.
+  experiment = @experiments.get(name) else panic("every block belongs to an experiment")
+  has_reached(clock, progress.block.end + Duration.from_seconds(experiment.timeout_seconds))
+    or @blocks.is_finished(name, zone, progress, clock)
 }
 
 // ## For claims

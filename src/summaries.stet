@@ -116,9 +116,11 @@ fn summarize(state: State, name: Name, zone: Name, block: Block, clock: Moment?)
   }
 
   progress = state.blocks.progress_of(name, zone, block)
-  is_finished = state.blocks.is_finished(name, zone, progress, clock)
-  proof if is_valid(state) { validity.finishes_when_due(state, name, zone, block, clock) }
-  if is_finished { reports.summary(zone, progress) } else { none }
+  if state.is_finished(name, zone, progress, clock) {
+    reports.summary(zone, progress)
+  } else {
+    none
+  }
 }
 
 // ## For claims

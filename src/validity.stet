@@ -198,16 +198,6 @@ pub proof fn labels_find_blocks(state: State, name: Name, zone: Name, block: Blo
   }
 }
 
-// A block is never finished early, and never held back.
-pub proof fn finishes_when_due(state: State, name: Name, zone: Name, block: Block, clock: Moment?) {
-  require is_valid(state), is_scheduled(state, name, zone, block)
-  claim state.blocks.progress_of(name, zone, block).block == block
-  claim state.blocks.is_finished(name, zone, state.blocks.progress_of(name, zone, block), clock)
-    == is_due(state.trips, name, zone, block, clock)
-
-  labels_find_blocks(state, name, zone, block)
-}
-
 // An event that isn't late can only be for a finished block if its trip is already over.
 pub proof fn punctual_event_spares_block(
   state: State,
