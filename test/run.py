@@ -2,69 +2,13 @@
 """Tries the built server on real sockets: a busy day from several feeds, a kill, the largest plan,
 and more trips than fit in memory. The runner sets PROGRAM and PORT. For a longer run by hand, pass
 a number of trips."""
-import datetime
-import json
-import os
 import random
-import socket
-import subprocess
 import sys
-import threading
-import time
 from concurrent.futures import ThreadPoolExecutor
 
-PORT = int(os.environ["PORT"])
+from client import ask, every_item, send, send_all, stamp, start_server, timed
+
 TRIPS = int(sys.argv[1]) if len(sys.argv) > 1 else 30_000
-MIDNIGHT = datetime.datetime(2026, 3, 2)
-
-
-def stamp(second):
-    return (MIDNIGHT + datetime.timedelta(seconds=second)).isoformat() + "Z"
-
-
-def start_server(data="data", **settings):
-    command = [os.environ["PROGRAM"], "--listen", f"127.0.0.1:{PORT}", "--data", data]
-    process = subprocess.Popen(command, stdout=subprocess.PIPE, env={**os.environ, **settings})
-    assert process.stdout.readline().startswith(b"listening"), "the server didn't start"
-    return process
-
-
-def send(lines):
-    """Streams the lines while it reads their replies."""
-    with socket.create_connection(("127.0.0.1", PORT), timeout=120) as connection:
-        data = "".join(line + "\n" for line in lines).encode()
-        writer = threading.Thread(target=connection.sendall, args=(data,))
-        writer.start()
-        reader = connection.makefile()
-        replies = [reader.readline().rstrip() for _ in lines]
-        writer.join()
-        return replies
-
-
-def send_all(lines):
-    rejected = [reply for reply in send(lines) if not reply.startswith("OK")]
-    assert not rejected, rejected[:3]
-
-
-def ask(query):
-    [reply] = send([query])
-    assert reply.startswith("OK "), reply
-    return json.loads(reply[3:])
-
-
-def every_item(query, field):
-    page = ask(query)
-    yield from page[field]
-    while page["next"]:
-        page = ask(f"{query} {page['next']}")
-        yield from page[field]
-
-
-def timed(what, action):
-    began = time.monotonic()
-    result = action()
-    print(f"{what}: {time.monotonic() - began:.2f} s", flush=True)
-    return result
 
 
 def busy_day():
@@ -125,24 +69,13 @@ def check_longest_line():
 
 
 def check_more_trips_than_memory():
-    """A row in memory for each of these trips would be too much for a server that has 48 MB.
-    They all go through each stage together, so that no stage can keep one."""
+    """A row in memory for each of these trips would be too much for a server that has 48 MB."""
     rng = random.Random(2)
     trips = [f"{number:06}{rng.getrandbits(232):058x}" for number in range(600_000)]
     send_all(["EXPERIMENT m 0 60", f"SCHEDULE m z {stamp(0)} on {stamp(60)}", "START m"])
-    send_all([f"PICKUP m {trip} {stamp(1)}" for trip in trips])
-    assert ask("STATUS m")["awaiting_request"] == len(trips)
-
     send_all([f"REQUEST m {trip} {stamp(0)} z" for trip in trips])
     send_all([f"CLOCK m {stamp(60)}"])
     assert ask("SUMMARIES m")["blocks"][0]["timed_out"] == len(trips)
-
-    send_all([f"COMPLETE m {trip} {stamp(2)} 900" for trip in trips])
-    assert ask("SUMMARIES m")["blocks"][0]["completed"] == len(trips)
-
-    # Nor can there be a row for each trip that's in no block, or for each zone that isn't planned.
-    send_all([f"REQUEST m u{trip[:-1]} {stamp(0)} {trip}" for trip in trips])
-    assert ask("STATUS m")["excluded"]["unscheduled"] == len(trips)
 
 
 server = start_server()

@@ -1,0 +1,39 @@
+#!/usr/bin/env python3
+"""Takes more trips than fit in memory through every stage. It's too slow for the gate, so run it
+after a change to what's stored: stet build && PROGRAM=tmp/main PORT=7071 slow/memory.py"""
+import pathlib
+import random
+import sys
+import tempfile
+
+sys.path.insert(0, str(pathlib.Path(__file__).resolve().parents[1] / "test"))
+from client import ask, send_all, stamp, start_server, timed
+
+
+def check_every_stage():
+    """A row in memory for each of these trips would be too much for a server that has 48 MB.
+    They all go through each stage together, so that no stage can keep one."""
+    rng = random.Random(2)
+    trips = [f"{number:06}{rng.getrandbits(232):058x}" for number in range(600_000)]
+    send_all(["EXPERIMENT m 0 60", f"SCHEDULE m z {stamp(0)} on {stamp(60)}", "START m"])
+    send_all([f"PICKUP m {trip} {stamp(1)}" for trip in trips])
+    assert ask("STATUS m")["awaiting_request"] == len(trips)
+
+    send_all([f"REQUEST m {trip} {stamp(0)} z" for trip in trips])
+    send_all([f"CLOCK m {stamp(60)}"])
+    assert ask("SUMMARIES m")["blocks"][0]["timed_out"] == len(trips)
+
+    send_all([f"COMPLETE m {trip} {stamp(2)} 900" for trip in trips])
+    assert ask("SUMMARIES m")["blocks"][0]["completed"] == len(trips)
+
+    # Nor can there be a row for each trip that's in no block, or for each zone that isn't planned.
+    send_all([f"REQUEST m u{trip[:-1]} {stamp(0)} {trip}" for trip in trips])
+    assert ask("STATUS m")["excluded"]["unscheduled"] == len(trips)
+
+
+with tempfile.TemporaryDirectory() as folder:
+    with start_server(folder, STET_MEMORY="48M") as server:
+        try:
+            timed("every stage", check_every_stage)
+        finally:
+            server.kill()

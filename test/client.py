@@ -1,0 +1,60 @@
+"""Starts the built server and talks to it, for the scripts. They need PROGRAM and PORT to be set."""
+import datetime
+import json
+import os
+import socket
+import subprocess
+import threading
+import time
+
+PORT = int(os.environ["PORT"])
+MIDNIGHT = datetime.datetime(2026, 3, 2)
+
+
+def stamp(second):
+    return (MIDNIGHT + datetime.timedelta(seconds=second)).isoformat() + "Z"
+
+
+def start_server(data="data", **settings):
+    command = [os.environ["PROGRAM"], "--listen", f"127.0.0.1:{PORT}", "--data", data]
+    process = subprocess.Popen(command, stdout=subprocess.PIPE, env={**os.environ, **settings})
+    assert process.stdout.readline().startswith(b"listening"), "the server didn't start"
+    return process
+
+
+def send(lines):
+    """Streams the lines while it reads their replies."""
+    with socket.create_connection(("127.0.0.1", PORT), timeout=120) as connection:
+        data = "".join(line + "\n" for line in lines).encode()
+        writer = threading.Thread(target=connection.sendall, args=(data,))
+        writer.start()
+        reader = connection.makefile()
+        replies = [reader.readline().rstrip() for _ in lines]
+        writer.join()
+        return replies
+
+
+def send_all(lines):
+    rejected = [reply for reply in send(lines) if not reply.startswith("OK")]
+    assert not rejected, rejected[:3]
+
+
+def ask(query):
+    [reply] = send([query])
+    assert reply.startswith("OK "), reply
+    return json.loads(reply[3:])
+
+
+def every_item(query, field):
+    page = ask(query)
+    yield from page[field]
+    while page["next"]:
+        page = ask(f"{query} {page['next']}")
+        yield from page[field]
+
+
+def timed(what, action):
+    began = time.monotonic()
+    result = action()
+    print(f"{what}: {time.monotonic() - began:.2f} s", flush=True)
+    return result
