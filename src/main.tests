@@ -83,6 +83,14 @@ test "lines that are sent together are answered in order, and one's rejection sp
   })
 }
 
+test "a reply isn't held back while a later line is slow" {
+  with_city(() => {
+    set_disk_fault(:slow(1s))
+    (first, verdict) = each(("STATUS x", "OK"), ("PICKUP x a soon", "bad_time"))
+    expect verdicts(send("feed", "{first}\nREQUEST x a 09:30 north")) == [verdict]
+  })
+}
+
 test "a line that has only partly arrived isn't run" {
   with_city(() => {
     partial = with_dates("REQUEST x a 09:30 north\nCOMPLETE x a 09:40 12")
