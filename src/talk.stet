@@ -44,6 +44,7 @@ pub fn handle_connection(edit connection: listener.Connection) {
     }
 
     connection.send("{reply}\n")
+    connection.flush()  // The next line may take a long time.
   }
 }
 
