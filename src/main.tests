@@ -136,6 +136,15 @@ test "a request that can't be saved isn't confirmed or counted" {
   })
 }
 
+// Sending the rejected DISCARD again would remove the plan that was confirmed after it.
+test "ERR down doesn't ask for a line that was rejected" {
+  with_server(() => {
+    expect verdicts(send("planner", "DISCARD x\n{city[0]}")) == ["unknown_experiment", "OK"]
+    set_disk_fault(:full)
+    expect send("planner", city[1]) == "ERR down send this line and those after it again"
+  })
+}
+
 // This runs many times, with a crash, a power loss, a full disk or a failed sync at each step.
 test "whatever fails, a confirmed request is kept, and sending it again counts it once" {
   with_city(() => {
