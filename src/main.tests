@@ -5,6 +5,8 @@ import ./helpers { city, with_dates }
 
 with scenarios
 
+const down = "ERR down send this line and those after it again"
+
 fn with_server(scenario: fn()) {
   scenarios.run(main, settings: ["--listen", "127.0.0.1:8090"], scenario)
 }
@@ -141,7 +143,7 @@ test "ERR down doesn't ask for a line that was rejected" {
   with_server(() => {
     expect verdicts(send("planner", "DISCARD x\n{city[0]}")) == ["unknown_experiment", "OK"]
     set_disk_fault(:full)
-    expect send("planner", city[1]) == "ERR down send this line and those after it again"
+    expect send("planner", city[1]) == down
   })
 }
 
@@ -187,6 +189,35 @@ test "whatever fails, sending just the lines that had no OK gives an unbroken ru
 
     var unbroken = helpers.city_after(events)
     for query in ["STATUS x", "TRIPS x", "SUMMARIES x", "COMPARE x"] {
+      expect send("reader", query) == helpers.send(edit unbroken, query)
+    }
+  })
+}
+
+test "whatever fails among rejected lines, doing as ERR down says gives an unbroken run's answers" {
+  set_time_limit(120s)
+  with_server(() => {
+    // These are all rejected here, but each would do something if it were sent again later.
+    rejected: List<Str> = ["DISCARD x", "TOUCH x north airport", "START x", "CLOCK x 23:00"]
+    request: List<Str> = ["REQUEST x a 09:30 north"]
+    lines = rejected + city + request
+    answered = simulate(() => {
+      var count = 0
+      for part in lines.chunks(6) {
+        replies = send("feed", part.join("\n"))
+        if replies.contains("ERR down") { expect replies.ends_with(down) }
+        verdict_count = replies.lines().count(reply => reply != down)
+        count += verdict_count
+        if verdict_count < part.size { break }
+      }
+
+      count
+    })
+
+    for line in lines[answered..] { expect send("retry", line) != down }
+
+    var unbroken = helpers.city_after(request)
+    for query in ["STATUS x", "TRIPS x"] {
       expect send("reader", query) == helpers.send(edit unbroken, query)
     }
   })
