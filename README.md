@@ -70,9 +70,9 @@ are 1 to 64 letters, digits or `-_.:`, and times are RFC 3339 with any offset.
 A listing has up to 1,000 items. If its `next` isn't null, add that to the command for more.
 
 `OK` means that the line is on disk. Events, CLOCK and the lines that build a plan are harmless to
-repeat, so after `ERR down` or a lost connection, send again whatever had no reply of its own. Send
-many lines at once for speed, but read the replies as you go. The server closes a connection after
-`ERR down`, after an unknown command, and after an hour of silence.
+repeat, so after `ERR down` or a lost connection, go on from the line that got `ERR down`, or the
+first that got no reply. Send many lines at once for speed, but read the replies as you go. The
+server closes a connection after `ERR down`, after an unknown command, and after an hour of silence.
 
 ### Labels
 A request belongs to its zone's block at that time. It's included unless one of these applies:

@@ -38,7 +38,7 @@ pub fn handle_connection(edit connection: listener.Connection) {
         Rejection(rejection) => rejection.reply()
         error.Error(failure) => {
           Log.line("the store failed: {failure}")
-          return connection.send("ERR down send every line that has no OK again\n")
+          return connection.send("ERR down send this line and those after it again\n")
         }
       }
     }
