@@ -132,7 +132,7 @@ blocks takes under a second, or about five if they all ended less than a timeout
 - They go from a parsed command to the values in its reply. They take the store's word for its
   tables, and for what it saves and reads back.
 - They're about calls that return. They don't rule out a panic, or running out of memory or time.
-  For example, a block's totals could overflow if it had over 27 million trips.
+  For example, a block's totals could overflow if it had over 3 billion trips.
 
 **Checked on every write** as well, which isn't saved otherwise: a started plan and a recorded
 request never change, the experiments' counts add up to the number of requests, and each trip's

@@ -2,6 +2,7 @@
 // and a setting's mean is the plain mean of its blocks' values. The arithmetic is in whole
 // millionths, so the order of the blocks can't affect it.
 import ./blocks { Progress }
+import ./tallies { Total }
 import ./totals { Figure }
 
 pub type Mean = Decimal(6)
@@ -53,7 +54,7 @@ spec fn units_of(value: Mean?) -> [Int] {
   if value is some(mean) { [mean.units] } else { [] }
 }
 
-fn ratio(total: Size, count: Size) -> Mean? {
+fn ratio(total: Total, count: Size) -> Mean? {
   claim units_of(result) == millionths(total, count)
   claim (result is none) == (count == 0)
   claim if result is some(mean) { is_nearest(mean.units, 1_000_000 * total, count) }
@@ -130,9 +131,9 @@ pub fn Contrast.difference(self) -> Mean? { (try @on.mean()) - (try @off.mean())
 // **Harm.** A block that's any number of times as busy, with the same mix of trips, gives the same
 // value.
 pub proof fn size_gives_no_weight(
-  total: Size,
+  total: Total,
   count: Size,
-  larger_total: Size,
+  larger_total: Total,
   larger_count: Size,
   factor: Int,
 ) {

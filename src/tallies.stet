@@ -1,12 +1,15 @@
 // What became of a block's included trips.
 import ./trips { Event, Trip }
 
+// A sum of fares or waits, which may be too large for a Size.
+pub type Total = Int where it >= 0
+
 pub data Tally {
   completed: Size = 0,
   cancelled: Size = 0,
-  fares: Size = 0,
+  fares: Total = 0,
   pickups: Size = 0,
-  wait_ms: Size = 0,
+  wait_ms: Total = 0,
 }
 
 // One trip's part of its block's tally.
