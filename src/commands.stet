@@ -6,7 +6,7 @@ import ./labels { Label }
 import ./plans
 import ./protocol { Command }
 import ./reports
-import ./state { State }
+import ./state { State, TripKey, ZoneKey }
 import ./validity { is_valid, keeps_summaries }
 import ./values { Name }
 
@@ -16,6 +16,10 @@ pub fn reply(edit state: State, experiment: Name, command: Command) -> Text {
   claim if is_valid(old state) { is_valid(state) }
   claim state.has_started_plans_of(old state) and state.has_requests_of(old state)
 
+  // An accepted line does what it says, and nothing more.
+  claim if result.starts_with("OK") { was_carried_out(command, experiment, old state, state) }
+  claim changes_nothing_else(command, experiment, old state, state)
+
   run(edit state, experiment, command) catch rejection { rejection.reply() }
 }
 
@@ -24,6 +28,7 @@ fn run(edit state: State, experiment: Name, command: Command) -> Text {
   claim if is_valid(old state) { is_valid(state) }
   claim state.has_started_plans_of(old state) and state.has_requests_of(old state)
   claim if succeeds { was_carried_out(command, experiment, old state, state) }
+  claim changes_nothing_else(command, experiment, old state, state)
 
   // Only a late event or a REWIND can change a summary.
   claim if is_valid(old state) and not revises_past(command, experiment, old state) {
@@ -84,6 +89,59 @@ spec fn was_carried_out(command: Command, name: Name, before: State, after: Stat
     :end(id, ending) => after.trips.row((name, id))?.ending == ending
     :advance_clock(to) => experiment?.clock == max(clock else to, to)
     :rewind_clock(to) => experiment?.clock == clock.map(now => min(now, to))
+  }
+}
+
+// Whatever a client has sent can only be changed by a line that's about it.
+spec fn changes_nothing_else(command: Command, name: Name, before: State, after: State) -> Bool {
+  spares_experiments(command, name, before, after)
+    and spares_schedules(command, name, before, after)
+    and spares_borders(command, name, before, after)
+    and spares_trips(command, name, before, after)
+}
+
+spec fn spares_experiments(command: Command, name: Name, before: State, after: State) -> Bool {
+  (was, now) = (before.experiments.row(name), after.experiments.row(name))
+  after.experiments.differs_only_at(before.experiments, name) and match (was, now) {
+    (none, none) => true
+    (none, some(created)) => command is :create(_, _) and not created.is_started
+    (some(_), none) => command is :discard
+    (some(earlier), some(later)) => later.washout_seconds == earlier.washout_seconds
+      and later.timeout_seconds == earlier.timeout_seconds
+      and (later.is_started == earlier.is_started or command is :start)
+      and (later.clock == earlier.clock or command is :advance_clock(_) | :rewind_clock(_))
+  }
+}
+
+spec fn spares_schedules(command: Command, name: Name, before: State, after: State) -> Bool {
+  every key: ZoneKey {
+    identical(after.schedules.row(key), before.schedules.row(key)) or match command {
+      :schedule(zone, _) => key == (name, zone)
+      :discard => key.0 == name
+      else => false
+    }
+  }
+}
+
+spec fn spares_borders(command: Command, name: Name, before: State, after: State) -> Bool {
+  every experiment: Name, zone: Name, other: Name {
+    after.touches(experiment, zone, other) == before.touches(experiment, zone, other)
+      or (experiment == name and match command {
+        :touch(first, second) =>
+          (first, second) == (zone, other) or (first, second) == (other, zone)
+        :discard => true
+        else => false
+      })
+  }
+}
+
+spec fn spares_trips(command: Command, name: Name, before: State, after: State) -> Bool {
+  every key: TripKey {
+    (was, now) = (before.trips.row(key), after.trips.row(key))
+    (now?.request == was?.request or (command is :request(id, _, _) and key == (name, id)))
+      and (now?.picked_up_at == was?.picked_up_at
+        or (command is :pickup(id, _) and key == (name, id)))
+      and (now?.ending == was?.ending or (command is :end(id, _) and key == (name, id)))
   }
 }
 
