@@ -20,6 +20,10 @@ pub fn reply(edit state: State, experiment: Name, command: Command) -> Text {
   claim if result.starts_with("OK") { was_carried_out(command, experiment, old state, state) }
   claim changes_nothing_else(command, experiment, old state, state)
 
+  claim if is_valid(old state) and should_accept(command, experiment, old state) is some(should) {
+    result.starts_with("OK") == should
+  }
+
   run(edit state, experiment, command) catch rejection { rejection.reply() }
 }
 
@@ -29,22 +33,16 @@ fn run(edit state: State, experiment: Name, command: Command) -> Text {
   claim state.has_started_plans_of(old state) and state.has_requests_of(old state)
   claim if succeeds { was_carried_out(command, experiment, old state, state) }
   claim changes_nothing_else(command, experiment, old state, state)
+  claim if is_valid(old state) and should_accept(command, experiment, old state) is some(should) {
+    succeeds == should
+  }
 
   // Only a late event or a REWIND can change a summary.
   claim if is_valid(old state) and not revises_past(command, experiment, old state) {
     keeps_summaries(old state, state)
   }
 
-  // A request is only refused if the experiment hasn't started, or its trip has a different one.
-  claim if is_valid(old state) and command is :request(id, at, zone) {
-    succeeds
-      == ((old state).experiments.row(experiment)?.is_started == true
-        and if (old state).trips.row((experiment, id))?.request is some(first) {
-          first.at == at and first.zone == zone
-        })
-  }
-
-  // Its reply has the label that's stored.
+  // A request's reply has the label that's stored.
   claim if succeeds and command is :request(id, _, _) {
     state.trips.row((experiment, id))?.request is some(stored)
       and result == label_reply(stored.label)
@@ -71,6 +69,21 @@ fn run(edit state: State, experiment: Name, command: Command) -> Text {
 }
 
 fn label_reply(label: Label) -> Text { "OK {json.encode(reports.label_report(label))}" }
+
+// An event or a clock is only refused if the experiment hasn't started, or the trip has a different
+// one. This is none for the commands that build a plan, whose claims are in plans.stet.
+spec fn should_accept(command: Command, name: Name, state: State) -> Bool? {
+  conflicts = match command {
+    :request(id, at, zone) =>
+      state.trips.row((name, id))?.request is some(first) and (first.at != at or first.zone != zone)
+    :pickup(id, at) => state.trips.row((name, id))?.picked_up_at is some(first) and first != at
+    :end(id, ending) => state.trips.row((name, id))?.ending is some(first) and first != ending
+    :advance_clock(_) | :rewind_clock(_) => false
+    :create(_, _) | :schedule(_, _) | :touch(_, _) | :start | :discard => return none
+  }
+
+  state.experiments.row(name)?.is_started == true and not conflicts
+}
 
 // What the line said is now what's stored.
 spec fn was_carried_out(command: Command, name: Name, before: State, after: State) -> Bool {

@@ -3,7 +3,7 @@
 import ./rejection { Rejection }
 import ./schedule { Schedule }
 import ./state { Experiment, Neighbors, State, ZoneKey }
-import ./validity { is_valid }
+import ./validity { has_schedule, is_valid }
 import ./values { Name, TimeoutSeconds, WashoutSeconds }
 
 // These keep DISCARD, COMPARE and the labeling of a request short. Rejection.too_large quotes them.
@@ -108,6 +108,7 @@ spec fn has_room(state: State, name: Name, zone: Name) -> Bool {
 pub fn start(edit state: State, name: Name) {
   claim if is_valid(old state) { is_valid(state) }
   claim succeeds == ((old state).experiments.row(name) is some(was) and was.block_count > 0)
+  claim if is_valid(old state) { succeeds == has_schedule((old state).schedules, name) }
   claim if succeeds { state.experiments.row(name)?.is_started == true }
 
   experiment = state.experiment(name)

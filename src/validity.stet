@@ -1,8 +1,9 @@
 // What's true of the stored data after any series of commands. `State.rules` has every change prove
 // that it keeps this true, so a claim about a command or a query may start from it. It never runs.
+import server/store
 import ./blocks { BlockKey, Blocks }
 import ./labels { Label }
-import ./schedule { Block }
+import ./schedule { Block, Schedule }
 import ./state { State, TripKey, ZoneKey }
 import ./tallies { share_of }
 import ./totals { Figure, Trips, is_in_block, total }
@@ -11,6 +12,7 @@ import ./values { Name }
 
 pub spec fn is_valid(state: State) -> Bool {
   has_valid_plans(state)
+    and knows_if_scheduled(state)
     and has_no_early_clocks(state)
     and has_right_labels(state)
     and has_only_scheduled_blocks(state)
@@ -33,6 +35,22 @@ pub spec fn has_valid_plans(state: State) -> Bool {
     and every key: ZoneKey {
       if state.schedules.row(key) is not none { state.experiments.row(key.0) is not none }
     }
+}
+
+pub spec fn knows_if_scheduled(state: State) -> Bool {
+  every name: Name {
+    if state.experiments.row(name) is some(experiment) {
+      (experiment.block_count > 0) == has_schedule(state.schedules, name)
+    }
+  }
+}
+
+// One of the experiment's zones has a block.
+pub spec fn has_schedule(schedules: store.Table<ZoneKey, Frozen<Schedule>>, name: Name) -> Bool {
+  opaque
+  any zone: Name {
+    schedules.row((name, zone)) is some(schedule) and schedule.blocks.size > 0
+  }
 }
 
 pub spec fn has_no_early_clocks(state: State) -> Bool {
