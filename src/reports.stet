@@ -53,6 +53,15 @@ pub data TripReport {
 pub TripReport is Json { writes_null = true }
 
 pub fn trip_report(id: Name, trip: Trip, clock: Moment?) -> TripReport {
+  // A trip is shown with its request's label, whatever became of it.
+  claim if trip.request is some(request) {
+    result.label == label_report(request.label)
+  } else {
+    result.label is none
+  }
+
+  claim result.trip == id and result.outcome == trip.outcome(clock)
+
   TripReport {
     trip: id,
     zone: trip.request?.zone,

@@ -98,6 +98,13 @@ pub fn Trip.outcome(self, clock: Moment?) -> Outcome {
       and request.deadline <= now
       and not (@ending is some(ending) and ending.at < request.deadline))
 
+  // One that ended before its deadline has that ending, whatever the clock says.
+  spec in_time =
+    @request is some(request) and @ending is some(ending) and ending.at < request.deadline
+  claim (result is :completed) == (in_time and @ending?.kind is some(:completed(_)))
+  claim (result is :cancelled) == (in_time and @ending?.kind is some(:cancelled))
+  claim (result is :awaiting_request) == (@request is none)
+
   request = @request else return :awaiting_request
   match @ending_in_time()?.kind {
     some(:completed(_)) => :completed
