@@ -7,7 +7,7 @@ import ./plans
 import ./protocol { Command }
 import ./reports
 import ./state { State, TripKey, ZoneKey }
-import ./validity { is_valid, keeps_summaries }
+import ./validity { flags_corrections, is_valid, keeps_summaries }
 import ./values { Name }
 
 pub fn reply(edit state: State, experiment: Name, command: Command) -> Text {
@@ -41,6 +41,8 @@ fn run(edit state: State, experiment: Name, command: Command) -> Text {
   claim if is_valid(old state) and not revises_past(command, experiment, old state) {
     keeps_summaries(old state, state)
   }
+
+  claim if is_valid(old state) { flags_corrections(old state, state) }
 
   // A request's reply has the label that's stored.
   claim if succeeds and command is :request(id, _, _) {

@@ -4,7 +4,7 @@ import ./schedule { Block }
 import ./state { Experiment, State }
 import ./totals { Figure, Scope, part, total }
 import ./trips { Event, Request, Trip, has_reached }
-import ./validity { follows_plan, is_right_label, is_valid, keeps_summaries }
+import ./validity { flags_corrections, follows_plan, is_right_label, is_valid, keeps_summaries }
 import ./values { Name }
 
 // Labels a request, without recording it.
@@ -70,6 +70,8 @@ pub fn record(edit state: State, name: Name, id: Name, event: Event) {
     keeps_summaries(old state, state)
   }
 
+  claim if is_valid(old state) { flags_corrections(old state, state) }
+
   // An event is only rejected if it contradicts an earlier one, or there's no started experiment.
   claim fails
     == ((old state).experiments.row(name)?.is_started != true
@@ -102,6 +104,7 @@ pub fn record(edit state: State, name: Name, id: Name, event: Event) {
 
   // Taking these one at a time keeps each search short.
   proof if is_valid(old state) {
+    prove validity.knows_if_scheduled(state)
     prove validity.has_right_labels(state)
     prove validity.has_only_scheduled_blocks(state)
     prove validity.knows_deadlines(state.blocks, state.trips)

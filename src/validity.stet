@@ -258,6 +258,17 @@ pub spec fn keeps_summaries(before: State, after: State) -> Bool {
   }
 }
 
+// **Harm.** A reader can tell when a block that was finished has been corrected or reopened.
+pub spec fn flags_corrections(before: State, after: State) -> Bool {
+  every name: Name, zone: Name, block: Block {
+    was = before.blocks.progress_of(name, zone, block)
+    now = after.blocks.progress_of(name, zone, block)
+    if has_summary(before, name, zone, block) {
+      now == was or now.late_events == was.late_events + 1
+    }
+  }
+}
+
 pub spec fn has_summary(state: State, name: Name, zone: Name, block: Block) -> Bool {
   is_scheduled(state, name, zone, block)
     and is_due(state.trips, name, zone, block, state.experiments.row(name)?.clock)
