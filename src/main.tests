@@ -1,4 +1,5 @@
 // These tests run the real main on a simulated network, disk and clock.
+import random
 import tasks
 import server/scenarios { checkpoint, power_loss, send_sigterm, set_disk_fault, start, write_bytes }
 import ./helpers { city, with_dates }
@@ -82,6 +83,61 @@ test "lines that are sent together are answered in order, and one's rejection sp
     )
     expect verdicts(replies) == ["OK", "conflict", "OK", "bad_time", "unknown_trip", "OK", "OK"]
     expect replies.contains(`"requests":2`)
+  })
+}
+
+// Every command and query, without its experiment's name.
+const samples: List<(Str, Str)> = [
+  ("EXPERIMENT", "300 1800"),
+  ("SCHEDULE", "north 08:00 on 09:00 gap 09:10 off 11:00"),
+  ("SCHEDULE", "south 08:00 on 11:00"),
+  ("TOUCH", "north south"),
+  ("START", ""),
+  ("DISCARD", ""),
+  ("REQUEST", "a 09:30 north"),
+  ("REQUEST", "b 2026-03-02T10:30:00.25+01:00 south"),
+  ("PICKUP", "a 09:32"),
+  ("CANCEL", "b 09:33"),
+  ("COMPLETE", "a 09:40 900"),
+  ("CLOCK", "11:00"),
+  ("REWIND", "09:35"),
+  ("STATUS", ""),
+  ("TRIP", "a"),
+  ("TRIPS", "a"),
+  ("SUMMARIES", "north 08:00"),
+  ("COMPARE", ""),
+]
+
+// One line in four has a byte of its arguments replaced, by anything but a line ending.
+fn random_line(edit rng: random.Rng) -> Text {
+  (verb, sample) = samples[rng.below(samples.size)]
+  var arguments = with_dates(sample).into_bytes()
+  if not arguments.is_empty() and rng.below(4) == 0 {
+    arguments[rng.below(arguments.size)] = u8.wrap(Int('\n') + 1 + rng.below(255))
+  }
+
+  "{verb} {["x", "y"][rng.below(2)]} {arguments.utf8_lossy()}"
+}
+
+test "a stream gets the replies that its lines would get one by one, however it's split" (
+  seed: u32,
+) {
+  set_time_limit(120s)
+  var rng = random.new(seed), state = helpers.city_after([]), stream = "", expected = ""
+  for _ in 0..60 {
+    line = random_line(edit rng)
+    stream.add(line + ["\n", "\n", "\r\n", "\n \n"][rng.below(4)])
+    expected.add("{helpers.send(edit state, line)}\n")
+  }
+
+  piece_size = 20 + rng.below(stream.size)
+  with_city(() => {
+    var replies = List<u8>()
+    for piece in stream.bytes.chunks(piece_size) {
+      replies.extend(write_bytes("feed", piece, 1s).bytes())
+    }
+
+    expect replies.utf8_lossy() == expected
   })
 }
 
