@@ -14,6 +14,17 @@
   last week gives the same answers as the live stream did.
 - **What is compared?** The spec names no measure. Here they are the rates of completion,
   cancellation and timeout, the fare per request, and the wait for a pickup.
+- **Should START be refused once a line of its plan has been rejected?** Here it isn't. So if a
+  plan is sent all at once with a mistyped TOUCH, it starts without that border, and trips that the
+  neighbor taints are included. The only remedy is a new experiment. START could instead give the
+  number of zones and borders that it expects.
+- **Can a zone that's outside the experiment taint one that's in it?** Here a TOUCH needs a schedule
+  for both zones, so it can't, though the rule is always off there. To make it count, give it one
+  `off` block before the experiment begins.
+- **Should a summary show that it changed after a REWIND?** Here it doesn't. An event at or after
+  the rewound clock isn't late, so the block comes back with new numbers and the same `late_events`.
+- **Should old experiments be removable?** Here nothing removes one that has started, so its plan
+  and its blocks' totals take memory for good, and any client can add more of them.
 
 ## Rules that must always hold
 1. A trip's group depends only on where and when it was requested. Nothing afterward changes it.
@@ -44,4 +55,5 @@
 - A CLOCK that's earlier than the clock is ignored, and so is a REWIND that's later. After a REWIND,
   blocks that are no longer finished lose their summaries until they finish again.
 - A blank line gets no reply, and a last line with no line ending isn't run.
-- Nothing removes an experiment that has started, or extends its schedule.
+- The line that got `ERR down`, and those after it, may have been saved all the same.
+- Nothing extends the schedule of an experiment that has started.

@@ -74,6 +74,9 @@ repeat, so after `ERR down` or a lost connection, go on from the line that got `
 first that got no reply. Send many lines at once for speed, but read the replies as you go. The
 server closes a connection after `ERR down`, after an unknown command, and after an hour of silence.
 
+Check the replies to a plan before you send START. It fixes the plan for good, even if a SCHEDULE or
+a TOUCH was rejected.
+
 ### Labels
 A request belongs to its zone's block at that time. It's included unless one of these applies:
 
@@ -92,7 +95,7 @@ finished once the clock has reached its end, and the ending or deadline of each 
 
 A summary counts all of the block's requests, and measures the included ones. An event that's
 stamped before the clock still counts: its block is corrected, or reopened, and adds one to
-`late_events`.
+`late_events`. If it arrives before its trip's request, only STATUS counts it as late.
 
 The measures are `completion_rate`, `cancellation_rate`, `timeout_rate`, `fare_per_request` (in
 cents, with nothing for a trip that wasn't completed) and `wait_seconds` (over the trips that were
@@ -102,31 +105,40 @@ the right one depends on how you randomized. Work it out from SUMMARIES.
 
 ### Sizes
 An experiment may have 10,000 zones and 1,000,000 blocks, a zone may touch 100 others, and a line
-may be 1 MiB. Trips are kept on disk. Plans and blocks' totals stay in memory, at 100 to 200 MB for
-a million blocks. On four cores, the server took about 50,000 events a second. COMPARE over a million
-blocks takes under a second, or about five if they all ended less than a timeout ago.
+may be 1 MiB, which limits one zone to about 43,000 blocks.
+
+Trips are kept on disk. Plans and blocks' totals stay in memory, at 100 to 200 MB for a million
+blocks. A connection needs room too: with `STET_MEMORY=256M` there may be 32, and the next gets
+`ERR busy`.
+
+On four cores, the server took about 50,000 events a second. COMPARE over a million blocks takes
+under a second, or about five if they all ended less than a timeout ago.
 
 ## How far it's checked
 **Proved,** for data that began empty and was written by this server:
 - **Labels.** Every recorded request is in the block that it was made in, and is excluded exactly
   when the table above says so, by its own experiment's schedules, neighbors and washout. Zones
-  touch both ways. Nothing changes a recorded request, its label or a started plan.
+  touch both ways. Nothing changes a recorded request, its label or a started plan, and a trip's
+  report has that label whatever became of it.
 - **Counting.** STATUS's counts of requests and of trips awaiting one are those of the stored trips,
   each counted once. Each number in a summary, apart from `late_events`, is the total over the trips
   that were requested in that block. An excluded trip adds nothing to a measure.
 - **Timeouts.** A trip's deadline is a timeout after its request. It times out exactly when the
-  clock reaches that and it didn't end before.
+  clock reaches that and it didn't end before. If it did, its outcome is that ending.
 - **Finished blocks.** A block is finished exactly when the clock has reached its end, and the
   ending or deadline of every trip that was requested in it. A page of SUMMARIES has only finished
   blocks, in order and once each, and skips none.
-- **Finality.** No command but a late event or a REWIND changes or takes back a summary.
+- **Finality.** No command but a late event or a REWIND changes or takes back a summary. An event
+  that changes a block while it's finished adds one to its `late_events`.
 - **The comparison.** Each finished block that has something to measure gives one value to its own
   setting, worked out from its own trips, and no other block gives any. A setting's mean is the
   plain mean of those values, and `difference` is on minus off. Values and means are rounded to the
   nearest millionth.
-- **Commands.** A rejected command changes nothing, and what an accepted one says is stored. An
-  event is rejected only if its experiment hasn't started or it contradicts an earlier one. Each
-  command that builds a plan has a claim that says exactly when it's accepted.
+- **Commands.** A rejected command changes nothing, and what an accepted one says is stored. No
+  command changes a setting, a schedule, a neighbor, a clock or an event that it isn't about. An
+  event, a CLOCK or a REWIND is rejected only if its experiment hasn't started, or the event
+  contradicts an earlier one. Each command that builds a plan has a claim that says exactly when
+  it's accepted, though the limits on a plan's size are only tested.
 
 **Where the proofs stop:**
 - They go from a parsed command to the values in its reply. They take the store's word for its
@@ -139,8 +151,9 @@ request never change, the experiments' counts add up to the number of requests, 
 block has a record of its ending or its deadline to wait for.
 
 **Only tested:** everything else. That includes:
-- Parsing, JSON, passing each query its arguments, the text of `next`, both kinds of `late_events`,
-  the rest of STATUS, and which trips and fields TRIP and TRIPS give. Every query's whole reply is
-  compared with a plain model's after each line of random streams, for two experiments at once.
-- The order of replies, and clients that race.
+- Parsing, JSON, passing each query its arguments, the text of `next`, the totals of `late_events`,
+  the rest of STATUS, which trips TRIP and TRIPS give, and their other fields. Every query's whole
+  reply is compared with a plain model's after each line of random streams, for two experiments.
+- Batching, the order and promptness of replies, and clients that race.
+- That trips don't fill the memory.
 - That confirmed lines survive crashes, power cuts and a failing disk.
