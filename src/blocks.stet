@@ -3,6 +3,7 @@ import server/store
 import ./counts { Counts }
 import ./schedule { Block }
 import ./tallies { Tally, share_of }
+import ./totals { Figure, part }
 import ./trips { Trip, has_reached }
 import ./values { Name }
 
@@ -42,6 +43,15 @@ pub fn Blocks.progress_of(self, name: Name, zone: Name, block: Block) -> Progres
 
 // Accounts for an event that changed the trip `id` from `before` to `after`.
 pub fn Blocks.update(edit self, name: Name, id: Name, before: Trip, after: Trip, is_late: Bool) {
+  proved require before.request is none or before.request == after.request
+
+  // Each total changes by just as much as this trip's part of it.
+  claim every key: BlockKey, figure: Figure {
+    figure.in_block(@progress.row(key)) - figure.in_block((old self).progress.row(key))
+      == part((name, id), after, :block(key), figure)
+        - part((name, id), before, :block(key), figure)
+  }
+
   request = after.request else return
   block = request.label.block() else return
 
