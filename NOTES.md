@@ -17,7 +17,7 @@
 - **Should START be refused once a line of its plan has been rejected?** Here it isn't. So if a
   plan is sent all at once with a mistyped TOUCH, it starts without that border, and trips that the
   neighbor taints are included. The only remedy is a new experiment. START could instead give the
-  number of zones and borders that it expects.
+  number of zones and borders that it expects, which would also stop one that's sent too early.
 - **Can a zone that's outside the experiment taint one that's in it?** Here a TOUCH needs a schedule
   for both zones, so it can't, though the rule is always off there. To make it count, give it one
   `off` block before the experiment begins.

@@ -75,7 +75,8 @@ first that got no reply. Send many lines at once for speed, but read the replies
 server closes a connection after `ERR down`, after an unknown command, and after an hour of silence.
 
 Check the replies to a plan before you send START. It fixes the plan for good, even if a SCHEDULE or
-a TOUCH was rejected.
+a TOUCH was rejected. Send lines in the order that they're needed, too: one that came too early, such
+as a START before the schedules, may take effect when it's sent again.
 
 ### Labels
 A request belongs to its zone's block at that time. It's included unless one of these applies:

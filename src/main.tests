@@ -255,8 +255,11 @@ test "whatever fails among rejected lines, doing as ERR down says gives an unbro
   with_server(() => {
     // These are all rejected here, but each would do something if it were sent again later.
     rejected: List<Str> = ["DISCARD x", "TOUCH x north airport", "START x", "CLOCK x 23:00"]
+    expect verdicts(send("feed", rejected.join("\n")))
+      == rejected.map(_ => Text("unknown_experiment"))
+
     request: List<Str> = ["REQUEST x a 09:30 north"]
-    lines = rejected + city + request
+    lines = city[..4] + ["TOUCH x north moon"] + city[4..] + ["DISCARD x"] + request
     answered = simulate(() => {
       var count = 0
       for part in lines.chunks(6) {
@@ -276,6 +279,16 @@ test "whatever fails among rejected lines, doing as ERR down says gives an unbro
     for query in ["STATUS x", "TRIPS x"] {
       expect send("reader", query) == helpers.send(edit unbroken, query)
     }
+  })
+}
+
+// The server can't tell such a line from one that was meant, so README.md warns of it.
+test "a line that came too early takes effect if it's sent again after its reply was lost" {
+  with_server(() => {
+    lines = "START x\n{city[..2].join("\n")}"
+    expect verdicts(send("lost", lines)) == ["unknown_experiment", "OK", "OK"]
+    expect verdicts(send("retry", lines)) == ["OK", "OK", "OK"]
+    expect send("reader", "STATUS x").contains(`"zones":1,"blocks":3,"started":true`)
   })
 }
 
