@@ -112,7 +112,7 @@ Trips are kept on disk. Plans and blocks' totals stay in memory, at 100 to 200 M
 blocks. A connection needs room too: with `STET_MEMORY=256M` there may be 32, and the next gets
 `ERR busy`.
 
-On four cores, the server took about 50,000 events a second. COMPARE over a million blocks takes
+On four cores, the server took about 45,000 events a second. COMPARE over a million blocks takes
 under a second, or about five if they all ended less than a timeout ago.
 
 ## How far it's checked
