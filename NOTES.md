@@ -1,30 +1,7 @@
 # Notes
 
 ## Open questions about the spec
-- **What should happen to a request that arrives after its block was summarized?** Excluding it
-  would make its group depend on something other than where and when it was made. So it gets its
-  usual label, and the summary is corrected and counts it in `late_events`. The price is that a
-  summary is only final if the sender keeps the promise that it makes with CLOCK.
-- **When does a neighbor taint a trip?** A request gives only its zone, so here a trip is excluded
-  if any touching zone had the other setting at any time in the washout before it. A schedule that
-  always keeps touching zones on opposite settings therefore excludes every trip.
-- **What is the setting outside the schedule?** Here the rule is off. So a zone's first `on` block
-  begins with a switch, and its first `off` block doesn't.
-- **Whose clock times a trip out?** Here it's the sender's, moved by CLOCK, so that a replay of
-  last week gives the same answers as the live stream did.
-- **What is compared?** The spec names no measure. Here they are the rates of completion,
-  cancellation and timeout, the fare per request, and the wait for a pickup.
-- **Should START be refused once a line of its plan has been rejected?** Here it isn't. So if a
-  plan is sent all at once with a mistyped TOUCH, it starts without that border, and trips that the
-  neighbor taints are included. The only remedy is a new experiment. START could instead give the
-  number of zones and borders that it expects, which would also stop one that's sent too early.
-- **Can a zone that's outside the experiment taint one that's in it?** Here a TOUCH needs a schedule
-  for both zones, so it can't, though the rule is always off there. To make it count, give it one
-  `off` block before the experiment begins.
-- **Should a summary show that it changed after a REWIND?** Here it doesn't. An event at or after
-  the rewound clock isn't late, so the block comes back with new numbers and the same `late_events`.
-- **Should old experiments be removable?** Here nothing removes one that has started, so its plan
-  and its blocks' totals take memory for good, and any client can add more of them.
+None.
 
 ## Rules that must always hold
 1. A trip's group depends only on where and when it was requested. Nothing afterward changes it.
@@ -38,8 +15,32 @@
 7. Whatever was answered with OK survives a crash.
 8. A rejected line changes nothing, so a REQUEST that's rejected isn't counted.
 9. If one zone touches another, the other touches it.
+10. A START with numbers gets OK exactly when the plan has a schedule, and has just that many zones
+    and borders.
+11. A START that's refused changes nothing.
 
 ## Other rules
+- A request that arrives after its block was summarized gets its usual label. The summary is
+  corrected, and counts it in `late_events`. So a summary is only final if the sender keeps the
+  promise that it makes with CLOCK.
+- A neighbor taints a trip if it had the other setting at any time in the washout before the
+  request. A schedule that always keeps touching zones on opposite settings excludes every trip.
+- Outside the schedule, the pricing rule is off. So a zone's first `on` block begins with a switch,
+  and its first `off` block doesn't.
+- A trip times out by the sender's clock, which CLOCK moves, so a replay of last week gives the same
+  answers as the live stream did.
+- The measures are the rates of completion, cancellation and timeout, the fare per request, and the
+  wait for a pickup.
+- A TOUCH needs a schedule for both zones, since that's what catches a typo. So a zone outside the
+  experiment only taints its neighbor if it's given a schedule too.
+- A malformed START is rejected first. Then come `unknown_experiment`, `no_zones` and
+  `plan_mismatch`, in that order.
+- Once an experiment has started, a START with the right numbers gets OK, and one with wrong numbers
+  gets `plan_mismatch`. Neither changes anything.
+- A summary carries no sign of a REWIND. An event at or after the rewound clock isn't late, so a
+  block can come back with new numbers and the same `late_events`.
+- A started experiment can't be removed, since anyone who can connect could then destroy its
+  results. Its plan and its blocks' totals take memory for good.
 - A trip has one request, one pickup and one ending. A second that differs gets `ERR conflict`, and
   the first stands. So does a second, different schedule for a zone.
 - A trip with events but no request is `awaiting_request`. It's in no block, and never times out.
