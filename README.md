@@ -65,7 +65,7 @@ are 1 to 64 letters, digits or `-_.:`, and times are RFC 3339 with any offset.
 | `TRIP x trip`, `TRIPS x` | Give one labeled trip, or all of them by name. |
 | `SUMMARIES x` | Gives the finished blocks, by zone and time. |
 | `COMPARE x` | Compares `on` with `off` over the blocks that have finished so far. |
-| `STATUS x` | Gives the plan's size, the clock, and how many requests were included and excluded. |
+| `STATUS x` | Gives the plan's numbers of `zones`, `blocks` and `borders`, the clock, and how many requests were included and excluded. |
 
 A listing has up to 1,000 items. If its `next` isn't null, add that to the command for more.
 

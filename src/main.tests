@@ -288,7 +288,7 @@ test "a line that came too early takes effect if it's sent again after its reply
     lines = "START x\n{city[..2].join("\n")}"
     expect verdicts(send("lost", lines)) == ["unknown_experiment", "OK", "OK"]
     expect verdicts(send("retry", lines)) == ["OK", "OK", "OK"]
-    expect send("reader", "STATUS x").contains(`"zones":1,"blocks":3,"started":true`)
+    expect send("reader", "STATUS x").contains(`"zones":1,"blocks":3,"borders":0,"started":true`)
   })
 }
 

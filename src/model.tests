@@ -162,6 +162,7 @@ fn Model.status(self) -> Text {
     ("timeout_seconds", "{@timeout.seconds()}"),
     ("zones", "{Set.of(@spans.map(span => span.zone)).size}"),
     ("blocks", "{@spans.size}"),
+    ("borders", "{@borders.size}"),
     ("started", "{@is_started}"),
     ("clock", quoted_time(@clock)),
     ("requests", "{@asks.size}"),

@@ -1,4 +1,4 @@
-import ./helpers { send, send_all, verdict }
+import ./helpers { ask, send, send_all, verdict }
 
 const plan: List<Str> = [
   "EXPERIMENT x 300 3600",
@@ -26,7 +26,7 @@ test "a plan is checked as it's built" {
   expect verdict(edit state, "TOUCH x a a") == "same_zone"
   expect verdict(edit state, "TOUCH x a typo") == "unknown_zone"
   expect verdict(edit state, "TOUCH x typo a") == "unknown_zone"
-  expect send(edit state, "STATUS x").contains(`"zones":3,"blocks":5,"started":false`)
+  expect send(edit state, "STATUS x").contains(`"zones":3,"blocks":5,"borders":1,"started":false`)
   expect state.neighbors_of("x", "a") == ["b"] and state.neighbors_of("x", "b") == ["a"]
 }
 
@@ -38,7 +38,7 @@ test "a started plan can be sent again, but not changed" {
     expect verdict(edit state, line) == "started"
   }
 
-  expect send(edit state, "STATUS x").contains(`"zones":3,"blocks":5,"started":true`)
+  expect send(edit state, "STATUS x").contains(`"zones":3,"blocks":5,"borders":1,"started":true`)
 }
 
 test "a discarded plan leaves nothing behind, and other experiments alone" {
@@ -47,6 +47,17 @@ test "a discarded plan leaves nothing behind, and other experiments alone" {
   expect verdict(edit state, "STATUS x") == "unknown_experiment"
   expect state.schedules.all().keys() == [("xy", "a")]
   expect state.neighbors.size() == 0
+}
+
+test "a border counts once, and only in its own plan" {
+  var state = State {}
+  for line in plan { send_all(edit state, [line, line.replace(" x ", " xy ")]) }
+  send_all(edit state, ["TOUCH x a b", "TOUCH x b a", "TOUCH x c b", "TOUCH x a c"])
+  expect ask(edit state, "STATUS x", "borders") == "3"
+
+  send_all(edit state, ["DISCARD x"] + plan[..4])
+  expect ask(edit state, "STATUS x", "borders") == "0"
+  expect ask(edit state, "STATUS xy", "borders") == "1"
 }
 
 test "an experiment has at most 10,000 zones, and a zone has at most 100 neighbors" {

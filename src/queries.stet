@@ -1,6 +1,7 @@
 // Answers the commands that only read.
 import json { Json }
 import time { Timestamp }
+import ./borders
 import ./comparison { Measure }
 import ./contrasts { block_values, due_blocks }
 import ./protocol { Query }
@@ -19,6 +20,7 @@ data Status {
   timeout_seconds: Int,
   zones: Int,
   blocks: Int,
+  borders: Int,
   started: Bool,
   clock: Timestamp?,
   requests: Int,
@@ -71,6 +73,7 @@ fn status(state: State, name: Name, experiment: Experiment) -> Status {
     timeout_seconds: experiment.timeout_seconds,
     zones: state.schedules.count_under(name),
     blocks: experiment.block_count,
+    borders: borders.count(state, name),
     started: experiment.is_started,
     clock: reports.timestamp(experiment.clock),
     requests: experiment.counts.requests(),
