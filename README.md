@@ -19,7 +19,7 @@ EXPERIMENT surge 300 3600
 SCHEDULE surge north 2026-03-02T08:00:00Z off 2026-03-02T09:00:00Z on 2026-03-02T10:00:00Z
 SCHEDULE surge south 2026-03-02T08:00:00Z off 2026-03-02T09:30:00Z on 2026-03-02T10:00:00Z
 TOUCH surge north south
-START surge
+START surge 2 1
 REQUEST surge t1 2026-03-02T08:55:00Z north
 PICKUP surge t1 2026-03-02T09:01:00Z
 REQUEST surge t2 2026-03-02T09:02:00Z north
@@ -56,7 +56,8 @@ are 1 to 64 letters, digits or `-_.:`, and times are RFC 3339 with any offset.
 | `EXPERIMENT x washout timeout` | Begins a plan. Both are in seconds, up to 30 days. |
 | `SCHEDULE x zone time on time off time …` | Gives all of a zone's blocks. Between each two times is `on`, `off` or `gap`. A block includes its start, but not its end. |
 | `TOUCH x zone zone` | Says that two scheduled zones touch each other. |
-| `START x` | Fixes the plan, and opens it for events. |
+| `START x zones borders` | Fixes the plan and opens it for events, if it has exactly that many zones with a schedule, and that many borders. Each is from 0 to 1000000, in digits. |
+| `START x` | Does the same, however many the plan has. |
 | `DISCARD x` | Removes a plan that hasn't started. |
 | `REQUEST x trip time zone` | Records a request, and replies with its label. |
 | `PICKUP x trip time`, `CANCEL x trip time`, `COMPLETE x trip time fare` | Record the rest, in any order, even before the request. A fare is in cents, up to 1,000,000,000. |
@@ -74,9 +75,17 @@ repeat, so after `ERR down` or a lost connection, go on from the line that got `
 first that got no reply. Send many lines at once for speed, but read the replies as you go. The
 server closes a connection after `ERR down`, after an unknown command, and after an hour of silence.
 
-Check the replies to a plan before you send START. It fixes the plan for good, even if a SCHEDULE or
-a TOUCH was rejected. Send lines in the order that they're needed, too: one that came too early, such
-as a START before the schedules, may take effect when it's sent again.
+**A script should always give START its numbers.** A border is a pair of zones that touch, and counts
+once, however often and in whichever order it was sent. If a zone or a border is missing, or there's
+one too many, the reply has the plan's own numbers, and the plan stays open for you to finish or
+discard:
+
+    ERR plan_mismatch the plan has zones=2 borders=0
+
+Only the numbers are compared, so this won't catch a TOUCH that names the wrong scheduled zone. A
+plain `START x` fixes the plan for good, even if a SCHEDULE or a TOUCH was rejected, so check their
+replies before you send one. Send lines in the order that they're needed, too: one that came too
+early, such as a plain START before the schedules, may take effect when it's sent again.
 
 ### Labels
 A request belongs to its zone's block at that time. It's included unless one of these applies:

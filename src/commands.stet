@@ -5,6 +5,7 @@ import ./events
 import ./labels { Label }
 import ./plans
 import ./protocol { Command }
+import ./rejection { PlanMismatch, Rejection }
 import ./reports
 import ./state { State, TripKey, ZoneKey }
 import ./validity { flags_corrections, is_valid, keeps_summaries }
@@ -24,7 +25,12 @@ pub fn reply(edit state: State, experiment: Name, command: Command) -> Text {
     result.starts_with("OK") == should
   }
 
-  run(edit state, experiment, command) catch rejection { rejection.reply() }
+  run(edit state, experiment, command) catch e {
+    match e {
+      Rejection(rejection) => rejection.reply()
+      PlanMismatch(mismatch) => mismatch.reply()
+    }
+  }
 }
 
 fn run(edit state: State, experiment: Name, command: Command) -> Text {
@@ -54,7 +60,7 @@ fn run(edit state: State, experiment: Name, command: Command) -> Text {
     :create(washout, timeout) => plans.create(edit state, experiment, washout, timeout)
     :schedule(zone, schedule) => plans.add_schedule(edit state, experiment, zone, schedule)
     :touch(first, second) => plans.touch(edit state, experiment, first, second)
-    :start => plans.start(edit state, experiment)
+    :start(expected) => plans.start(edit state, experiment, expected)
     :discard => plans.discard(edit state, experiment)
     :request(trip, at, zone) => {
       request = events.new_request(state, experiment, zone, at)
@@ -81,7 +87,7 @@ spec fn should_accept(command: Command, name: Name, state: State) -> Bool? {
     :pickup(id, at) => state.trips.row((name, id))?.picked_up_at is some(first) and first != at
     :end(id, ending) => state.trips.row((name, id))?.ending is some(first) and first != ending
     :advance_clock(_) | :rewind_clock(_) => false
-    :create(_, _) | :schedule(_, _) | :touch(_, _) | :start | :discard => return none
+    :create(_, _) | :schedule(_, _) | :touch(_, _) | :start(_) | :discard => return none
   }
 
   state.experiments.row(name)?.is_started == true and not conflicts
@@ -95,7 +101,7 @@ spec fn was_carried_out(command: Command, name: Name, before: State, after: Stat
       experiment?.washout_seconds == washout and experiment?.timeout_seconds == timeout
     :schedule(zone, schedule) => after.schedules.row((name, zone))?.blocks == schedule.blocks
     :touch(first, second) => after.touches(name, first, second)
-    :start => experiment?.is_started == true
+    :start(_) => experiment?.is_started == true
     :discard => experiment is none
     :request(id, at, zone) => after.trips.row((name, id))?.request is some(request)
       and request.at == at
@@ -123,7 +129,7 @@ spec fn spares_experiments(command: Command, name: Name, before: State, after: S
     (some(_), none) => command is :discard
     (some(earlier), some(later)) => later.washout_seconds == earlier.washout_seconds
       and later.timeout_seconds == earlier.timeout_seconds
-      and (later.is_started == earlier.is_started or command is :start)
+      and (later.is_started == earlier.is_started or command is :start(_))
       and (later.clock == earlier.clock or command is :advance_clock(_) | :rewind_clock(_))
   }
 }

@@ -93,6 +93,7 @@ const samples: List<(Str, Str)> = [
   ("SCHEDULE", "south 08:00 on 11:00"),
   ("TOUCH", "north south"),
   ("START", ""),
+  ("START", "2 1"),
   ("DISCARD", ""),
   ("REQUEST", "a 09:30 north"),
   ("REQUEST", "b 2026-03-02T10:30:00.25+01:00 south"),
@@ -329,5 +330,86 @@ test "when TOUCH races with START and a request, the label follows the plan that
     )
     expect replies[2] == label or verdicts(replies[2]) == ["not_started"]
     expect send("reader", "STATUS x").contains(`"requests":1,`)
+  })
+}
+
+fn mismatch(zones: Int, borders: Int) -> Text {
+  "ERR plan_mismatch the plan has zones={zones} borders={borders}"
+}
+
+test "a START with numbers refuses a plan that didn't all arrive" {
+  with_server(() => {
+    // A typo leaves the plan open.
+    replies = send(
+      "script",
+      """
+        EXPERIMENT a 300 3600
+        SCHEDULE a north 08:00 on 09:00
+        SCHEDULE a south 08:00 off 09:00
+        TOUCH a north suoth
+        START a 2 1
+        REQUEST a t1 08:30 north
+        """,
+    )
+    expect verdicts(replies) == ["OK", "OK", "OK", "unknown_zone", "plan_mismatch", "not_started"]
+    expect replies.lines()[4] == mismatch(2, 0)
+    expect send("script", "STATUS a")
+      .contains(`"zones":2,"blocks":2,"borders":0,"started":false,"clock":null,"requests":0,`)
+
+    // Once it's finished, only the right numbers start it.
+    expect send("script", "TOUCH a north south\nTOUCH a south north") == "OK\nOK"
+    for numbers in ["2 2", "2 0", "1 1", "1 2"] {
+      expect send("script", "START a {numbers}") == mismatch(2, 1)
+    }
+
+    expect send("script", "START a 2 1") == "OK"
+    expect send("script", "REQUEST a t1 08:30 north").ends_with(`"reason":"neighbor"}`)
+
+    // The numbers are still checked after it has started, and after a restart.
+    send_sigterm()
+    start([])
+    expect send("later", "START a 2 1\nSTART a\nSTART a 3 1") == "OK\nOK\n{mismatch(2, 1)}"
+    expect send("later", "STATUS a")
+      .contains(`"zones":2,"blocks":2,"borders":1,"started":true,"clock":null,"requests":1,`)
+
+    // A START that came too early doesn't fix half a plan when it's sent again.
+    early = "START b 2 1\nEXPERIMENT b 0 60\nSCHEDULE b north 08:00 on 09:00"
+    expect verdicts(send("later", early)) == ["unknown_experiment", "OK", "OK"]
+    expect send("later", early) == "{mismatch(1, 0)}\nOK\nOK"
+    expect send("later", "STATUS b").contains(`"started":false`)
+
+    // Nothing of a discarded plan is counted.
+    anew = "SCHEDULE b south 08:00 off 09:00\nTOUCH b north south\nDISCARD b\nEXPERIMENT b 0 60"
+    expect verdicts(send("later", anew)) == ["OK", "OK", "OK", "OK"]
+    expect verdicts(send("later", "START b 0 0\nSTART b 2 1")) == ["no_zones", "no_zones"]
+    expect send("later", "SCHEDULE b north 08:00 on 09:00\nSTART b 1 0") == "OK\nOK"
+
+    // A malformed START is rejected first, and leaves the connection open.
+    for (line, verdict) in [
+      ("START a 2", "bad_arguments"),
+      ("START a 2 1 2", "bad_arguments"),
+      ("START a two 1", "bad_count"),
+      ("START a 2 -1", "bad_count"),
+      ("START a 2 1000001", "bad_count"),
+      ("START nowhere 1.5 0", "bad_count"),
+      ("START a 2 1000000", "plan_mismatch"),
+      ("STATUS a", "OK"),
+    ] {
+      expect verdicts(send("later", line)) == [verdict]
+    }
+  })
+}
+
+test "a START with numbers that races with the rest of its plan only starts all of it" {
+  with_server(() => {
+    expect verdicts(send("planner", city[..3].join("\n"))) == ["OK", "OK", "OK"]
+    lines: List<Str> = [city[3], city[4], "START x 3 1"]
+    replies = simulate(only: [], () => tasks.map_index(3, i => send("client-{i}", lines[i])))
+    expect replies[0] == "OK" and replies[1] == "OK"
+
+    has_started = replies[2] == "OK"
+    expect has_started or [mismatch(2, 0), mismatch(2, 1), mismatch(3, 0)].has(replies[2])
+    expect send("reader", "STATUS x")
+      .contains(`"zones":3,"blocks":8,"borders":1,"started":` + "{has_started}")
   })
 }

@@ -154,13 +154,15 @@ fn Model.trip_ids(self) -> List<Text> {
   Set.of(@asks.keys() + @pickups.keys() + @ends.keys()).keys().sorted()
 }
 
+fn Model.zone_count(self) -> Int { Set.of(@spans.map(span => span.zone)).size }
+
 fn Model.status(self) -> Text {
   var groups = Map<Text, Int>()
   for _, ask in @asks { groups.increment(@group(ask)) }
   object([
     ("washout_seconds", "{@washout.seconds()}"),
     ("timeout_seconds", "{@timeout.seconds()}"),
-    ("zones", "{Set.of(@spans.map(span => span.zone)).size}"),
+    ("zones", "{@zone_count()}"),
     ("blocks", "{@spans.size}"),
     ("borders", "{@borders.size}"),
     ("started", "{@is_started}"),
@@ -327,6 +329,20 @@ fn Model.start(edit self) -> Step {
   Step { line: "START {@name}", verdict: if @is_started { "OK" } else { "no_zones" } }
 }
 
+// Each number is right more often than not.
+fn Model.random_counted_start(edit self, edit rng: random.Rng) -> Step {
+  zone_count = if rng.below(3) == 0 { rng.below(5) } else { @zone_count() }
+  border_count = if rng.below(3) == 0 { rng.below(5) } else { @borders.size }
+  line = "START {@name} {zone_count} {border_count}"
+  if @spans.is_empty() { return Step { line, verdict: "no_zones" } }
+  if zone_count != @zone_count() or border_count != @borders.size {
+    return Step { line, verdict: "plan_mismatch" }
+  }
+
+  @is_started = true
+  Step { line }
+}
+
 fn random_zone(edit rng: random.Rng) -> Text { zones[rng.below(zones.size)] }
 
 type Offered = new | repeated | conflicting
@@ -386,7 +402,7 @@ fn Model.random_step(edit self, edit rng: random.Rng) -> Step {
   match rng.below(12) {
     0..=5 => @random_schedule(edit rng, zone)
     6..=10 => @touch(zone, random_zone(edit rng))
-    else => @start()
+    else => if rng.below(4) == 0 { @start() } else { @random_counted_start(edit rng) }
   }
 }
 

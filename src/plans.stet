@@ -1,10 +1,11 @@
 // Sets up an experiment. Repeating a step is harmless, so a client that's unsure what was saved can
 // send its whole plan again.
-import ./rejection { Rejection }
+import ./borders
+import ./rejection { PlanMismatch, Rejection }
 import ./schedule { Schedule }
 import ./state { Experiment, Neighbors, State, ZoneKey }
 import ./validity { has_schedule, is_valid }
-import ./values { Name, TimeoutSeconds, WashoutSeconds }
+import ./values { Name, PlanSize, TimeoutSeconds, WashoutSeconds }
 
 // These keep DISCARD, COMPARE and the labeling of a request short. Rejection.too_large quotes them.
 const max_zones = 10_000
@@ -105,15 +106,33 @@ spec fn has_room(state: State, name: Name, zone: Name) -> Bool {
 }
 
 // Fixes the plan. Events are only taken after this, so that no label rests on half of a plan.
-pub fn start(edit state: State, name: Name) {
+pub fn start(edit state: State, name: Name, expected: PlanSize?) {
+  spec zone_count = (old state).schedules.count_in(:under(name))
+  spec border_count = borders.count(old state, name)
+  spec fits = if expected is some(size) {
+    size.zones == zone_count and size.borders == border_count
+  }
+
   claim if is_valid(old state) { is_valid(state) }
-  claim succeeds == ((old state).experiments.row(name) is some(was) and was.block_count > 0)
-  claim if is_valid(old state) { succeeds == has_schedule((old state).schedules, name) }
+  claim succeeds
+    == ((old state).experiments.row(name) is some(was) and was.block_count > 0 and fits)
+  claim if is_valid(old state) {
+    succeeds == (has_schedule((old state).schedules, name) and fits)
+  }
+
   claim if succeeds { state.experiments.row(name)?.is_started == true }
 
   experiment = state.experiment(name)
   if experiment.block_count == 0 { fail Rejection.no_zones }
+  if expected is some(size) { check_size(state, name, size) }
   state.experiments.put(name, Experiment { ..experiment, is_started: true })
+}
+
+fn check_size(state: State, name: Name, expected: PlanSize) {
+  (zone_count, border_count) = (state.schedules.count_under(name), borders.count(state, name))
+  if expected.zones != zone_count or expected.borders != border_count {
+    fail PlanMismatch { zones: zone_count, borders: border_count }
+  }
 }
 
 pub fn discard(edit state: State, name: Name) {

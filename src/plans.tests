@@ -60,6 +60,29 @@ test "a border counts once, and only in its own plan" {
   expect ask(edit state, "STATUS xy", "borders") == "1"
 }
 
+test "a START with numbers needs both to be exact, whether or not the experiment has started" {
+  var state = State {}
+  send_all(edit state, plan)
+  if each(false, true) { send_all(edit state, ["START x"]) }
+
+  before = send(edit state, "STATUS x")
+  line = "START x {each(0, 1, 2, 3, 4, 5, 1_000_000)} {each(0, 1, 2, 3, 1_000_000)}"
+  if line == "START x 3 1" {
+    expect send(edit state, line) == "OK"
+    expect send(edit state, "STATUS x") == before.replace(`"started":false`, `"started":true`)
+  } else {
+    expect send(edit state, line) == "ERR plan_mismatch the plan has zones=3 borders=1"
+    expect send(edit state, "STATUS x") == before
+  }
+}
+
+test "a plan can be discarded after its START is refused" {
+  var state = State {}
+  send_all(edit state, plan)
+  expect verdict(edit state, "START x 3 2") == "plan_mismatch"
+  expect verdict(edit state, "DISCARD x") == "OK"
+}
+
 test "an experiment has at most 10,000 zones, and a zone has at most 100 neighbors" {
   var state = State {}
   send_all(edit state, ["EXPERIMENT x 0 1"])

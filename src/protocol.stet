@@ -3,7 +3,7 @@ import time
 import ./rejection { Rejection }
 import ./schedule { Arm, Block, Schedule }
 import ./trips { Ending }
-import ./values { Fare, Name, TimeoutSeconds, WashoutSeconds }
+import ./values { Count, Fare, Name, PlanSize, TimeoutSeconds, WashoutSeconds }
 
 // Every line names its experiment, so a connection has no state of its own.
 pub type Message =
@@ -14,7 +14,7 @@ pub type Command =
   | create(washout: WashoutSeconds, timeout: TimeoutSeconds)
   | schedule(zone: Name, schedule: Schedule)
   | touch(first: Name, second: Name)
-  | start
+  | start(expected: PlanSize?)
   | discard
   | request(trip: Name, at: Moment, zone: Name)
   | pickup(trip: Name, at: Moment)
@@ -67,7 +67,9 @@ fn parse_command(verb: Str, arguments: [Str]) -> Command {
     ("EXPERIMENT", [washout, timeout]) => :create(parse_washout(washout), parse_timeout(timeout))
     ("SCHEDULE", [zone, ..]) => :schedule(parse_name(zone), parse_schedule(arguments[1..]))
     ("TOUCH", [first, second]) => :touch(parse_name(first), parse_name(second))
-    ("START", []) => :start
+    ("START", []) => :start(none)
+    ("START", [zones, borders]) =>
+      :start(PlanSize { zones: parse_count(zones), borders: parse_count(borders) })
     ("DISCARD", []) => :discard
     ("REQUEST", [trip, at, zone]) => :request(parse_name(trip), parse_time(at), parse_name(zone))
     ("PICKUP", [trip, at]) => :pickup(parse_name(trip), parse_time(at))
@@ -107,6 +109,10 @@ fn parse_name(word: Str) -> Name { Name.of(word) else fail Rejection.bad_name }
 
 fn parse_fare(word: Str) -> Fare {
   Fare.of(word.parse_digits(10) else fail Rejection.bad_fare) else fail Rejection.bad_fare
+}
+
+fn parse_count(word: Str) -> Count {
+  Count.of(word.parse_digits(10) else fail Rejection.bad_count) else fail Rejection.bad_count
 }
 
 fn parse_washout(word: Str) -> WashoutSeconds {

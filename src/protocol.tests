@@ -22,6 +22,16 @@ test "a malformed line is told what's wrong with it" {
     ("SCHEDULE x a 08:00 gap 09:00", :bad_schedule),
     ("SCHEDULE x a 08:00 on 25:00", :bad_time),
     ("TOUCH x a", :bad_arguments),
+    ("START x 2", :bad_arguments),
+    ("START x two", :bad_arguments),
+    ("START x 2 1 2", :bad_arguments),
+    ("START x two 1", :bad_count),
+    ("START x +2 1", :bad_count),
+    ("START x 2 -1", :bad_count),
+    ("START x 1.5 0", :bad_count),
+    ("START x 1000001 1", :bad_count),
+    ("START x 2 1000001", :bad_count),
+    ("START x 2 99999999999999999999", :bad_count),
     ("REQUEST x t 08:00", :bad_arguments),
     ("PICKUP x t 2026-03-02T08:00:00", :bad_time),
     ("COMPLETE x t 08:00 12.50", :bad_fare),

@@ -6,6 +6,7 @@ pub table Rejection  | message: Str {
   bad_seconds        | "a washout is 0 to 2592000 seconds, and a timeout is 1 to 2592000"
   bad_time           | "a time is written as in 2026-03-01T08:00:00Z"
   bad_fare           | "a fare is a whole number from 0 to 1000000000"
+  bad_count          | "a number of zones or borders is a whole number from 0 to 1000000"
   bad_schedule       | "a schedule is rising times, with on, off or gap between each two, and has a block"
   same_zone          | "a zone can't touch itself"
   unknown_zone       | "a zone needs a schedule before it can touch another"
@@ -19,3 +20,10 @@ pub table Rejection  | message: Str {
 }
 
 pub fn Rejection.reply(self) -> Text { "ERR {@name} {@message}" }
+
+// Rejects a START that expected other numbers. These are the plan's own.
+pub data PlanMismatch { zones: Int, borders: Int }
+
+pub fn PlanMismatch.reply(self) -> Text {
+  "ERR plan_mismatch the plan has zones={@zones} borders={@borders}"
+}

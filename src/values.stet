@@ -12,6 +12,11 @@ pub type TimeoutSeconds = Int where 1 <= it <= max_seconds
 // In the currency's smallest unit, such as cents.
 pub type Fare = Int where 0 <= it <= 1_000_000_000
 
+pub type Count = Int where 0 <= it <= 1_000_000
+
+// What a START expects its plan to have.
+pub data PlanSize { zones: Count, borders: Count }
+
 fn is_name(text: Str) -> Bool {
   1 <= text.size <= 64
     and text.bytes.all(c => c is 'a'..='z' | 'A'..='Z' | '0'..='9' | '-' | '_' | '.' | ':')
