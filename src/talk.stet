@@ -69,7 +69,9 @@ fn take_waiting_command(edit connection: listener.Connection) -> (Name, Command)
   end = try connection.buffered().first_items(max_line_size).find('\n')
   message = protocol.parse(connection.buffered()[..end]) catch _ { return none }
   :command(name, command) = take message else return none
-  if command is :discard { return none }  // Many of these might be too much for one change.
+
+  // These go through a whole plan, so many of them might be too much for one change.
+  if command is :discard | :start(some(_)) { return none }
 
   connection.skip(end + 1)
   (name, command)

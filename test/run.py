@@ -1,9 +1,10 @@
 #!/usr/bin/env python3
-"""Tries the built server on real sockets: a busy day from several feeds, a kill, the largest plan,
+"""Tries the built server on real sockets: a busy day from several feeds, a kill, the largest plans,
 and more trips than fit in memory. The runner sets PROGRAM and PORT. For a longer run by hand, pass
 a number of trips."""
 import random
 import sys
+import time
 from concurrent.futures import ThreadPoolExecutor
 
 from client import ask, every_item, send, send_all, stamp, start_server, timed
@@ -62,6 +63,31 @@ def check_largest_plan():
     assert len(ask(f"SUMMARIES big z50 {stamp(9_500)}")["blocks"]) == 1_000
 
 
+def check_most_borders():
+    """10,000 zones with 100 neighbors each. Counting them again and again mustn't stall a feed."""
+    zones = range(10_000)
+    send_all(["EXPERIMENT web 0 60"])
+    send_all([f"SCHEDULE web z{zone} {stamp(0)} on {stamp(60)}" for zone in zones])
+    pairs = [(zone, (zone + step) % len(zones)) for zone in zones for step in range(1, 51)]
+    touches = [f"TOUCH web z{first} z{second}" for first, second in pairs]
+    send_all(touches[1:])
+    refusal = "ERR plan_mismatch the plan has zones=10000 borders=499999"
+    start = "START web 10000 500000"
+    assert send([start, touches[0], start]) == [refusal, "OK", "OK"]
+    assert ask("STATUS web")["borders"] == 500_000
+
+    for line in [start, "START web 1 1"]:
+        with ThreadPoolExecutor(1) as pool:
+            flood, waits = pool.submit(send, [line] * 300), []
+            while not waits or not flood.done():
+                began = time.monotonic()
+                send_all([f"REQUEST web {len(waits)} {stamp(0)} z0"])
+                time.sleep(0.01)
+                waits.append(time.monotonic() - began)
+            assert flood.result() == send([line]) * 300
+            assert max(waits) < max(1, sum(waits) / 2), f"{line} stalled a feed"
+
+
 def check_longest_line():
     longest = "STATUS day".ljust(1 << 20)
     assert send([longest])[0].startswith("OK")
@@ -93,6 +119,7 @@ try:
     assert ask("STATUS day")["requests"] == TRIPS
 
     timed("the largest plan", check_largest_plan)
+    timed("the most borders", check_most_borders)
     check_longest_line()
 
     server.terminate()
