@@ -73,7 +73,7 @@ fn status(state: State, name: Name, experiment: Experiment) -> Status {
     timeout_seconds: experiment.timeout_seconds,
     zones: state.schedules.count_under(name),
     blocks: experiment.block_count,
-    borders: borders.count(state, name),
+    borders: borders.quick_count(state, name),
     started: experiment.is_started,
     clock: reports.timestamp(experiment.clock),
     requests: experiment.counts.requests(),

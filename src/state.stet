@@ -26,11 +26,20 @@ pub type TripKey = (Name, Name)  // The experiment and the trip.
 // The zones that touch one zone. Each of them lists that zone too.
 pub data Neighbors { zones: List<Name> = [] }
 
+// The store rebuilds this at each start, so it covers data that was saved before it was added.
+pub data NeighborIndexes { experiment: store.Index<Name> }
+
+pub NeighborIndexes is store.Indexes<ZoneKey, Neighbors> {
+  fn add_keys(edit self, key: ZoneKey, around: Neighbors) {
+    @experiment.add_amount(key.0, around.zones.size)
+  }
+}
+
 pub data State {
   experiments: store.Table<Name, Experiment> = store.Table(),
   // A schedule may be long, and is read for every request, so it's shared instead of copied.
   schedules: store.Table<ZoneKey, Frozen<Schedule>> = store.Table(),
-  neighbors: store.Table<ZoneKey, Neighbors> = store.Table(),
+  neighbors: store.Table<ZoneKey, Neighbors, store.InMemory, NeighborIndexes> = store.Table(),
   trips: store.Table<TripKey, Trip, store.OnDisk> = store.Table(),
   blocks: Blocks = Blocks(),
 }

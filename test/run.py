@@ -76,6 +76,10 @@ def check_most_borders():
     assert send([start, touches[0], start]) == [refusal, "OK", "OK"]
     assert ask("STATUS web")["borders"] == 500_000
 
+    began = time.monotonic()
+    send_all(["STATUS web"] * 1_000)
+    assert time.monotonic() - began < 5, "STATUS is slow on a large plan"
+
     for line in [start, "START web 1 1"]:
         with ThreadPoolExecutor(1) as pool:
             flood, waits = pool.submit(send, [line] * 300), []
