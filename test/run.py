@@ -3,11 +3,12 @@
 and more trips than fit in memory. The runner sets PROGRAM and PORT. For a longer run by hand, pass
 a number of trips."""
 import random
+import socket
 import sys
 import time
 from concurrent.futures import ThreadPoolExecutor
 
-from client import ask, every_item, send, send_all, stamp, start_server, timed
+from client import PORT, ask, every_item, send, send_all, stamp, start_server, timed
 
 TRIPS = int(sys.argv[1]) if len(sys.argv) > 1 else 30_000
 
@@ -81,15 +82,28 @@ def check_most_borders():
     assert time.monotonic() - began < 5, "STATUS is slow on a large plan"
 
     for line in [start, "START web 1 1"]:
+        check_feed_keeps_going(line)
+
+
+def check_feed_keeps_going(line):
+    """The feed connects first, since the listener has new callers wait while its core is busy."""
+    with socket.create_connection(("127.0.0.1", PORT), timeout=120) as feed:
+        replies, waits = feed.makefile(), []
+
+        def request():
+            began = time.monotonic()
+            feed.sendall(f"REQUEST web {len(waits)} {stamp(0)} z0\n".encode())
+            assert replies.readline().startswith("OK")
+            waits.append(time.monotonic() - began)
+
+        request()
         with ThreadPoolExecutor(1) as pool:
-            flood, waits = pool.submit(send, [line] * 300), []
-            while not waits or not flood.done():
-                began = time.monotonic()
-                send_all([f"REQUEST web {len(waits)} {stamp(0)} z0"])
-                time.sleep(0.01)
-                waits.append(time.monotonic() - began)
-            assert flood.result() == send([line]) * 300
-            assert max(waits) < max(1, sum(waits) / 2), f"{line} stalled a feed"
+            flood = pool.submit(send, [line] * 300)
+            while not flood.done():
+                request()
+
+    assert flood.result() == send([line]) * 300
+    assert max(waits) < max(1, sum(waits) / 2), f"{line} stalled a feed"
 
 
 def check_longest_line():
