@@ -149,6 +149,10 @@ under a second, or about five if they all ended less than a timeout ago.
   event, a CLOCK or a REWIND is rejected only if its experiment hasn't started, or the event
   contradicts an earlier one. Each command that builds a plan has a claim that says exactly when
   it's accepted, though the limits on a plan's size are only tested.
+- **Starting.** A START with numbers gets OK exactly when the plan has a schedule, and just that
+  many zones and borders, with each pair of touching zones counted once. So if you count your
+  borders rightly and the plan has no others, it can't start with one missing. A refusal changes
+  nothing, and `plan_mismatch` has the plan's own numbers.
 
 **Where the proofs stop:**
 - They go from a parsed command to the values in its reply. They take the store's word for its
@@ -162,8 +166,9 @@ block has a record of its ending or its deadline to wait for.
 
 **Only tested:** everything else. That includes:
 - Parsing, JSON, passing each query its arguments, the text of `next`, the totals of `late_events`,
-  the rest of STATUS, which trips TRIP and TRIPS give, and their other fields. Every query's whole
-  reply is compared with a plain model's after each line of random streams, for two experiments.
+  the rest of STATUS (its `borders` too), which trips TRIP and TRIPS give, and their other fields.
+  Every query's whole reply is compared with a plain model's after each line of random streams, for
+  two experiments.
 - Batching, the order and promptness of replies, and clients that race.
 - That trips don't fill the memory.
 - That confirmed lines survive crashes, power cuts and a failing disk.

@@ -79,7 +79,7 @@ fn run(edit state: State, experiment: Name, command: Command) -> Text {
 fn label_reply(label: Label) -> Text { "OK {json.encode(reports.label_report(label))}" }
 
 // An event or a clock is only refused if the experiment hasn't started, or the trip has a different
-// one. This is none for the commands that build a plan, whose claims are in plans.stet.
+// one. This is none for the commands that come before START, whose claims are in plans.stet.
 spec fn should_accept(command: Command, name: Name, state: State) -> Bool? {
   conflicts = match command {
     :request(id, at, zone) =>
@@ -87,7 +87,8 @@ spec fn should_accept(command: Command, name: Name, state: State) -> Bool? {
     :pickup(id, at) => state.trips.row((name, id))?.picked_up_at is some(first) and first != at
     :end(id, ending) => state.trips.row((name, id))?.ending is some(first) and first != ending
     :advance_clock(_) | :rewind_clock(_) => false
-    :create(_, _) | :schedule(_, _) | :touch(_, _) | :start(_) | :discard => return none
+    :start(expected) => return plans.can_start(state, name, expected)
+    :create(_, _) | :schedule(_, _) | :touch(_, _) | :discard => return none
   }
 
   state.experiments.row(name)?.is_started == true and not conflicts

@@ -107,20 +107,25 @@ spec fn has_room(state: State, name: Name, zone: Name) -> Bool {
 
 // Fixes the plan. Events are only taken after this, so that no label rests on half of a plan.
 pub fn start(edit state: State, name: Name, expected: PlanSize?) {
-  spec zone_count = (old state).schedules.count_in(:under(name))
-  spec border_count = borders.count(old state, name)
-  spec fits = if expected is some(size) {
-    size.zones == zone_count and size.borders == border_count
-  }
+  spec before = (old state).experiments.row(name)
 
   claim if is_valid(old state) { is_valid(state) }
-  claim succeeds
-    == ((old state).experiments.row(name) is some(was) and was.block_count > 0 and fits)
-  claim if is_valid(old state) {
-    succeeds == (has_schedule((old state).schedules, name) and fits)
-  }
-
+  claim if expected is none { succeeds == (before is some(was) and was.block_count > 0) }
+  claim if is_valid(old state) { succeeds == can_start(old state, name, expected) }
   claim if succeeds { state.experiments.row(name)?.is_started == true }
+  claim if before?.is_started == true { state.experiments.row(name) == before }
+
+  // A refusal changes nothing, and gives the first reason that applies.
+  claim if fails { identical(state, old state) }
+  claim if is_valid(old state) and fails {
+    if before is none {
+      fails Rejection.unknown_experiment
+    } else if not has_schedule((old state).schedules, name) {
+      fails Rejection.no_zones
+    } else {
+      fails PlanMismatch(told) and has_size(old state, name, told.zones, told.borders)
+    }
+  }
 
   experiment = state.experiment(name)
   if experiment.block_count == 0 { fail Rejection.no_zones }
@@ -133,6 +138,31 @@ fn check_size(state: State, name: Name, expected: PlanSize) {
   if expected.zones != zone_count or expected.borders != border_count {
     fail PlanMismatch { zones: zone_count, borders: border_count }
   }
+}
+
+// The plan has a schedule, and any numbers that START gave are its own.
+pub spec fn can_start(state: State, name: Name, expected: PlanSize?) -> Bool {
+  has_schedule(state.schedules, name)
+    and if expected is some(size) { has_size(state, name, size.zones, size.borders) }
+}
+
+spec fn has_size(state: State, name: Name, zone_count: Int, border_count: Int) -> Bool {
+  zone_count == state.schedules.count_in(:under(name))
+    and border_count == borders.all(state, name).size
+}
+
+// **Harm.** If a plan has only borders that its sender meant, and their number starts it, then none
+// of them was lost.
+pub proof fn no_border_is_missing(state: State, name: Name, size: PlanSize, meant: [borders.Pair]) {
+  require is_valid(state), can_start(state, name, size), size.borders == meant.size
+  require every zone: Name, other: Name {
+    if state.touches(name, zone, other) { meant.has((zone, other)) or meant.has((other, zone)) }
+  }
+
+  claim every (zone, other) in meant { state.touches(name, zone, other) }
+
+  stored = borders.all(state, name)
+  pigeonhole(stored, pair => if meant.has(pair) { pair } else { (pair.1, pair.0) }, meant)
 }
 
 pub fn discard(edit state: State, name: Name) {

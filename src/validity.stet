@@ -12,6 +12,7 @@ import ./values { Name }
 
 pub spec fn is_valid(state: State) -> Bool {
   has_valid_plans(state)
+    and lists_neighbors_once(state)
     and knows_if_scheduled(state)
     and has_no_early_clocks(state)
     and has_right_labels(state)
@@ -35,6 +36,15 @@ pub spec fn has_valid_plans(state: State) -> Bool {
     and every key: ZoneKey {
       if state.schedules.row(key) is not none { state.experiments.row(key.0) is not none }
     }
+}
+
+// No zone lists a neighbor twice, or lists itself.
+pub spec fn lists_neighbors_once(state: State) -> Bool {
+  every key: ZoneKey {
+    if state.neighbors.row(key) is some(around) {
+      around.zones.all_distinct(zone => zone) and not around.zones.has(key.1)
+    }
+  }
 }
 
 pub spec fn knows_if_scheduled(state: State) -> Bool {
