@@ -98,6 +98,19 @@ A request belongs to its zone's block at that time. It's included unless one of 
 
 Outside its blocks, a zone counts as off.
 
+### A zone outside the experiment
+A TOUCH needs a schedule for both zones, since that's what catches a typo. To make a zone outside the
+experiment taint its neighbor, give it one `off` block before the experiment begins, at a time when
+you'll send no requests. Count it and its border in START. The example's plan would then end with:
+
+    SCHEDULE surge suburb 2026-03-01T00:00:00Z off 2026-03-01T00:00:01Z
+    TOUCH surge north suburb
+    START surge 3 2
+
+The suburb is always off, so all of the north's `on` trips are excluded, and its `off` trips aren't
+affected. The suburb's own requests are `unscheduled`. Its empty block is listed in SUMMARIES, and
+adds nothing to COMPARE.
+
 ### Summaries and the comparison
 A trip's `outcome` is `completed` or `cancelled` if it ended less than a timeout after its request.
 Otherwise it's `open` until the clock reaches that deadline, and then `timed_out`. A block is
@@ -106,6 +119,9 @@ finished once the clock has reached its end, and the ending or deadline of each 
 A summary counts all of the block's requests, and measures the included ones. An event that's
 stamped before the clock still counts: its block is corrected, or reopened, and adds one to
 `late_events`. If it arrives before its trip's request, only STATUS counts it as late.
+
+**After a REWIND, list the summaries again from the start.** A summary carries no sign of one, so a
+block can come back with new numbers and the same `late_events`.
 
 The measures are `completion_rate`, `cancellation_rate`, `timeout_rate`, `fare_per_request` (in
 cents, with nothing for a trip that wasn't completed) and `wait_seconds` (over the trips that were
@@ -122,7 +138,8 @@ blocks. A connection needs room too: with `STET_MEMORY=256M` there may be 32, an
 `ERR busy`.
 
 On four cores, the server took about 45,000 events a second. COMPARE over a million blocks takes
-under a second, or about five if they all ended less than a timeout ago.
+under a second, or about five if they all ended less than a timeout ago. A START with numbers takes
+about 20 ms for the most borders that a plan can have, which is 500,000.
 
 ## How far it's checked
 **Proved,** for data that began empty and was written by this server:

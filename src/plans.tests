@@ -83,6 +83,25 @@ test "a plan can be discarded after its START is refused" {
   expect verdict(edit state, "DISCARD x") == "OK"
 }
 
+test "a zone outside the experiment taints its neighbor once it has an early off block" {
+  var state = State {}
+  send_all(edit state, [
+    "EXPERIMENT x 300 3600",
+    "SCHEDULE x north 08:00 off 09:00 on 10:00",
+    "SCHEDULE x suburb 2026-03-01T00:00:00Z off 2026-03-01T00:00:01Z",
+    "TOUCH x north suburb",
+    "START x 2 1",
+  ])
+
+  expect ask(edit state, "REQUEST x a 08:30 north", "reason") == "null"
+  expect ask(edit state, "REQUEST x b 09:30 north", "reason") == `"neighbor"`
+  expect ask(edit state, "REQUEST x c 09:30 suburb", "reason") == `"unscheduled"`
+
+  send_all(edit state, ["CLOCK x 12:00"])
+  expect ask(edit state, "SUMMARIES x", "blocks.2.zone") == `"suburb"`
+  expect ask(edit state, "COMPARE x", "timeout_rate.off_blocks") == "1"
+}
+
 test "an experiment has at most 10,000 zones, and a zone has at most 100 neighbors" {
   var state = State {}
   send_all(edit state, ["EXPERIMENT x 0 1"])
