@@ -18,6 +18,11 @@ None.
 10. A START with numbers gets OK exactly when the plan has a schedule, and has just that many zones
     and borders.
 11. A START that's refused changes nothing.
+12. ESTIMATE uses nothing from a period until all of its covered blocks are finished.
+13. When every block is covered and finished, ESTIMATE's five usual fields equal COMPARE's, whatever
+    the period.
+14. Adding an exact copy of every zone, with its trips, changes no difference, standard error or
+    interval.
 
 ## Other rules
 - A request that arrives after its block was summarized gets its usual label. The summary is
@@ -58,3 +63,10 @@ None.
 - A blank line gets no reply, and a last line with no line ending isn't run.
 - The line that got `ERR down`, and those after it, may have been saved all the same.
 - Nothing extends the schedule of an experiment that has started.
+- A malformed ESTIMATE is rejected first, even for a bad zone name at the end of the line. Then come
+  `bad_period`, `unknown_experiment` and `unknown_zone`, in that order. The last names the first zone
+  on the line that has no schedule.
+- A covered block that starts before `until` is waited for and used whole, however late it ends.
+- A zone whose used blocks have no included trips at all isn't in `one_sided`.
+- On the largest plan, any ESTIMATE takes at most a few seconds longer than COMPARE. A run of them
+  holds up other feeds no more than one does, and that includes a feed that's only now connecting.
