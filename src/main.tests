@@ -107,6 +107,7 @@ const samples: List<(Str, Str)> = [
   ("TRIPS", "a"),
   ("SUMMARIES", "north 08:00"),
   ("COMPARE", ""),
+  ("ESTIMATE", "08:00 11:00 3600 north south"),
 ]
 
 // One line in four has a byte of its arguments replaced, by anything but a line ending.

@@ -1,9 +1,10 @@
 // Parses a line into a message. README.md lists the commands.
 import time
+import ./coverage { Coverage }
 import ./rejection { Rejection }
 import ./schedule { Arm, Block, Schedule }
 import ./trips { Ending }
-import ./values { Count, Fare, Name, PlanSize, TimeoutSeconds, WashoutSeconds }
+import ./values { Count, Fare, Name, PeriodSeconds, PlanSize, TimeoutSeconds, WashoutSeconds }
 
 // Every line names its experiment, so a connection has no state of its own.
 pub type Message =
@@ -28,12 +29,13 @@ pub type Query =
   | trips(after: Name?)
   | summaries(after: BlockId?)
   | compare
+  | estimate(coverage: Coverage)
 
 pub data BlockId { zone: Name, start: Moment }
 
 const verbs: List<Text> = [
   "EXPERIMENT", "SCHEDULE", "TOUCH", "START", "DISCARD", "REQUEST", "PICKUP", "CANCEL", "COMPLETE",
-  "CLOCK", "REWIND", "STATUS", "TRIP", "TRIPS", "SUMMARIES", "COMPARE",
+  "CLOCK", "REWIND", "STATUS", "TRIP", "TRIPS", "SUMMARIES", "COMPARE", "ESTIMATE",
 ]
 
 pub fn parse(line: [u8]) -> Message {
@@ -58,6 +60,8 @@ fn parse_query(verb: Str, arguments: [Str]) -> Query? {
     ("SUMMARIES", [zone, start]) =>
       :summaries(BlockId { zone: parse_name(zone), start: parse_time(start) })
     ("COMPARE", []) => :compare
+    ("ESTIMATE", [from, until, seconds, ..]) =>
+      :estimate(parse_coverage(from, until, seconds, arguments[3..]))
     else => none
   }
 }
@@ -103,6 +107,16 @@ fn parse_schedule(words: [Str]) -> Schedule {
   Schedule.of_blocks(blocks) else panic("the times were rising")
 }
 
+fn parse_coverage(from_word: Str, until_word: Str, seconds_word: Str, names: [Str]) -> Coverage {
+  (from, until) = (parse_time(from_word), parse_time(until_word))
+  var zones = Set<Name>()
+  for name in names { zones.add(parse_name(name)) }
+
+  seconds = parse_period(seconds_word)
+  if until <= from { fail Rejection.empty_range }
+  Coverage { from, until, seconds, zones }
+}
+
 fn parse_time(word: Str) -> Moment { time.parse(word) else fail Rejection.bad_time }
 
 fn parse_name(word: Str) -> Name { Name.of(word) else fail Rejection.bad_name }
@@ -113,6 +127,11 @@ fn parse_fare(word: Str) -> Fare {
 
 fn parse_count(word: Str) -> Count {
   Count.of(word.parse_digits(10) else fail Rejection.bad_count) else fail Rejection.bad_count
+}
+
+fn parse_period(word: Str) -> PeriodSeconds {
+  seconds = word.parse_digits(10) else fail Rejection.bad_period
+  PeriodSeconds.of(seconds) else fail Rejection.bad_period
 }
 
 fn parse_washout(word: Str) -> WashoutSeconds {

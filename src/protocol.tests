@@ -37,6 +37,18 @@ test "a malformed line is told what's wrong with it" {
     ("COMPLETE x t 08:00 12.50", :bad_fare),
     ("COMPLETE x t 08:00 -1", :bad_fare),
     ("COMPLETE x t 08:00 1000000001", :bad_fare),
+    ("ESTIMATE x 08:00 12:00", :bad_arguments),
+    ("ESTIMATE x noon 12:00 60", :bad_time),
+    ("ESTIMATE x 08:00 noon 0", :bad_time),
+    ("ESTIMATE x 12:00 08:00 0 no/rth", :bad_name),
+    ("ESTIMATE x 08:00 12:00 0", :bad_period),
+    ("ESTIMATE x 08:00 12:00 +60", :bad_period),
+    ("ESTIMATE x 08:00 12:00 1.5", :bad_period),
+    ("ESTIMATE x 08:00 12:00 north", :bad_period),
+    ("ESTIMATE x 08:00 12:00 2592001", :bad_period),
+    ("ESTIMATE x 08:00 12:00 99999999999999999999", :bad_period),
+    ("ESTIMATE x 08:00 08:00 60", :empty_range),
+    ("ESTIMATE x 12:00 08:00 60", :empty_range),
   ] {
     _ = parse(with_dates(line)) catch actual {
       expect actual == rejection
@@ -49,3 +61,4 @@ test "a malformed line is told what's wrong with it" {
 
 expect parse("STATUS {"x".repeat(64)}") is :query(_, :status)
 expect parse("STATUS {"x".repeat(65)}") fails :bad_name
+expect parse(with_dates("ESTIMATE x 08:00 08:00:01 2592000")) is :query(_, :estimate(_))

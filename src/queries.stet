@@ -4,8 +4,9 @@ import time { Timestamp }
 import ./borders
 import ./comparison { Measure }
 import ./contrasts { block_values, due_blocks }
+import ./estimates
 import ./protocol { Query }
-import ./rejection { Rejection }
+import ./rejection { Rejection, UnknownZone }
 import ./reports { ContrastReport, Excluded, Summary, TripReport }
 import ./state { Experiment, State }
 import ./summaries { Listing, counts_exclusions }
@@ -40,7 +41,12 @@ data SummaryPage { blocks: List<Summary>, next: Text? }
 SummaryPage is Json { writes_null = true }
 
 pub fn reply(state: State, name: Name, query: Query) -> Text {
-  ("OK {answer(state, name, query)}") catch rejection { rejection.reply() }
+  ("OK {answer(state, name, query)}") catch e {
+    match e {
+      Rejection(rejection) => rejection.reply()
+      UnknownZone(unknown) => unknown.reply()
+    }
+  }
 }
 
 fn answer(state: State, name: Name, query: Query) -> Text {
@@ -55,6 +61,7 @@ fn answer(state: State, name: Name, query: Query) -> Text {
     :summaries(after) =>
       json.encode(summary_page(state, Listing { name, clock: experiment.clock, after }))
     :compare => json.encode(compare(state, name, experiment.clock))
+    :estimate(coverage) => json.encode(estimates.estimate(state, name, experiment.clock, coverage))
   }
 }
 

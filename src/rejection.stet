@@ -8,6 +8,8 @@ pub table Rejection  | message: Str {
   bad_fare           | "a fare is a whole number from 0 to 1000000000"
   bad_count          | "a number of zones or borders is a whole number from 0 to 1000000"
   bad_schedule       | "a schedule is rising times, with on, off or gap between each two, and has a block"
+  bad_period         | "a period is a whole number of seconds from 1 to 2592000"
+  empty_range        | "the second time must be later than the first"
   same_zone          | "a zone can't touch itself"
   unknown_zone       | "a zone needs a schedule before it can touch another"
   no_zones           | "an experiment needs a schedule before it can start"
@@ -19,7 +21,12 @@ pub table Rejection  | message: Str {
   conflict           | "this contradicts an earlier line, which stands"
 }
 
-pub fn Rejection.reply(self) -> Text { "ERR {@name} {@message}" }
+pub fn Rejection.reply(self) -> Text { "ERR {@word()} {@message}" }
+
+// Two mistakes share one word, and each has its own explanation.
+fn Rejection.word(self) -> Str {
+  if self is :empty_range { Rejection.bad_period.name } else { @name }
+}
 
 // Rejects a START that expected other numbers. These are the plan's own.
 pub data PlanMismatch { zones: Int, borders: Int }
@@ -27,3 +34,9 @@ pub data PlanMismatch { zones: Int, borders: Int }
 pub fn PlanMismatch.reply(self) -> Text {
   "ERR plan_mismatch the plan has zones={@zones} borders={@borders}"
 }
+
+// Rejects an ESTIMATE that names a zone with no schedule. It may name thousands, so this says
+// which.
+pub data UnknownZone { zone: Text }
+
+pub fn UnknownZone.reply(self) -> Text { "ERR unknown_zone the zone {@zone} has no schedule" }

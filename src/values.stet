@@ -8,6 +8,7 @@ pub type Name = Text where is_name(it)
 
 pub type WashoutSeconds = Int where 0 <= it <= max_seconds
 pub type TimeoutSeconds = Int where 1 <= it <= max_seconds
+pub type PeriodSeconds = Int where 1 <= it <= max_seconds
 
 // In the currency's smallest unit, such as cents.
 pub type Fare = Int where 0 <= it <= 1_000_000_000

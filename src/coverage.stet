@@ -1,0 +1,16 @@
+// Which blocks an ESTIMATE covers, and how it cuts time into periods.
+import ./values { Name, PeriodSeconds }
+
+// If no zone is named, all of them are covered.
+pub data Coverage { from: Moment, until: Moment, seconds: PeriodSeconds, zones: Set<Name> }
+
+// Periods are numbered from 0, which begins at `from`.
+pub type Period = Int
+
+pub fn Coverage.has_zone(self, zone: Name) -> Bool { @zones.is_empty() or @zones.has(zone) }
+
+// The period of the zone's block that starts then, or none if that block isn't covered.
+pub fn Coverage.period_of(self, zone: Name, start: Moment) -> Period? {
+  if not (@from <= start < @until and @has_zone(zone)) { return none }
+  (start.micros() - @from.micros()) / (1_000_000 * @seconds)
+}

@@ -1,0 +1,39 @@
+import ./helpers { ask, city_after, send, send_all }
+
+fn counts(edit state: State, line: Str) -> (Text, Text) {
+  (ask(edit state, line, "ready"), ask(edit state, line, "waiting"))
+}
+
+test "a period waits for an empty block, and for all of a block that runs past it" {
+  var state = State {}
+  send_all(edit state, [
+    "EXPERIMENT x 0 60",
+    "SCHEDULE x north 08:00 on 09:00 gap 10:00 off 11:00",
+    "SCHEDULE x south 08:59 on 12:00",
+    "START x",
+    "CLOCK x 11:59:59",
+  ])
+  expect counts(edit state, "ESTIMATE x 08:00 11:00 3600") == ("1", "1")
+  expect counts(edit state, "ESTIMATE x 08:00 11:00 3600 north") == ("2", "0")
+  expect counts(edit state, "ESTIMATE x 08:00 08:59 3600") == ("1", "0")
+  expect counts(edit state, "ESTIMATE x 08:00 08:59:01 3600") == ("0", "1")
+  expect counts(edit state, "ESTIMATE x 09:00 11:00 3600") == ("1", "0")
+
+  send_all(edit state, ["CLOCK x 12:00"])
+  expect counts(edit state, "ESTIMATE x 08:00 11:00 3600") == ("2", "0")
+}
+
+test "a period waits for an excluded trip too" {
+  var state = city_after(["REQUEST x tainted 10:50 north", "CLOCK x 11:19"])
+  expect counts(edit state, "ESTIMATE x 08:00 11:00 3600") == ("2", "1")
+}
+
+test "each explanation fits its mistake" {
+  var state = city_after([])
+  expect send(edit state, "ESTIMATE x 08:00 12:00 0")
+    == "ERR bad_period a period is a whole number of seconds from 1 to 2592000"
+  expect send(edit state, "ESTIMATE x 12:00 08:00 60")
+    == "ERR bad_period the second time must be later than the first"
+  expect send(edit state, "ESTIMATE x 08:00 12:00 60 north suoth moon")
+    == "ERR unknown_zone the zone suoth has no schedule"
+}
