@@ -1,17 +1,21 @@
-// Adds an experiment's finished blocks to the comparison.
+// Adds an experiment's blocks to the comparison.
 import ./blocks { BlockKey, Progress }
 import ./comparison { Contrast, Measure }
+import ./periods { Periods }
 import ./schedule { Arm }
 import ./state { State }
 import ./totals { Scope, Trips, total }
 import ./validity { is_due, is_valid }
 import ./values { Name }
 
-pub fn of_finished_blocks(state: State, name: Name, clock: Moment?) -> List<Contrast> {
-  spec due = due_blocks(state, name, clock)
+// COMPARE takes every finished block, and ESTIMATE takes those of its ready periods.
+pub type Choice = finished(clock: Moment?) | used(periods: read Periods)
+
+pub fn of_blocks(state: State, name: Name, choice: Choice) -> List<Contrast> {
+  spec chosen = choice.blocks(state, name)
   claim result.map(contrast => contrast.measure) == Measure.all
   claim if is_valid(state) {
-    every contrast in result { has_values_of(contrast, state, due) }
+    every contrast in result { has_values_of(contrast, state, chosen) }
   }
 
   var contrasts = Measure.all.map(measure => Contrast(measure))
@@ -30,12 +34,12 @@ pub fn of_finished_blocks(state: State, name: Name, clock: Moment?) -> List<Cont
 
     invariant if is_valid(state) {
       every other: BlockKey {
-        added.has(other) == (due.has(other) and not _rest.rows_left().has(other))
+        added.has(other) == (chosen.has(other) and not _rest.rows_left().has(other))
       }
     }
 
     (key, progress) = (row.key(), row.value())
-    if not is_finished(state, key, progress, clock) { continue }
+    if not choice.has(state, key, progress) { continue }
     spec earlier = contrasts
     add_block(edit contrasts, progress)
     prove every at, contrast in contrasts {
@@ -48,17 +52,20 @@ pub fn of_finished_blocks(state: State, name: Name, clock: Moment?) -> List<Cont
   }
 
   proof if is_valid(state) {
-    same_members_sorted(added, due, (first, second) => first < second)
+    same_members_sorted(added, chosen, (first, second) => first < second)
   }
 
   contrasts
 }
 
-fn is_finished(state: State, key: BlockKey, progress: Progress, clock: Moment?) -> Bool {
+fn Choice.has(self, state: State, key: BlockKey, progress: Progress) -> Bool {
   proved require state.blocks.progress.row(key) == progress
-  claim if is_valid(state) { result == due_blocks(state, key.0, clock).has(key) }
+  claim if is_valid(state) { result == @blocks(state, key.0).has(key) }
 
-  state.is_finished(key.0, key.1, progress, clock)
+  match self {
+    :finished(clock) => state.is_finished(key.0, key.1, progress, clock)
+    :used(periods) => periods.is_used(key.1, key.2)
+  }
 }
 
 fn add_block(edit contrasts: List<Contrast>, progress: Progress) {
@@ -71,6 +78,16 @@ fn add_block(edit contrasts: List<Contrast>, progress: Progress) {
 }
 
 // ## For claims
+
+pub spec fn Choice.blocks(self, state: State, name: Name) -> [BlockKey] {
+  match self {
+    :finished(clock) => due_blocks(state, name, clock)
+    :used(periods) => {
+      keys = state.blocks.progress.entries().map(row => row.0)
+      keys.filter(key => key.0 == name and periods.is_used(key.1, key.2))
+    }
+  }
+}
 
 // Each of the experiment's blocks that's due and has a row, once.
 pub spec fn due_blocks(state: State, name: Name, clock: Moment?) -> [BlockKey] {

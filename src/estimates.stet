@@ -1,12 +1,16 @@
 // Answers ESTIMATE, which compares the settings over the ready periods.
+import format { Flat }
 import json { Json }
+import ./contrasts
 import ./coverage { Coverage }
 import ./periods
 import ./rejection { UnknownZone }
+import ./reports { ContrastReport }
 import ./state { State }
 import ./values { Name }
 
-pub data Estimate is Json { ready: Int, waiting: Int }
+pub data Estimate { ready: Int, waiting: Int, measures: Flat<Map<Text, ContrastReport>> }
+pub Estimate is Json
 
 pub fn estimate(state: State, name: Name, clock: Moment?, coverage: Coverage) -> Estimate {
   for zone in coverage.zones {
@@ -14,5 +18,10 @@ pub fn estimate(state: State, name: Name, clock: Moment?, coverage: Coverage) ->
   }
 
   found = periods.find(state, name, clock, coverage)
-  Estimate { ready: found.ready.size, waiting: found.waiting.size }
+  used = contrasts.of_blocks(state, name, :used(found))
+  Estimate {
+    ready: found.ready.size,
+    waiting: found.waiting.size,
+    measures: Flat(reports.comparison_report(used)),
+  }
 }

@@ -221,40 +221,99 @@ fn Model.summary(self, span: Span) -> Text? {
   ])
 }
 
+// Each measure's name, and the figures that it divides.
+const measures: List<(Str, Str, Str)> = [
+  ("completion_rate", "completed", "included"),
+  ("cancellation_rate", "cancelled", "included"),
+  ("timeout_rate", "timed_out", "included"),
+  ("fare_per_request", "total_fares", "included"),
+  ("wait_seconds", "wait_ms", "pickups"),
+]
+
 fn Model.comparison(self) -> Text {
   on_blocks = @spans.filter(span => span.arm == "on").filter_map(span => @figures(span))
   off_blocks = @spans.filter(span => span.arm == "off").filter_map(span => @figures(span))
   var fields = List<(Str, Text)>()
-  for (measure, total, count) in [
-    ("completion_rate", "completed", "included"),
-    ("cancellation_rate", "cancelled", "included"),
-    ("timeout_rate", "timed_out", "included"),
-    ("fare_per_request", "total_fares", "included"),
-    ("wait_seconds", "wait_ms", "pickups"),
-  ] {
+  for (measure, total, count) in measures {
     (on, off) = (block_values(on_blocks, total, count), block_values(off_blocks, total, count))
-    fields.push((measure, contrast(on, off)))
+    fields.push((measure, object(contrast(on, off))))
   }
 
   object(fields)
 }
 
-fn contrast(on_values: [Int], off_values: [Int]) -> Text {
+fn contrast(on_values: [Int], off_values: [Int]) -> List<(Str, Text)> {
   (on, off) = (nearest(on_values.sum(), on_values.size), nearest(off_values.sum(), off_values.size))
   difference: Int? = if on is some(first) and off is some(second) { first - second } else { none }
-  object([
+  [
     ("on", decimal(on, 6)),
     ("off", decimal(off, 6)),
     ("difference", decimal(difference, 6)),
     ("on_blocks", "{on_values.size}"),
     ("off_blocks", "{off_values.size}"),
-  ])
+  ]
+}
+
+// What an ESTIMATE asks for.
+data Question { from: Moment, until: Moment, seconds: Int, zones: List<Text> }
+
+fn Question.line(self, name: Str) -> Text {
+  "ESTIMATE {name} {stamp(@from)} {stamp(@until)} {@seconds} {@zones.join(" ")}"
+}
+
+// The covered blocks of each period that has any.
+fn Model.periods(self, question: Question) -> List<List<Span>> {
+  var periods = List<List<Span>>(), start = question.from
+  while start < question.until {
+    end = min(start + 1s * question.seconds, question.until)
+    spans = @spans.filter(span => {
+      start <= span.start < end and (question.zones.is_empty() or question.zones.has(span.zone))
+    })
+
+    if not spans.is_empty() { periods.push(spans) }
+    start = end
+  }
+
+  periods
+}
+
+// One period's values for a measure.
+data Values { on: List<Int>, off: List<Int> }
+
+fn Model.values(self, spans: [Span], total: Str, count: Str) -> Values {
+  on_blocks = spans.filter(span => span.arm == "on").filter_map(span => @figures(span))
+  off_blocks = spans.filter(span => span.arm == "off").filter_map(span => @figures(span))
+  Values { on: block_values(on_blocks, total, count), off: block_values(off_blocks, total, count) }
+}
+
+fn Model.check_estimate(self, question: Question, edit state: State) {
+  if question.zones.any(zone => @spans_of(zone).is_empty()) {
+    expect verdict(edit state, question.line(@name)) == "unknown_zone"
+    return
+  }
+
+  periods = @periods(question)
+  ready = periods.filter(spans => spans.all(span => @figures(span) is not none))
+  reply = send(edit state, question.line(@name))
+
+  var fields: List<(Str, Text)> = [
+    ("ready", "{ready.size}"),
+    ("waiting", "{periods.size - ready.size}"),
+  ]
+  for (measure, total, count) in measures {
+    values = ready.map(spans => @values(spans, total, count))
+    usual = contrast(values.flat_map(period => period.on), values.flat_map(period => period.off))
+    fields.push((measure, object(usual)))
+  }
+
+  expect reply == "OK {object(fields)}"
 }
 
 // Sends every kind of query. The listings are also asked for from a random place.
 fn Model.check_queries(self, edit rng: random.Rng, edit state: State) {
   expect send(edit state, "STATUS {@name}") == "OK {@status()}"
   expect send(edit state, "COMPARE {@name}") == "OK {@comparison()}"
+  @check_estimate(random_question(edit rng), edit state)
 
   (id, ids) = ("{rng.below(trip_count)}", @trip_ids())
   trips = ids.map(known => @trip(known))
@@ -344,6 +403,17 @@ fn Model.random_counted_start(edit self, edit rng: random.Rng) -> Step {
 }
 
 fn random_zone(edit rng: random.Rng) -> Text { zones[rng.below(zones.size)] }
+
+// Half of them name no zone, and the rest may name one twice.
+fn random_question(edit rng: random.Rng) -> Question {
+  first = rng.below(12) - 4
+  Question {
+    from: near(edit rng, first),
+    until: near(edit rng, first + 1 + rng.below(50)),
+    seconds: 1 + rng.below(12),
+    zones: List.filled_by(rng.below(2) * (1 + rng.below(3)), _ => random_zone(edit rng)),
+  }
+}
 
 type Offered = new | repeated | conflicting
 
@@ -451,5 +521,90 @@ test "every answer agrees with the model, and only a late event or REWIND change
     if clock is some(reached) and (step.at else reached) >= reached {
       expect summaries(edit state, name).has_all(summaries(edit before, name))
     }
+  }
+}
+
+// ## Busy experiments
+
+// Every block has a few trips, so that an estimate has something to measure. Zones switch at
+// different times, and c may be next to a zone that's always off.
+fn busy_experiment(edit rng: random.Rng) -> (Model, List<Text>) {
+  var model = Model { name: "x", washout: 0s, timeout: 4s }
+  var lines: List<Text> = ["EXPERIMENT x 0 4"]
+  for zone in ["a", "b", "c", "outside"] {
+    var at = near(edit rng, 0), line = "SCHEDULE x {zone} {stamp(at)}"
+    for _ in 0..if zone == "outside" { 1 } else { 10 } {
+      arm = if zone == "outside" { "off" } else { ["on", "off"][rng.below(2)] }
+      model.spans.push(Span { zone, start: at, end: at + 1s * (2 + rng.below(3)), arm })
+      at = model.spans[model.spans.size - 1].end
+      line.add(" {arm} {stamp(at)}")
+    }
+
+    lines.push(line)
+  }
+
+  if rng.below(2) == 0 { lines.push(model.touch("c", "outside").line) }
+  lines.push(model.start().line)
+
+  (lowest_fare, spread) = [(0, 5_000), (0, 1_000_000_001), (999_999_998, 3)][rng.below(3)]
+  for span in model.spans {
+    for _ in 0..rng.below(4) {
+      (id, at) = ("{model.asks.size}", span.start + 1s * rng.below(2))
+      model.asks[id] = Ask { zone: span.zone, at }
+      if rng.below(3) > 0 { model.pickups[id] = at + 1ms * rng.below(2_000) }
+      fare: Int? = if rng.below(6) > 0 { lowest_fare + rng.below(spread) } else { none }
+      if rng.below(8) > 0 { model.ends[id] = End { at: at + 2s, fare } }
+    }
+  }
+
+  (model, lines)
+}
+
+// The lines that send every trip, with `suffix` added to its name and its zone's.
+fn Model.trip_lines(self, suffix: Str) -> List<Text> {
+  @asks.map((id, ask) => "REQUEST x {id}{suffix} {stamp(ask.at)} {ask.zone}{suffix}")
+    + @pickups.map((id, at) => "PICKUP x {id}{suffix} {stamp(at)}")
+    + @ends.map((id, end) => match end.fare {
+      some(fare) => "COMPLETE x {id}{suffix} {stamp(end.at)} {fare}"
+      none => "CANCEL x {id}{suffix} {stamp(end.at)}"
+    })
+}
+
+fn state_after(lines: [Text]) -> State {
+  var state = State {}
+  for line in lines { expect verdict(edit state, line) == "OK" }
+  state
+}
+
+test "estimates agree with the model as a busy experiment's clock moves" (seed: u32) {
+  set_time_limit(120s)
+  var rng = random.new(seed)
+  (busy, plan) = busy_experiment(edit rng)
+  var model = busy, state = state_after(plan + model.trip_lines(""))
+  for second in [10, 20, 30, 50] {
+    clock = near(edit rng, second)
+    model.clock = clock
+    expect verdict(edit state, "CLOCK x {stamp(clock)}") == "OK"
+    for _ in 0..2 { model.check_estimate(random_question(edit rng), edit state) }
+  }
+}
+
+fn everything(edit rng: random.Rng) -> Question {
+  Question {
+    from: near(edit rng, -1 - rng.below(10)),
+    until: near(edit rng, 50),
+    seconds: [1, 2, 3, 7, 2_592_000][rng.below(5)],
+    zones: [],
+  }
+}
+
+test "once everything is finished, the usual fields are COMPARE's" (seed: u32) {
+  var rng = random.new(seed)
+  (model, plan) = busy_experiment(edit rng)
+  var state = state_after(plan + model.trip_lines("") + ["CLOCK x 08:00"])
+  line = everything(edit rng).line("x")
+  for (measure, _, _) in measures {
+    usual = helpers.ask(edit state, "COMPARE x", measure).trim_suffix("}")
+    expect helpers.ask(edit state, line, measure).starts_with(usual)
   }
 }

@@ -6,7 +6,7 @@ import ./trips { has_reached }
 import ./values { Name }
 
 // These are sorted lists, since a million periods would take several times the memory in a Set.
-pub data Periods { ready: List<Period>, waiting: List<Period> }
+pub data Periods { coverage: Coverage, ready: List<Period>, waiting: List<Period> }
 
 pub fn find(state: State, name: Name, clock: Moment?, coverage: Coverage) -> Periods {
   var ready = List<Period>(), waiting = List<Period>()
@@ -30,12 +30,17 @@ pub fn find(state: State, name: Name, clock: Moment?, coverage: Coverage) -> Per
   put_in_order(edit waiting)
   put_in_order(edit ready)
   ready.retain(period => position(waiting, period) is none)
-  Periods { ready, waiting }
+  Periods { coverage, ready, waiting }
 }
 
 fn put_in_order(edit periods: List<Period>) {
   periods.sort()
   periods.dedup()
+}
+
+// Whether the zone's block that starts then is covered, and in a ready period.
+pub fn Periods.is_used(self, zone: Name, start: Moment) -> Bool {
+  @coverage.period_of(zone, start) is some(period) and position(@ready, period) is not none
 }
 
 pub fn position(sorted: [Period], period: Period) -> Size? {

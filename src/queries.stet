@@ -133,5 +133,5 @@ fn compare(state: State, name: Name, clock: Moment?) -> Map<Text, ContrastReport
     }
   }
 
-  reports.comparison_report(contrasts.of_finished_blocks(state, name, clock))
+  reports.comparison_report(contrasts.of_blocks(state, name, :finished(clock)))
 }
