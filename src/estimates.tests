@@ -28,6 +28,24 @@ test "a period waits for an excluded trip too" {
   expect counts(edit state, "ESTIMATE x 08:00 11:00 3600") == ("2", "1")
 }
 
+test "one_sided has the first 1,000 such zones, and the rest are used all the same" {
+  zones = List.filled_by(1_002, number => "z{number}")
+  var state = State {}
+  send_all(edit state, ["EXPERIMENT x 0 60"])
+  for zone in zones {
+    send_all(edit state, ["SCHEDULE x {zone} 08:00 on 09:00 off 10:00"])
+  }
+
+  send_all(edit state, ["START x", "REQUEST x both 09:30 z0"])
+  for zone in zones { send_all(edit state, ["REQUEST x {zone} 08:30 {zone}"]) }
+  send_all(edit state, ["CLOCK x 10:00"])
+
+  line = "ESTIMATE x 08:00 10:00 3600"
+  expect ask(edit state, line, "one_sided") == json.encode(zones.sorted()[1..1_001])
+  expect ask(edit state, line, "timeout_rate.on_blocks") == "1002"
+  expect ask(edit state, "{line} z2 z0 z10 z2", "one_sided") == `["z10","z2"]`
+}
+
 test "each explanation fits its mistake" {
   var state = city_after([])
   expect send(edit state, "ESTIMATE x 08:00 12:00 0")

@@ -277,6 +277,13 @@ fn Model.periods(self, question: Question) -> List<List<Span>> {
   periods
 }
 
+fn Model.one_sided(self, used: [Span]) -> List<Text> {
+  measured = used.filter(span => @figures(span)?.has("included") == true)
+  Set.of(measured.map(span => span.zone)).keys().sorted().filter(zone => {
+    Set.of(measured.filter(span => span.zone == zone).map(span => span.arm)).size == 1
+  })
+}
+
 // One period's values for a measure.
 data Values { on: List<Int>, off: List<Int> }
 
@@ -299,6 +306,7 @@ fn Model.check_estimate(self, question: Question, edit state: State) {
   var fields: List<(Str, Text)> = [
     ("ready", "{ready.size}"),
     ("waiting", "{periods.size - ready.size}"),
+    ("one_sided", "[{@one_sided(ready.flatten()).map(zone => quoted(zone)).join(",")}]"),
   ]
   for (measure, total, count) in measures {
     values = ready.map(spans => @values(spans, total, count))
