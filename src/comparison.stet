@@ -78,7 +78,7 @@ pub spec fn is_nearest(quotient: Int, total: Int, count: Int) -> Bool {
 // The values that one setting's blocks have given, in millionths. `values` is only for proofs.
 pub type Average {
   pub readonly blocks: Size = 0,
-  total_units: i128 = 0,
+  pub readonly total_units: i128 = 0,
   pub readonly values: ProofOnly<List<Int>> = proof_only([]),
 }
   claim @blocks == @values.size and @total_units == @values.sum()

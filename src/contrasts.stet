@@ -68,7 +68,7 @@ fn Choice.has(self, state: State, key: BlockKey, progress: Progress) -> Bool {
   }
 }
 
-fn add_block(edit contrasts: List<Contrast>, progress: Progress) {
+pub fn add_block(edit contrasts: List<Contrast>, progress: Progress) {
   claim contrasts.size == old contrasts.size
   claim every at, contrast in contrasts {
     contrast.is_one_block_more_than((old contrasts)[at], progress)

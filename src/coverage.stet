@@ -14,3 +14,7 @@ pub fn Coverage.period_of(self, zone: Name, start: Moment) -> Period? {
   if not (@from <= start < @until and @has_zone(zone)) { return none }
   (start.micros() - @from.micros()) / (1_000_000 * @seconds)
 }
+
+pub fn Coverage.start_of(self, period: Period) -> Moment {
+  @from + Duration.from_seconds(period * @seconds)
+}

@@ -1,8 +1,10 @@
 // Answers ESTIMATE, which compares the settings over the ready periods.
 import format { Flat }
 import json { Json }
+import ./comparison { Contrast, Measure }
 import ./contrasts
-import ./coverage { Coverage }
+import ./coverage { Coverage, Period }
+import ./jackknife { Jackknife, Uncertainty }
 import ./periods { Periods }
 import ./rejection { UnknownZone }
 import ./reports { ContrastReport }
@@ -12,14 +14,19 @@ import ./values { Name }
 
 const max_one_sided = 1_000
 
+// A period's totals take about 400 bytes, and there may be a million periods.
+const max_periods_at_once = 20_000
+
 pub data Estimate {
   ready: Int,
   waiting: Int,
   one_sided: List<Text>,
-  measures: Flat<Map<Text, ContrastReport>>,
+  measures: Flat<Map<Text, MeasureEstimate>>,
 }
 
 pub Estimate is Json
+
+pub data MeasureEstimate is Json { usual: Flat<ContrastReport>, uncertainty: Flat<Uncertainty> }
 
 pub fn estimate(state: State, name: Name, clock: Moment?, coverage: Coverage) -> Estimate {
   for zone in coverage.zones {
@@ -28,12 +35,65 @@ pub fn estimate(state: State, name: Name, clock: Moment?, coverage: Coverage) ->
 
   found = periods.find(state, name, clock, coverage)
   used = contrasts.of_blocks(state, name, :used(found))
+  jackknives = leave_out_periods(state, name, found, used, max_periods_at_once)
   Estimate {
     ready: found.ready.size,
     waiting: found.waiting.size,
     one_sided: one_sided(state, name, found),
-    measures: Flat(reports.comparison_report(used)),
+    measures: Flat(measure_estimates(jackknives)),
   }
+}
+
+fn measure_estimates(jackknives: [Jackknife]) -> Map<Text, MeasureEstimate> {
+  Map.of(
+    jackknives,
+    jackknife => (
+      Text(jackknife.all.measure.name),
+      MeasureEstimate {
+        usual: Flat(reports.contrast_report(jackknife.all)),
+        uncertainty: Flat(jackknife.uncertainty()),
+      },
+    ),
+  )
+}
+
+// This goes in order of time, so that the zones' names can't affect how floats are rounded.
+fn leave_out_periods(
+  state: State,
+  name: Name,
+  found: Periods,
+  used: [Contrast],
+  at_once: Size,
+) -> List<Jackknife> {
+  var jackknives = used.map(contrast => Jackknife(contrast))
+  for wanted in found.ready.chunks(at_once) {
+    for period in contrasts_by_period(state, name, found.coverage, wanted) {
+      for at, contrast in period { jackknives[at].leave_out(contrast) }
+    }
+  }
+
+  jackknives
+}
+
+// Returns each wanted period's contrasts. The periods are in order, and there's at least one.
+fn contrasts_by_period(
+  state: State,
+  name: Name,
+  coverage: Coverage,
+  wanted: [Period],
+) -> List<List<Contrast>> {
+  var totals = List.filled(wanted.size, Measure.all.map(measure => Contrast(measure)))
+  (start, end) = (coverage.start_of(wanted[0]), coverage.start_of(wanted[wanted.size - 1] + 1))
+  for zone in covered_zones(state, name, coverage) {
+    for row in state.blocks.progress.all().from((name, zone, start)).before((name, zone, end)) {
+      progress = row.value()
+      period = coverage.period_of(zone, progress.block.start) else continue
+      at = periods.position(wanted, period) else continue
+      contrasts.add_block(edit totals[at], progress)
+    }
+  }
+
+  totals
 }
 
 // In SUMMARIES' order.

@@ -1,4 +1,5 @@
 import ./helpers { ask, city_after, send, send_all }
+import ./protocol
 
 fn counts(edit state: State, line: Str) -> (Text, Text) {
   (ask(edit state, line, "ready"), ask(edit state, line, "waiting"))
@@ -44,6 +45,27 @@ test "one_sided has the first 1,000 such zones, and the rest are used all the sa
   expect ask(edit state, line, "one_sided") == json.encode(zones.sorted()[1..1_001])
   expect ask(edit state, line, "timeout_rate.on_blocks") == "1002"
   expect ask(edit state, "{line} z2 z0 z10 z2", "one_sided") == `["z10","z2"]`
+}
+
+test "it makes no difference how many periods are added up at once" {
+  var state = State {}
+  schedule = "01:00 on 02:00 off 03:00 on 04:00 gap 06:00 on 07:00 on 08:00 off 09:00 on 10:00"
+  send_all(edit state, ["EXPERIMENT x 0 86400", "SCHEDULE x z {schedule}", "START x"])
+  for hour in [1, 2, 3, 6, 7, 8, 9] {
+    send_all(edit state, ["REQUEST x {hour} 0{hour}:00 z"])
+    if hour != 7 {
+      send_all(edit state, ["COMPLETE x {hour} 0{hour}:30 {hour * hour}"])
+    }
+  }
+
+  send_all(edit state, ["CLOCK x 10:00"])
+  line = helpers.with_dates("ESTIMATE x 00:00 09:00 {each(1, 3600, 7200)}")
+  :query(name, :estimate(covered)) = protocol.parse(line) else panic("it's an ESTIMATE")
+  found = periods.find(state, name, state.experiment(name).clock, covered)
+  used = contrasts.of_blocks(state, name, :used(found))
+  in_parts = measure_estimates(leave_out_periods(state, name, found, used, each(1, 2, 3)))
+  expect json.encode(in_parts["fare_per_request"]) == ask(edit state, line, "fare_per_request")
+  expect in_parts["fare_per_request"].uncertainty.value.std_error is not none
 }
 
 test "each explanation fits its mistake" {

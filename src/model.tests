@@ -6,6 +6,7 @@ import time { Timestamp }
 import server/saved_state
 import ./helpers { send, verdict }
 import ./state { State }
+import ./student
 
 const zones: List<Str> = ["a", "b", "c"]
 const trip_count = 12
@@ -311,10 +312,45 @@ fn Model.check_estimate(self, question: Question, edit state: State) {
   for (measure, total, count) in measures {
     values = ready.map(spans => @values(spans, total, count))
     usual = contrast(values.flat_map(period => period.on), values.flat_map(period => period.off))
-    fields.push((measure, object(usual)))
+    told = json.parse(reply.trim_prefix("OK "))
+    fields.push((measure, object(usual + uncertainty(values, told.at(measure)))))
   }
 
   expect reply == "OK {object(fields)}"
+}
+
+// A measure's last four fields. Three of them may be a little off, so those are as the server told
+// them, once they've been checked.
+fn uncertainty(ready: [Values], told: json.Node) -> List<(Str, Text)> {
+  periods = ready.filter(period => period.on.size + period.off.size > 0)
+  n = periods.size
+  if periods.count(period => period.on.size > 0) < 2
+      or periods.count(period => period.off.size > 0) < 2 {
+    return [("periods", "{n}"), ("std_error", "null"), ("low", "null"), ("high", "null")]
+  }
+
+  var squares = 0.0
+  full = difference(periods)
+  for at in 0..n {
+    squares += (difference(periods[..at] + periods[at + 1..]) - full).powi(2)
+  }
+
+  error = (squares * F64(n - 1) / F64(n)).sqrt()
+  margin = student.t_value(n - 1) * error
+
+  var fields: List<(Str, Text)> = [("periods", "{n}")]
+  for (name, exact) in [("std_error", error), ("low", full - margin), ("high", full + margin)] {
+    expect (told.at(name).float() - exact).abs() <= 0.00001 + error / 1_000_000.0
+    expect told.at(name).json().cut('.').1?.size == 6
+    fields.push((name, told.at(name).json()))
+  }
+
+  fields
+}
+
+fn difference(periods: [Values]) -> F64 {
+  (on, off) = (periods.flat_map(period => period.on), periods.flat_map(period => period.off))
+  (F64(on.sum()) / F64(on.size) - F64(off.sum()) / F64(off.size)) / 1_000_000.0
 }
 
 // Sends every kind of query. The listings are also asked for from a random place.
@@ -613,6 +649,35 @@ test "once everything is finished, the usual fields are COMPARE's" (seed: u32) {
   line = everything(edit rng).line("x")
   for (measure, _, _) in measures {
     usual = helpers.ask(edit state, "COMPARE x", measure).trim_suffix("}")
-    expect helpers.ask(edit state, line, measure).starts_with(usual)
+    expect helpers.ask(edit state, line, measure).starts_with("{usual},")
   }
+}
+
+// The copies' names sort between the originals'.
+test "a copy of every zone changes no difference, standard error or interval" (seed: u32) {
+  var rng = random.new(seed)
+  (model, plan) = busy_experiment(edit rng)
+  copies = plan[1..plan.size - 1].map(line => {
+    line.words()
+      .map(word => if model.spans_of(word).size > 0 { "{word}-copy" } else { word })
+      .join(" ")
+  })
+
+  events = model.trip_lines("") + ["CLOCK x {stamp(near(edit rng, 20 + rng.below(30)))}"]
+  var single = state_after(plan + events)
+  var double = state_after(plan[..1] + copies + plan[1..] + model.trip_lines("-copy") + events)
+
+  line = Question { ..random_question(edit rng), zones: [] }.line("x")
+  (first, second) = (answer(edit single, line), answer(edit double, line))
+  for (measure, _, _) in measures {
+    (one, two) = (first.at(measure), second.at(measure))
+    expect two.at("on_blocks").int() == 2 * one.at("on_blocks").int()
+    for field in ["difference", "periods", "std_error", "low", "high"] {
+      expect two.at(field).json() == one.at(field).json()
+    }
+  }
+}
+
+fn answer(edit state: State, line: Str) -> json.Doc {
+  json.parse(send(edit state, line).trim_prefix("OK "))
 }

@@ -145,7 +145,7 @@ pub fn comparison_report(contrasts: [Contrast]) -> Map<Text, ContrastReport> {
   Map.of(contrasts, contrast => (Text(contrast.measure.name), contrast_report(contrast)))
 }
 
-fn contrast_report(contrast: Contrast) -> ContrastReport {
+pub fn contrast_report(contrast: Contrast) -> ContrastReport {
   claim result.compares(contrast.on.values, contrast.off.values)
 
   ContrastReport {
