@@ -1,4 +1,5 @@
 // These tests run the real main on a simulated network, disk and clock.
+import json
 import random
 import tasks
 import server/scenarios { checkpoint, power_loss, send_sigterm, set_disk_fault, start, write_bytes }
@@ -412,5 +413,143 @@ test "a START with numbers that races with the rest of its plan only starts all 
     expect has_started or [mismatch(2, 0), mismatch(2, 1), mismatch(3, 0)].has(replies[2])
     expect send("reader", "STATUS x")
       .contains(`"zones":3,"blocks":8,"borders":1,"started":` + "{has_started}")
+  })
+}
+
+// ## ESTIMATE
+
+const hourly = "ESTIMATE s 08:00 12:00 3600"
+
+fn send_all(lines: Str) {
+  expect verdicts(send("feed", lines)) == lines.lines().map(_ => Text("OK"))
+}
+
+fn plan_four_hours(name: Str) {
+  send_all("EXPERIMENT {name} 0 3600")
+  for zone in ["north", "south"] {
+    send_all("SCHEDULE {name} {zone} 08:00 on 09:00 off 10:00 on 11:00 off 12:00")
+  }
+}
+
+fn send_hourly_trips(name: Str) {
+  for zone in ["north", "south"] {
+    for (hour, fare) in [("08", 1200), ("09", 1000), ("10", 1600), ("11", 1100)] {
+      send_all("REQUEST {name} {zone}{hour} {hour}:10 {zone}")
+      send_all("COMPLETE {name} {zone}{hour} {hour}:20 {fare}")
+    }
+  }
+}
+
+fn with_hourly_trips(scenario: fn()) {
+  with_server(() => {
+    plan_four_hours("s")
+    send_all("TOUCH s north south\nSTART s 2 1")
+    send_hourly_trips("s")
+    scenario()
+  })
+}
+
+// The reply's first three values and then the measure's nine, with spaces between them.
+fn estimate(line: Str, measure: Str = "fare_per_request", connection: Str = "reader") -> Text {
+  reply = json.parse(send(connection, line).trim_prefix("OK "))
+  head = ["ready", "waiting", "one_sided"].map(field => Text(reply.at(field).json()))
+  (head + reply.at(measure).entries().map(entry => Text(entry.value.json()))).join(" ")
+}
+
+const three_hours = "3 1 [] 1400.000000 1000.000000 400.000000 4 2 3 null null null"
+const four_hours = "1400.000000 1050.000000 350.000000"
+const hourly_interval = "4 252.487623 -453.415618 1153.415618"
+
+test "ESTIMATE says how sure the comparison is, as its periods finish, reopen and are rewound" {
+  with_hourly_trips(() => {
+    send_all("CLOCK s 11:30")
+    expect estimate(hourly) == three_hours
+
+    send_all("CLOCK s 12:00")
+    whole = send("reader", hourly)
+    expect whole.starts_with(`OK {"ready":4,"waiting":0,"one_sided":[],"completion_rate":`)
+    expect whole.contains(
+      `"fare_per_request":{"on":1400.000000,"off":1050.000000,"difference":350.000000,`
+        + `"on_blocks":4,"off_blocks":4,"periods":4,`
+        + `"std_error":252.487623,"low":-453.415618,"high":1153.415618}`
+    )
+    expect estimate(hourly, "completion_rate").ends_with(" 4 0.000000 0.000000 0.000000")
+    expect estimate(hourly, "wait_seconds") == "4 0 [] null null null 0 0 0 null null null"
+    north = "4 0 [] {four_hours} 2 2 {hourly_interval}"
+    expect estimate("{hourly} north north") == north
+
+    // Other dates and periods.
+    expect estimate("ESTIMATE s 08:00 12:00 7200")
+      == "2 0 [] {four_hours} 4 4 2 150.000000 -1555.900000 2255.900000"
+    expect estimate("ESTIMATE s 08:30 11:30 5400")
+      == "2 0 [] 1600.000000 1050.000000 550.000000 2 4 2 null null null"
+    expect send("reader", "ESTIMATE s 0001-01-01T00:00:00Z 9999-01-01T00:00:00Z 1") == whole
+    expect estimate("ESTIMATE s 12:00 13:00 60") == "0 0 [] null null null 0 0 0 null null null"
+
+    // A late request makes its period wait again, unless its zone isn't covered.
+    send_all("REQUEST s late 11:50 south")
+    expect estimate(hourly) == three_hours
+    expect send("reader", "COMPARE s").contains(`"on_blocks":4,"off_blocks":3}`)
+    expect estimate("{hourly} north") == north
+
+    send_all("CANCEL s late 11:55")
+    expect estimate(hourly)
+      == "4 0 [] 1400.000000 912.500000 487.500000 4 4 4 267.365620 -363.257404 1338.257404"
+    expect estimate(hourly, "completion_rate").contains(" 0.125000 4 4 4 0.153093 ")
+
+    corrected = send("reader", hourly)
+    send_sigterm()
+    start([])
+    expect send("later", hourly) == corrected
+    expect send("later", "REWIND s 11:30") == "OK"
+    expect estimate(hourly, connection: "later") == three_hours
+  })
+}
+
+test "ESTIMATE works before START, and points out a zone that kept only its off trips" {
+  with_server(() => {
+    line = "ESTIMATE t 08:00 12:00 3600"
+    plan_four_hours("t")
+    send_all("SCHEDULE t suburb 2026-03-01T00:00:00Z off 2026-03-01T00:00:01Z")
+    send_all("TOUCH t north suburb")
+    expect estimate(line) == "0 4 [] null null null 0 0 0 null null null"
+
+    send_all("START t 3 1")
+    send_hourly_trips("t")
+    send_all("CLOCK t 12:00")
+    expect estimate(line) == "4 0 [\"north\"] {four_hours} 2 4 {hourly_interval}"
+    expect estimate("{line} south") == "4 0 [] {four_hours} 2 2 {hourly_interval}"
+  })
+}
+
+test "a rejected ESTIMATE gets the first word that applies, and leaves the connection open" {
+  with_hourly_trips(() => {
+    for (line, verdict) in [
+      (Text("ESTIMATE s 08:00 12:00"), "bad_arguments"),
+      ("ESTIMATE s noon 12:00 3600", "bad_time"),
+      ("ESTIMATE s 08:00 12:00 0", "bad_period"),
+      ("ESTIMATE s 08:00 12:00 2592001", "bad_period"),
+      ("ESTIMATE s 08:00 08:00 60", "bad_period"),
+      ("ESTIMATE nowhere 12:00 08:00 60", "bad_period"),
+      ("ESTIMATE nowhere 08:00 12:00 60 north", "unknown_experiment"),
+      ("{hourly} north suoth", "unknown_zone"),
+      ("{hourly} no/rth", "bad_name"),
+      (hourly, "OK"),
+    ] {
+      expect verdicts(send("reader", line)) == [verdict]
+    }
+  })
+}
+
+test "an ESTIMATE that races with a late request sees all of it or none" {
+  with_hourly_trips(() => {
+    send_all("CLOCK s 12:00")
+    before = send("reader", hourly)
+    lines: List<Str> = [hourly, "REQUEST s late 11:50 south", hourly]
+    replies = simulate(only: [], () => tasks.map_index(3, i => send("client-{i}", lines[i])))
+    expect estimate(hourly) == three_hours
+
+    after = send("reader", hourly)
+    for reply in [replies[0], replies[2]] { expect reply == before or reply == after }
   })
 }
