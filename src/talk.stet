@@ -4,9 +4,10 @@ import error
 import net
 import server/listener
 import server/rules
+import server/slots
 import server/store
 import ./commands
-import ./protocol { Command }
+import ./protocol { Command, Query }
 import ./queries
 import ./rejection { Rejection }
 import ./state { database }
@@ -21,6 +22,8 @@ pub const options: listener.Options = listener.Options {
   shutdown_timeout: 4s,
   files_per_connection: 0,
   memory_per_connection: 4 * max_line_size,  // A long schedule and its words, or a page of trips.
+  // Otherwise a feed that connects during a run of ESTIMATEs waits for all of them, or for 5 s.
+  queues_new_callers: false,
 }
 
 pub fn handle_connection(edit connection: listener.Connection) {
@@ -50,8 +53,8 @@ pub fn handle_connection(edit connection: listener.Connection) {
 
 fn respond(edit connection: listener.Connection, line: [u8]) -> Text {
   match protocol.parse(line) {
-    :query(name, query) =>
-      store.read_state(database.state(), state => queries.reply(state, name, query))
+    :query(name, query) if query is :estimate(_) => in_turn(name, () => answer(name, query))
+    :query(name, query) => answer(name, query)
     :command(name, command) => {
       var batch: List<(Name, Command)> = [(name, command)]
       while batch.size < max_batch_size and take_waiting_command(edit connection) is some(next) {
@@ -61,6 +64,16 @@ fn respond(edit connection: listener.Connection, line: [u8]) -> Text {
       save(batch).join("\n")
     }
   }
+}
+
+fn answer(name: Name, query: Query) -> Text {
+  store.read_state(database.state(), state => queries.reply(state, name, query))
+}
+
+// An ESTIMATE of a large plan needs more memory than a connection is given, so each experiment's
+// take turns. Other lines don't wait for them.
+fn in_turn(name: Name, work: fn() -> Text fails error.Error) -> Text {
+  slots.run_when_free(name, () => 1, forever, work) else fail error.new(503, "it's shutting down")
 }
 
 // Consumes the next line if all of it has arrived and it's a command. Any other line is left for
