@@ -9,7 +9,7 @@ import ./validity { is_due, is_valid }
 import ./values { Name }
 
 // COMPARE takes every finished block, and ESTIMATE takes those of its ready periods.
-pub type Choice = finished(clock: Moment?) | used(periods: read Periods)
+pub type Choice = finished(clock: Moment?) | used(found: read Periods)
 
 pub fn of_blocks(state: State, name: Name, choice: Choice) -> List<Contrast> {
   spec chosen = choice.blocks(state, name)
@@ -64,7 +64,7 @@ fn Choice.has(self, state: State, key: BlockKey, progress: Progress) -> Bool {
 
   match self {
     :finished(clock) => state.is_finished(key.0, key.1, progress, clock)
-    :used(periods) => periods.is_used(key.1, key.2)
+    :used(found) => found.is_used(key.1, key.2)
   }
 }
 
@@ -82,11 +82,21 @@ pub fn add_block(edit contrasts: List<Contrast>, progress: Progress) {
 pub spec fn Choice.blocks(self, state: State, name: Name) -> [BlockKey] {
   match self {
     :finished(clock) => due_blocks(state, name, clock)
-    :used(periods) => {
-      keys = state.blocks.progress.entries().map(row => row.0)
-      keys.filter(key => key.0 == name and periods.is_used(key.1, key.2))
-    }
+    :used(found) => blocks_in(state, name, found)
   }
+}
+
+pub spec fn blocks_in(state: State, name: Name, found: Periods) -> [BlockKey] {
+  opaque
+
+  claim result.strictly_sorted((first, second) => first < second)
+  claim every key: BlockKey {
+    result.has(key)
+      == (key.0 == name and state.blocks.progress.row(key) is not none and found.has(key))
+  }
+
+  keys = state.blocks.progress.entries().map(row => row.0)
+  keys.filter(key => key.0 == name and found.has(key))
 }
 
 // Each of the experiment's blocks that's due and has a row, once.

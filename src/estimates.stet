@@ -1,15 +1,17 @@
 // Answers ESTIMATE, which compares the settings over the ready periods.
 import format { Flat }
 import json { Json }
+import ./blocks { BlockKey }
 import ./comparison { Contrast, Measure }
-import ./contrasts
+import ./contrasts { block_values }
 import ./coverage { Coverage, Period }
 import ./jackknife { Jackknife, Uncertainty }
 import ./periods { Periods }
 import ./rejection { UnknownZone }
 import ./reports { ContrastReport }
-import ./schedule { Arm }
+import ./schedule { Arm, Block }
 import ./state { State }
+import ./validity { is_valid }
 import ./values { Name }
 
 const max_one_sided = 1_000
@@ -29,12 +31,44 @@ pub Estimate is Json
 pub data MeasureEstimate is Json { usual: Flat<ContrastReport>, uncertainty: Flat<Uncertainty> }
 
 pub fn estimate(state: State, name: Name, clock: Moment?, coverage: Coverage) -> Estimate {
+  spec blocks = periods.used_blocks(state, name, clock, coverage)
+  proved require state.experiments.row(name)?.clock == clock
+  claim succeeds == every zone in coverage.zones { state.schedules.row((name, zone)) is not none }
+  claim if succeeds {
+    any periods.find(searched, experiment, now, covered) returned listed {
+      identical(searched, state)
+        and experiment == name
+        and now == clock
+        and identical(covered, coverage)
+        and result.ready == listed.ready.size
+        and result.waiting == listed.waiting.size
+    }
+  }
+
+  claim if is_valid(state) and succeeds {
+    every measure in Measure.all {
+      result.measures.value.get(measure.name) is some(report)
+        and report.usual.value.compares(
+          block_values(state, blocks, measure, :on),
+          block_values(state, blocks, measure, :off),
+        )
+    }
+  }
+
   for zone in coverage.zones {
     if not state.schedules.has((name, zone)) { fail UnknownZone { zone } }
   }
 
   found = periods.find(state, name, clock, coverage)
   used = contrasts.of_blocks(state, name, :used(found))
+  proof if is_valid(state) {
+    same_members_sorted(
+      contrasts.blocks_in(state, name, found),
+      blocks,
+      (first, second) => first < second,
+    )
+  }
+
   jackknives = leave_out_periods(state, name, found, used, max_periods_at_once)
   Estimate {
     ready: found.ready.size,
@@ -45,6 +79,14 @@ pub fn estimate(state: State, name: Name, clock: Moment?, coverage: Coverage) ->
 }
 
 fn measure_estimates(jackknives: [Jackknife]) -> Map<Text, MeasureEstimate> {
+  claim every jackknife in jackknives { result.has(jackknife.all.measure.name) }
+  claim every name, report in result {
+    any jackknife in jackknives {
+      jackknife.all.measure.name == name
+        and report.usual.value.compares(jackknife.all.on.values, jackknife.all.off.values)
+    }
+  }
+
   Map.of(
     jackknives,
     jackknife => (
@@ -65,6 +107,8 @@ fn leave_out_periods(
   used: [Contrast],
   at_once: Size,
 ) -> List<Jackknife> {
+  claim result.map(jackknife => jackknife.all) == used
+
   var jackknives = used.map(contrast => Jackknife(contrast))
   for wanted in found.ready.chunks(at_once) {
     for period in contrasts_by_period(state, name, found.coverage, wanted) {
@@ -122,4 +166,24 @@ fn is_one_sided(state: State, name: Name, zone: Name, found: Periods) -> Bool {
   }
 
   seen is not none
+}
+
+// ## For claims
+
+// If every block is covered and finished, ESTIMATE uses just the blocks that COMPARE does.
+pub proof fn uses_blocks_of_compare(state: State, name: Name, clock: Moment?, coverage: Coverage) {
+  spec used = periods.used_blocks(state, name, clock, coverage)
+  spec due = contrasts.due_blocks(state, name, clock)
+
+  require is_valid(state)
+  require every zone: Name, block: Block {
+    if validity.is_scheduled(state, name, zone, block) {
+      coverage.period_of(zone, block.start) is not none
+        and validity.is_due(state.trips, name, zone, block, clock)
+    }
+  }
+
+  claim used == due
+
+  same_members_sorted(used, due, (first, second) => first < second)
 }

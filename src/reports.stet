@@ -171,6 +171,17 @@ pub spec fn ContrastReport.compares(self, on_values: [Int], off_values: [Int]) -
     }
 }
 
+// So where COMPARE and ESTIMATE have the same values, their five fields are the same.
+pub proof fn values_decide_report(
+  first: ContrastReport,
+  second: ContrastReport,
+  on_values: [Int],
+  off_values: [Int],
+) {
+  require first.compares(on_values, off_values), second.compares(on_values, off_values)
+  claim first == second
+}
+
 spec fn is_mean_of(mean: Mean?, values: [Int]) -> Bool {
   if mean is some(known) {
     is_nearest(known.units, values.sum(), values.size)

@@ -123,6 +123,17 @@ pub proof fn totals_follow_one_trip(
   total_splits(after, key, scope, figure)
 }
 
+pub proof fn requested_block_has_requests(trips: Trips, key: TripKey, block: BlockKey) {
+  claim if trips.row(key) is some(trip) and Scope.block(block).has(key, trip) {
+    total(trips, :block(block), :requests) >= 1
+  }
+
+  total_splits(trips, key, :block(block), :requests)
+  prove every (other, trip) in others(trips, key) {
+    part(other, trip, :block(block), :requests) >= 0
+  }
+}
+
 spec fn others(trips: Trips, key: TripKey) -> [(TripKey, Trip)] {
   trips.entries().filter(entry => entry.0 != key)
 }
