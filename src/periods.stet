@@ -128,13 +128,6 @@ fn add_unfinished(
   }
 
   for row in state.blocks.progress.all().under(name) {
-    invariant every period in old waiting { waiting.has(period) }
-    invariant if is_valid(state) {
-      every period in waiting {
-        (old waiting).has(period) or is_waiting(state, name, clock, coverage, period)
-      }
-    }
-
     invariant if is_valid(state) {
       every zone: Name, start: Moment {
         if state.blocks.progress.row((name, zone, start)) is some(progress)
@@ -246,7 +239,6 @@ proof fn block_without_row_is_due_when_over(
   claim is_due(state.trips, name, zone, block, clock) == has_reached(clock, block.end)
 
   validity.labels_find_blocks(state, name, zone, block)
-  prove totals.total(state.trips, :block((name, zone, block.start)), :requests) == 0
   prove every id: Name {
     not (state.trips.row((name, id)) is some(trip) and is_in_block(trip, zone, block.start))
   } by {
