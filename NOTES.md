@@ -64,8 +64,8 @@ None.
 - The line that got `ERR down`, and those after it, may have been saved all the same.
 - Nothing extends the schedule of an experiment that has started.
 - A malformed ESTIMATE is rejected first, even for a bad zone name at the end of the line. Then come
-  `bad_period`, `unknown_experiment` and `unknown_zone`, in that order. The last names the first zone
-  on the line that has no schedule.
+  `bad_period`, `unknown_experiment` and `unknown_zone`, in that order. The last names the first
+  zone on the line that has no schedule.
 - A covered block that starts before `until` is waited for and used whole, however late it ends.
 - A zone whose used blocks have no included trips at all isn't in `one_sided`.
 - On the largest plan, any ESTIMATE takes at most a few seconds longer than COMPARE. A run of them

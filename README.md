@@ -2,7 +2,8 @@
 A TCP server for a pricing experiment that's switched on and off by zone. You send it the schedule
 and which zones touch, and then stream ride requests, pickups, cancellations and completions. It
 labels each trip, excludes those tainted by a recent switch or by a neighboring zone, summarizes
-each finished block, and compares the two settings with every block weighed equally.
+each finished block, and compares the two settings with every block weighed equally. It can also say
+how sure that comparison is.
 
     stet build
     tmp/main --listen 127.0.0.1:7070 --data data
@@ -66,6 +67,7 @@ are 1 to 64 letters, digits or `-_.:`, and times are RFC 3339 with any offset.
 | `TRIP x trip`, `TRIPS x` | Give one labeled trip, or all of them by name. |
 | `SUMMARIES x` | Gives the finished blocks, by zone and time. |
 | `COMPARE x` | Compares `on` with `off` over the blocks that have finished so far. |
+| `ESTIMATE x from until seconds zone …` | Does the same for chosen dates and zones, with a standard error and a 95% interval. Name no zone to cover them all. |
 | `STATUS x` | Gives the plan's numbers of `zones`, `blocks` and `borders`, the clock, and how many requests were included and excluded. |
 
 A listing has up to 1,000 items. If its `next` isn't null, add that to the command for more.
@@ -126,8 +128,68 @@ block can come back with new numbers and the same `late_events`.
 The measures are `completion_rate`, `cancellation_rate`, `timeout_rate`, `fare_per_request` (in
 cents, with nothing for a trip that wasn't completed) and `wait_seconds` (over the trips that were
 picked up). Each is worked out for each block, and then averaged over a setting's blocks, leaving
-out those with nothing to measure. `difference` is on minus off. There's no standard error, since
-the right one depends on how you randomized. Work it out from SUMMARIES.
+out those with nothing to measure. `difference` is on minus off. To tell it from noise, use
+ESTIMATE. A t-test over blocks is misleading, since zones that switch together share each hour's
+luck.
+
+### How sure the comparison is
+This gives two zones four hours, with one trip in each hour, and asks for periods of an hour:
+
+```bash
+exec 3<> /dev/tcp/127.0.0.1/7070
+at() { echo "2026-03-02T$1:00Z"; }
+{
+  echo "EXPERIMENT s 0 3600"
+  for zone in north south; do
+    echo "SCHEDULE s $zone $(at 08:00) on $(at 09:00) off $(at 10:00) on $(at 11:00) off $(at 12:00)"
+  done
+  echo "TOUCH s north south"
+  echo "START s 2 1"
+  for zone in north south; do
+    for trip in 08=1200 09=1000 10=1600 11=1100; do
+      hour=${trip%=*} fare=${trip#*=}
+      echo "REQUEST s $zone$hour $(at $hour:10) $zone"
+      echo "COMPLETE s $zone$hour $(at $hour:20) $fare"
+    done
+  done
+  echo "CLOCK s $(at 12:00)"
+  echo "ESTIMATE s $(at 08:00) $(at 12:00) 3600"
+} >&3
+head -n 23 <&3 | tail -n 1
+```
+
+The reply begins `OK {"ready":4,"waiting":0,"one_sided":[],` and has an entry like this for each
+measure. The interval includes 0, so these four hours can't tell 350 cents from noise:
+
+    "fare_per_request":{"on":1400.000000,"off":1050.000000,"difference":350.000000,"on_blocks":4,"off_blocks":4,"periods":4,"std_error":252.487623,"low":-453.415618,"high":1153.415618}
+
+ESTIMATE covers the blocks that start at or after `from` and before `until`, in the zones that you
+name. Choosing zones changes no label. Time is cut into periods of `seconds`, from 1 to 2592000,
+beginning at `from`, and a block belongs wholly to the period in which it starts.
+
+**A period should hold whole draws of the random schedule,** so that blocks that were drawn together
+stay together. If you drew each hour's setting by itself, use 3600 with `from` on the hour. If one
+draw set a whole day's blocks, use 86400 with `from` at the start of such a day. Periods are taken
+to be independent, so one that splits a draw can make the interval wrong.
+
+| Field | Meaning |
+|-|-|
+| `ready` | The periods whose covered blocks are all finished, empty ones too. Only their blocks are used. |
+| `waiting` | The other periods that have a covered block. A late event or a REWIND can make a period wait again. |
+| `one_sided` | The first 1,000 zones, by name, whose used blocks have included trips under just one setting. |
+| `on` to `off_blocks` | As in COMPARE, over the used blocks. |
+| `periods` | The number n of ready periods in which some block has a value for the measure. |
+| `std_error` | Each of those periods is left out in turn. The squares of the changes in the difference are added up and multiplied by (n − 1) / n, and this is the square root. |
+| `low`, `high` | The difference minus and plus t standard errors, where t is Student's two-sided 95% value for n − 1 degrees of freedom, to three decimals. |
+
+The last three are null unless each setting has values in at least two periods. They're worked out
+from unrounded means, and may be off by 0.00001 plus a millionth of the standard error.
+
+**Look at `one_sided` before you trust the difference.** Those zones' blocks are used all the same,
+and they weigh on only one setting. A zone beside an outside zone keeps only its `off` trips, so if
+its fares are dearer, the rule seems to lower fares. The standard error doesn't show that. Ask again
+and name just the other zones. Early in an experiment, a zone may be listed only because it hasn't
+yet had both settings.
 
 ### Sizes
 An experiment may have 10,000 zones and 1,000,000 blocks, a zone may touch 100 others, and a line
@@ -140,6 +202,10 @@ blocks. A connection needs room too: with `STET_MEMORY=256M` there may be 32, an
 On four cores, the server took about 45,000 events a second. COMPARE over a million blocks takes
 under a second, or about five if they all ended less than a timeout ago. A START with numbers takes
 about 20 ms for the most borders that a plan can have, which is 500,000.
+
+ESTIMATE takes up to about three seconds longer than COMPARE, and up to 35 MB more memory, when each
+of a million blocks is a period of its own. Feeds go on meanwhile. One experiment's ESTIMATEs are
+answered one at a time.
 
 ## How far it's checked
 **Proved,** for data that began empty and was written by this server:
@@ -161,6 +227,10 @@ about 20 ms for the most borders that a plan can have, which is 500,000.
   setting, worked out from its own trips, and no other block gives any. A setting's mean is the
   plain mean of those values, and `difference` is on minus off. Values and means are rounded to the
   nearest millionth.
+- **Estimates.** `ready` and `waiting` count just the periods that their table says. The five usual
+  fields are the comparison of just the ready periods' covered blocks, so they use nothing from a
+  period until all of its covered blocks are finished. When every block is covered and finished,
+  they equal COMPARE's, whatever the period. ESTIMATE's other fields are only tested.
 - **Commands.** A rejected command changes nothing, and what an accepted one says is stored. No
   command changes a setting, a schedule, a neighbor, a clock or an event that it isn't about. An
   event, a CLOCK or a REWIND is rejected only if its experiment hasn't started, or the event
@@ -186,6 +256,10 @@ block has a record of its ending or its deadline to wait for.
   the rest of STATUS (its `borders` too), which trips TRIP and TRIPS give, and their other fields.
   Every query's whole reply is compared with a plain model's after each line of random streams, for
   two experiments.
+- ESTIMATE's `one_sided`, `periods`, `std_error`, `low` and `high`, that they use only the ready
+  periods, and that a copy of every zone changes no difference, standard error or interval.
+  Student's t is checked against the exact distribution, up to 5,000 degrees of freedom.
+- ESTIMATE's time and memory on the largest plan, and that feeds go on during a run of them.
 - Batching, the order and promptness of replies, and clients that race.
 - That trips don't fill the memory.
 - That confirmed lines survive crashes, power cuts and a failing disk.
