@@ -1,7 +1,9 @@
 # Notes
 
 ## Open questions about the spec
-None.
+- Should an EXTEND be accepted if it would give a recorded request another label? The ticket doesn't
+  say. Relabeling would break rule 1, and keeping the old label would break rule 2, so it gets
+  `conflict`. That includes a request in a zone that touches the extended one.
 
 ## Rules that must always hold
 1. A trip's group depends only on where and when it was requested. Nothing afterward changes it.
@@ -23,6 +25,8 @@ None.
     the period.
 14. Adding an exact copy of every zone, with its trips, changes no difference, standard error or
     interval.
+15. An EXTEND never moves or removes a block that a zone already had, or changes its setting.
+16. An EXTEND adds all of its blocks or none, and repeating one that got OK changes nothing.
 
 ## Other rules
 - A request that arrives after its block was summarized gets its usual label. The summary is
@@ -62,7 +66,11 @@ None.
   blocks that are no longer finished lose their summaries until they finish again.
 - A blank line gets no reply, and a last line with no line ending isn't run.
 - The line that got `ERR down`, and those after it, may have been saved all the same.
-- Nothing extends the schedule of an experiment that has started.
+- The clock has no say in an EXTEND. New blocks that it has already passed are finished at once.
+- A SCHEDULE is only a repeat if it has just the blocks of the zone's original line. One that also
+  has blocks that an EXTEND added gets `conflict`.
+- EXTEND's `unknown_zone` names the zone. Its `conflict` gives the end of the zone's last block if
+  it starts too early, and otherwise names a trip whose label would change.
 - A malformed ESTIMATE is rejected first, even for a bad zone name at the end of the line. Then come
   `bad_period`, `unknown_experiment` and `unknown_zone`, in that order. The last names the first
   zone on the line that has no schedule.
