@@ -2,10 +2,11 @@
 // that's rejected has nothing to undo.
 import json
 import ./events
+import ./extensions
 import ./labels { Label }
 import ./plans
 import ./protocol { Command }
-import ./rejection { PlanMismatch, Rejection }
+import ./rejection { ExtendConflict, PlanMismatch, Rejection, UnknownZone }
 import ./reports
 import ./state { State, TripKey, ZoneKey }
 import ./validity { flags_corrections, is_valid, keeps_summaries }
@@ -29,6 +30,8 @@ pub fn reply(edit state: State, experiment: Name, command: Command) -> Text {
     match e {
       Rejection(rejection) => rejection.reply()
       PlanMismatch(mismatch) => mismatch.reply()
+      UnknownZone(unknown) => unknown.reply()
+      ExtendConflict(conflict) => conflict.reply()
     }
   }
 }
@@ -59,6 +62,7 @@ fn run(edit state: State, experiment: Name, command: Command) -> Text {
   match command {
     :create(washout, timeout) => plans.create(edit state, experiment, washout, timeout)
     :schedule(zone, schedule) => plans.add_schedule(edit state, experiment, zone, schedule)
+    :extend(zone, more) => extensions.extend(edit state, experiment, zone, more)
     :touch(first, second) => plans.touch(edit state, experiment, first, second)
     :start(expected) => plans.start(edit state, experiment, expected)
     :discard => plans.discard(edit state, experiment)
@@ -88,7 +92,7 @@ spec fn should_accept(command: Command, name: Name, state: State) -> Bool? {
     :end(id, ending) => state.trips.row((name, id))?.ending is some(first) and first != ending
     :advance_clock(_) | :rewind_clock(_) => false
     :start(expected) => return plans.can_start(state, name, expected)
-    :create(_, _) | :schedule(_, _) | :touch(_, _) | :discard => return none
+    :create(_, _) | :schedule(_, _) | :extend(_, _) | :touch(_, _) | :discard => return none
   }
 
   state.experiments.row(name)?.is_started == true and not conflicts
@@ -100,7 +104,10 @@ spec fn was_carried_out(command: Command, name: Name, before: State, after: Stat
   match command {
     :create(washout, timeout) =>
       experiment?.washout_seconds == washout and experiment?.timeout_seconds == timeout
-    :schedule(zone, schedule) => after.schedules.row((name, zone))?.blocks == schedule.blocks
+    :schedule(zone, schedule) => after.schedules.row((name, zone)) is some(now)
+      and now.original() == schedule.blocks
+      and now.blocks == (before.schedules.row((name, zone))?.blocks else schedule.blocks)
+    :extend(zone, more) => after.schedules.row((name, zone)) is some(now) and now.has_in_a_row(more)
     :touch(first, second) => after.touches(name, first, second)
     :start(_) => experiment?.is_started == true
     :discard => experiment is none
@@ -138,7 +145,7 @@ spec fn spares_experiments(command: Command, name: Name, before: State, after: S
 spec fn spares_schedules(command: Command, name: Name, before: State, after: State) -> Bool {
   every key: ZoneKey {
     identical(after.schedules.row(key), before.schedules.row(key)) or match command {
-      :schedule(zone, _) => key == (name, zone)
+      :schedule(zone, _) | :extend(zone, _) => key == (name, zone)
       :discard => key.0 == name
       else => false
     }

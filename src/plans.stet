@@ -9,7 +9,7 @@ import ./values { Name, PlanSize, TimeoutSeconds, WashoutSeconds }
 
 // These keep DISCARD, COMPARE and the labeling of a request short. Rejection.too_large quotes them.
 const max_zones = 10_000
-const max_blocks = 1_000_000
+pub const max_blocks = 1_000_000
 const max_neighbors = 100
 
 pub fn create(edit state: State, name: Name, washout: WashoutSeconds, timeout: TimeoutSeconds) {
@@ -36,19 +36,24 @@ pub fn add_schedule(edit state: State, name: Name, zone: Name, schedule: Schedul
   claim succeeds
     == ((old state).experiments.row(name) is some(was)
       and if (old state).schedules.row((name, zone)) is some(earlier) {
-        earlier.blocks == schedule.blocks
+        earlier.original() == schedule.blocks
       } else {
         not was.is_started
           and (old state).schedules.count_in(:under(name)) < max_zones
           and was.block_count + schedule.blocks.size <= max_blocks
       })
 
-  claim if succeeds { state.schedules.row((name, zone))?.blocks == schedule.blocks }
+  claim if succeeds {
+    state.schedules.row((name, zone)) is some(now)
+      and now.original() == schedule.blocks
+      and now.blocks == ((old state).schedules.row((name, zone))?.blocks else schedule.blocks)
+  }
+
   claim state.schedules.differs_only_at((old state).schedules, (name, zone))
 
   var experiment = state.experiment(name)
   if state.schedules.get((name, zone)) is some(existing) {
-    if existing.blocks == schedule.blocks { return }
+    if existing.original() == schedule.blocks { return }
     fail Rejection.conflict
   }
 

@@ -14,6 +14,7 @@ pub type Message =
 pub type Command =
   | create(washout: WashoutSeconds, timeout: TimeoutSeconds)
   | schedule(zone: Name, schedule: Schedule)
+  | extend(zone: Name, more: Schedule)
   | touch(first: Name, second: Name)
   | start(expected: PlanSize?)
   | discard
@@ -34,8 +35,8 @@ pub type Query =
 pub data BlockId { zone: Name, start: Moment }
 
 const verbs: List<Text> = [
-  "EXPERIMENT", "SCHEDULE", "TOUCH", "START", "DISCARD", "REQUEST", "PICKUP", "CANCEL", "COMPLETE",
-  "CLOCK", "REWIND", "STATUS", "TRIP", "TRIPS", "SUMMARIES", "COMPARE", "ESTIMATE",
+  "EXPERIMENT", "SCHEDULE", "EXTEND", "TOUCH", "START", "DISCARD", "REQUEST", "PICKUP", "CANCEL",
+  "COMPLETE", "CLOCK", "REWIND", "STATUS", "TRIP", "TRIPS", "SUMMARIES", "COMPARE", "ESTIMATE",
 ]
 
 pub fn parse(line: [u8]) -> Message {
@@ -70,6 +71,7 @@ fn parse_command(verb: Str, arguments: [Str]) -> Command {
   match (verb, arguments) {
     ("EXPERIMENT", [washout, timeout]) => :create(parse_washout(washout), parse_timeout(timeout))
     ("SCHEDULE", [zone, ..]) => :schedule(parse_name(zone), parse_schedule(arguments[1..]))
+    ("EXTEND", [zone, ..]) => :extend(parse_name(zone), parse_schedule(arguments[1..]))
     ("TOUCH", [first, second]) => :touch(parse_name(first), parse_name(second))
     ("START", []) => :start(none)
     ("START", [zones, borders]) =>

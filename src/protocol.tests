@@ -21,6 +21,11 @@ test "a malformed line is told what's wrong with it" {
     ("SCHEDULE x a 08:00 maybe 09:00", :bad_schedule),
     ("SCHEDULE x a 08:00 gap 09:00", :bad_schedule),
     ("SCHEDULE x a 08:00 on 25:00", :bad_time),
+    ("EXTEND x", :bad_arguments),
+    ("EXTEND x a", :bad_schedule),
+    ("EXTEND x a/b 08:00 on 09:00", :bad_name),
+    ("EXTEND x a 08:00 gap 09:00", :bad_schedule),
+    ("EXTEND x a 08:00 on 25:00", :bad_time),
     ("TOUCH x a", :bad_arguments),
     ("START x 2", :bad_arguments),
     ("START x two", :bad_arguments),

@@ -1,4 +1,6 @@
 // Why a line was rejected. A rejected line changes nothing.
+import time { Timestamp }
+
 pub table Rejection  | message: Str {
   unknown_command    | "there is no such command"
   bad_arguments      | "the command has the wrong number of arguments"
@@ -35,8 +37,18 @@ pub fn PlanMismatch.reply(self) -> Text {
   "ERR plan_mismatch the plan has zones={@zones} borders={@borders}"
 }
 
-// Rejects an ESTIMATE that names a zone with no schedule. It may name thousands, so this says
-// which.
+// Rejects an ESTIMATE or an EXTEND that names a zone with no schedule. An ESTIMATE may name
+// thousands, so this says which.
 pub data UnknownZone { zone: Text }
 
 pub fn UnknownZone.reply(self) -> Text { "ERR unknown_zone the zone {@zone} has no schedule" }
+
+// Rejects an EXTEND that contradicts an earlier line.
+pub type ExtendConflict = too_early(last_end: Moment)
+
+pub fn ExtendConflict.reply(self) -> Text {
+  match self {
+    :too_early(end) =>
+      "ERR conflict new blocks can't start before the zone's last one ends, at {Timestamp.of(end)}"
+  }
+}

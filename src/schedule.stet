@@ -7,8 +7,12 @@ pub type Arm = on | off
 pub data Block { start: Moment, end: Moment, arm: Arm } where start < end
 
 // The blocks are in order and don't overlap, but there may be gaps between them.
-pub type Schedule { pub readonly blocks: List<Block> }
-  where every i in 1..blocks.size { blocks[i - 1].end <= blocks[i].start }
+pub type Schedule {
+  pub readonly blocks: List<Block>,
+  added_count: Size = 0,  // This many of the last blocks came from EXTENDs.
+}
+  where added_count <= blocks.size
+    and every i in 1..blocks.size { blocks[i - 1].end <= blocks[i].start }
 
 pub Schedule is store.Row
 
@@ -19,6 +23,27 @@ pub fn Schedule.of_blocks(take blocks: List<Block>) -> Schedule? {
   }
 
   Schedule { blocks }
+}
+
+// The blocks of the zone's SCHEDULE line.
+pub fn Schedule.original(self) -> [Block] { @blocks[..@blocks.size - @added_count] }
+
+// Returns the end of the last block, if `more` starts before that.
+pub fn Schedule.overlap_end(self, more: Schedule) -> Moment? {
+  (last, next) = (try @blocks.last(), try more.blocks.first())
+  if next.start < last.end { last.end } else { none }
+}
+
+pub fn Schedule.followed_by(self, more: Schedule) -> Schedule {
+  require @overlap_end(more) is none
+
+  Schedule { blocks: @blocks + more.blocks, added_count: @added_count + more.blocks.size }
+}
+
+// Whether it has all of the other's blocks, with no more between them.
+pub fn Schedule.has_in_a_row(self, other: Schedule) -> Bool {
+  first = other.blocks.first() else return true
+  @blocks[@first_ending_after(first.start)..].first_items(other.blocks.size) == other.blocks
 }
 
 // The setting in the zone at a moment. Outside the blocks, the rule is off.
