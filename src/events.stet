@@ -1,4 +1,5 @@
 // Records the events of a started experiment.
+import ./exposed
 import ./labels
 import ./schedule { Block }
 import ./state { Experiment, State }
@@ -90,6 +91,7 @@ pub fn record(edit state: State, name: Name, id: Name, event: Event) {
   is_late = experiment.clock is some(clock) and event.at() < clock
   if is_late { experiment.late_events += 1 }
 
+  if event is :request(request) { exposed.note(edit state, name, id, request) }
   state.blocks.update(name, id, before, trip, is_late)
   state.trips.put((name, id), trip)
   state.experiments.put(name, experiment)

@@ -28,6 +28,10 @@ pub fn Schedule.of_blocks(take blocks: List<Block>) -> Schedule? {
 // The blocks of the zone's SCHEDULE line.
 pub fn Schedule.original(self) -> [Block] { @blocks[..@blocks.size - @added_count] }
 
+pub fn Schedule.is_over_at(self, moment: Moment) -> Bool {
+  not (@blocks.last() is some(last) and moment < last.end)
+}
+
 // Returns the end of the last block, if `more` starts before that.
 pub fn Schedule.overlap_end(self, more: Schedule) -> Moment? {
   (last, next) = (try @blocks.last(), try more.blocks.first())

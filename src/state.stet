@@ -20,8 +20,12 @@ pub data Experiment {
   late_events: Size = 0,
 }
 
-pub type ZoneKey = (Name, Name)  // The experiment and the zone.
-pub type TripKey = (Name, Name)  // The experiment and the trip.
+pub type ZoneKey = (Name, Name)             // The experiment and the zone.
+pub type TripKey = (Name, Name)             // The experiment and the trip.
+pub type RequestKey = (Name, Name, Moment)  // The experiment, and a request's zone and time.
+
+// One of the trips that were requested there and then. They all have the same label.
+pub data Exposed { trip: Name }
 
 // The zones that touch one zone. Each of them lists that zone too.
 pub data Neighbors { zones: List<Name> = [] }
@@ -42,6 +46,7 @@ pub data State {
   neighbors: store.Table<ZoneKey, Neighbors, store.InMemory, NeighborIndexes> = store.Table(),
   trips: store.Table<TripKey, Trip, store.OnDisk> = store.Table(),
   blocks: Blocks = Blocks(),
+  exposed: store.Table<RequestKey, Exposed, store.OnDisk> = store.Table(),  // See exposed.stet.
 }
 
 pub State is store.Tables
