@@ -25,3 +25,18 @@ fn listed(state: State) -> List<Text> { state.exposed.all().map(row => Text(row.
 test "just the requests after the last block of their zone or a neighbor are listed" {
   expect listed(state_with_requests()) == ["after", "beside"]
 }
+
+test "an older build's requests are listed too, in steps of any size" {
+  var state = state_with_requests()
+  state.exposed.clear()
+  _ = state.experiments.update("x", experiment => { experiment.unlisted = :all_trips })
+
+  limit = each(1..8)
+  for _ in 0..6.ceil_div(limit) {
+    expect state.experiment("x").unlisted is not :no_trips
+    list_more(edit state, "x", limit)
+  }
+
+  expect state.experiment("x").unlisted is :no_trips
+  expect listed(state) == ["after", "beside"]
+}

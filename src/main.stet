@@ -10,6 +10,7 @@ import tasks
 import server/listener
 import server/saved_state
 import server/saved_state_disk
+import ./exposed
 import ./state { database }
 import ./talk
 
@@ -35,6 +36,9 @@ fn main() {
   options = cli.read<Options>("switchback")
   folder: Path = options.data?.path() else "data"
   with saved_state.Store = saved_state_disk.open_in(database, folder) {
-    database.upkeep().run(() => serve(options.listen))
+    database.upkeep().run(() => {
+      exposed.list_old_trips()
+      serve(options.listen)
+    })
   }
 }

@@ -28,7 +28,11 @@ pub fn create(edit state: State, name: Name, washout: WashoutSeconds, timeout: T
     fail Rejection.conflict
   }
 
-  state.experiments.insert(name, Experiment { washout_seconds: washout, timeout_seconds: timeout })
+  state.experiments.insert(name, Experiment {
+    washout_seconds: washout,
+    timeout_seconds: timeout,
+    unlisted: :no_trips,
+  })
 }
 
 pub fn add_schedule(edit state: State, name: Name, zone: Name, schedule: Schedule) {

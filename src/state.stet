@@ -9,6 +9,10 @@ import ./trips { Trip, has_reached }
 import ./validity { is_due, is_scheduled, is_valid }
 import ./values { Name, TimeoutSeconds, WashoutSeconds }
 
+// Which of an experiment's trips were saved before `State.exposed` existed, and may be missing from
+// it.
+pub type Unlisted = all_trips | trips_from(Name) | no_trips
+
 pub data Experiment {
   washout_seconds: WashoutSeconds,
   timeout_seconds: TimeoutSeconds,
@@ -18,6 +22,7 @@ pub data Experiment {
   counts: Counts = Counts {},
   awaiting_request: Size = 0,  // The number of trips that have other events, but no request yet.
   late_events: Size = 0,
+  unlisted: Unlisted = :all_trips,  // The default is for rows that were saved without this field.
 }
 
 pub type ZoneKey = (Name, Name)             // The experiment and the zone.
