@@ -20,7 +20,7 @@ pub fn new_request(state: State, name: Name, zone: Name, at: Moment) -> Request 
   Request { zone, at, deadline, label: find_label(state, name, experiment, zone, at) }
 }
 
-fn find_label(
+pub fn find_label(
   state: State,
   name: Name,
   experiment: Experiment,

@@ -1,19 +1,54 @@
 // Carries out EXTEND, which adds blocks to the end of a zone's schedule.
+import ./events
 import ./plans { max_blocks }
 import ./rejection { ExtendConflict, Rejection, UnknownZone }
 import ./schedule { Schedule }
-import ./state { State }
+import ./state { Experiment, State }
 import ./values { Name }
 
 pub fn extend(edit state: State, name: Name, zone: Name, more: Schedule) {
-  var experiment = state.experiment(name)
+  experiment = state.experiment(name)
   schedule = state.schedules.get((name, zone)) else fail UnknownZone { zone }
   if schedule.has_in_a_row(more) { return }
   if schedule.overlap_end(more) is some(end) { fail ExtendConflict.too_early(end) }
-  if experiment.is_started { fail Rejection.started }
-  if experiment.block_count + more.blocks.size > max_blocks { fail Rejection.too_large }
 
-  experiment.block_count += more.blocks.size
-  state.experiments.put(name, experiment)
-  state.schedules.put((name, zone), Frozen.of(schedule.followed_by(more)))
+  // The blocks are tried on a copy, which shares its rows, so a refusal has nothing to undo.
+  var extended = copy state
+  extended.schedules.put((name, zone), Frozen.of(schedule.followed_by(more)))
+  if relabeled_trip(state, extended, name, experiment, zone, more) is some(trip) {
+    fail ExtendConflict.relabels(trip)
+  }
+
+  block_count = experiment.block_count + more.blocks.size
+  if block_count > max_blocks { fail Rejection.too_large }
+
+  state.schedules = take extended.schedules
+  state.experiments.put(name, Experiment { ..experiment, block_count })
+}
+
+// Finds a trip that would get another label in `extended`, where the zone has `more` too. It has to
+// be in that zone or beside it, and either during those blocks or within a washout of their end.
+fn relabeled_trip(
+  state: State,
+  extended: State,
+  name: Name,
+  experiment: Experiment,
+  zone: Name,
+  more: Schedule,
+) -> Name? {
+  require experiment.unlisted is :no_trips  // main sees to that before it serves anyone.
+
+  (first, last) = (try more.blocks.first(), try more.blocks.last())
+  until = last.end + Duration.from_seconds(experiment.washout_seconds)
+  for near in [zone] + state.neighbors_of(name, zone) {
+    for row in state.exposed.all().from((name, near, first.start)).before((name, near, until)) {
+      at = row.key().2
+      label = events.find_label(state, name, experiment, near, at)
+      if events.find_label(extended, name, experiment, near, at) != label {
+        return row.value().trip
+      }
+    }
+  }
+
+  none
 }

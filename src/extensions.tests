@@ -48,3 +48,75 @@ test "a refused EXTEND is told what's wrong with it" {
   expect send(edit state, "EXTEND p north 08:59:59 on 10:00")
     == "ERR conflict new blocks can't start before the zone's last one ends, at 2026-03-02T09:00:00Z"
 }
+
+// North's schedule ends first. South touches it and the airport, and the washout is five minutes.
+fn started_with(request: Str) -> State {
+  var state = State {}
+  send_all(edit state, [
+    "EXPERIMENT x 300 3600",
+    "SCHEDULE x north 08:00 off 09:00",
+    "SCHEDULE x south 08:00 off 10:00 on 11:00 off 12:00",
+    "SCHEDULE x airport 08:00 off 10:00 on 12:00",
+    "TOUCH x north south",
+    "TOUCH x south airport",
+    "START x",
+    "REQUEST x t {request}",
+  ])
+
+  state
+}
+
+test "an EXTEND is refused just if it would change a recorded request's label" {
+  for (request, blocks, is_refused) in [
+    // In its own zone, an unscheduled trip would be in a block.
+    ("09:30 north", "09:30 off 10:00", true),
+    ("09:30 north", "09:00 on 09:30:01", true),
+    ("09:30 north", "09:00 on 09:30", false),
+    ("09:30 north", "09:00 on 09:30 gap 09:30:01 on 10:00", false),
+    ("09:30 north", "09:30:01 on 10:00", false),
+    ("9999-12-31T23:59:59Z north", "09:00 on 10:00", false),
+    ("9999-12-31T23:59:58Z north", "09:00 on 9999-12-31T23:59:59Z", true),
+    // A neighbor's included trip would be tainted.
+    ("09:30 south", "09:30 on 10:00", true),
+    ("09:30 south", "09:00 on 09:25:01", true),
+    ("09:30 south", "09:00 on 09:25", false),
+    ("09:30 south", "09:30:01 on 10:00", false),
+    ("09:30 south", "09:00 off 10:00 on 11:00", false),
+    // A neighbor's tainted trip would be included.
+    ("10:30 south", "10:25 on 11:00", true),
+    ("10:30 south", "10:25:01 on 11:00", false),
+    // These are excluded either way, for the same reason.
+    ("10:02 south", "09:00 on 13:00", false),
+    ("11:30 south", "09:00 on 13:00", false),
+    ("12:30 south", "09:00 on 13:00", false),
+    // These zones don't touch it.
+    ("09:30 airport", "09:00 on 13:00", false),
+    ("09:30 moon", "09:00 on 13:00", false),
+  ] {
+    var state = started_with(request)
+    trip = send(edit state, "TRIP x t")
+    reply = send(edit state, "EXTEND x north {blocks}")
+    if is_refused {
+      expect reply == "ERR conflict these blocks would change the label of the trip t, which stands"
+      expect ask(edit state, "STATUS x", "blocks") == "6"
+    } else {
+      expect reply == "OK"
+    }
+
+    expect send(edit state, "TRIP x t") == trip
+    for id in ["t", "twin"] {
+      expect send(edit state, "REQUEST x {id} {request}")
+        == "OK {ask(edit state, "TRIP x t", "label")}"
+    }
+  }
+}
+
+test "new blocks that the clock has passed are finished, and a later one makes its period wait" {
+  var state = started_with("08:30 north")
+  send_all(edit state, ["CLOCK x 12:00", "EXTEND x north 09:00 on 10:00"])
+  expect ask(edit state, "SUMMARIES x north 08:00", "blocks.0.start") == `"2026-03-02T09:00:00Z"`
+  expect ask(edit state, "ESTIMATE x 00:00 23:00 86400", "ready") == "1"
+
+  send_all(edit state, ["EXTEND x north 12:00 on 13:00"])
+  expect ask(edit state, "ESTIMATE x 00:00 23:00 86400", "ready") == "0"
+}

@@ -44,11 +44,13 @@ pub data UnknownZone { zone: Text }
 pub fn UnknownZone.reply(self) -> Text { "ERR unknown_zone the zone {@zone} has no schedule" }
 
 // Rejects an EXTEND that contradicts an earlier line.
-pub type ExtendConflict = too_early(last_end: Moment)
+pub type ExtendConflict = too_early(last_end: Moment) | relabels(trip: Text)
 
 pub fn ExtendConflict.reply(self) -> Text {
   match self {
     :too_early(end) =>
       "ERR conflict new blocks can't start before the zone's last one ends, at {Timestamp.of(end)}"
+    :relabels(trip) =>
+      "ERR conflict these blocks would change the label of the trip {trip}, which stands"
   }
 }

@@ -44,6 +44,10 @@ pub fn Schedule.followed_by(self, more: Schedule) -> Schedule {
   Schedule { blocks: @blocks + more.blocks, added_count: @added_count + more.blocks.size }
 }
 
+pub fn Schedule.begins_with(self, other: Schedule) -> Bool {
+  @blocks.first_items(other.blocks.size) == other.blocks
+}
+
 // Whether it has all of the other's blocks, with no more between them.
 pub fn Schedule.has_in_a_row(self, other: Schedule) -> Bool {
   first = other.blocks.first() else return true

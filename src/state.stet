@@ -62,7 +62,7 @@ pub State is saved_state.Stored {
   // This runs after every change, and nothing is saved if a rule is broken.
   fn rules(before: State, after: State, edit tx: saved_state.Tx) {
     kept_plans =
-      tx.keeps_rule("the plan of a started experiment never changes", keeps_plans(before, after))
+      tx.keeps_rule("a started plan only gains blocks, at a zone's end", keeps_plans(before, after))
     proved require kept_plans
 
     kept_requests =
@@ -81,7 +81,10 @@ pub State is saved_state.Stored {
 }
 
 fn keeps_plans(before: State, after: State) -> Bool {
-  after.schedules.all_changes(before.schedules, (key, _, _) => not before.has_started(key.0))
+  after.schedules.all_changes(before.schedules, (key, earlier, later) => {
+    not before.has_started(key.0)
+      or (earlier is some(was) and later is some(now) and now.begins_with(was))
+  })
     and after.neighbors.all_changes(before.neighbors, (key, _, _) => not before.has_started(key.0))
     and after.experiments.all_changes(before.experiments, (_, earlier, later) => {
       started = earlier else return true
@@ -159,12 +162,22 @@ pub spec fn State.has_same_zone(self, other: State, key: ZoneKey) -> Bool {
     and identical(@neighbors.row(key), other.neighbors.row(key))
 }
 
+// The zone is as it was, apart from any blocks that were added to the end of its schedule.
+spec fn State.has_kept_zone(self, earlier: State, key: ZoneKey) -> Bool {
+  identical(@neighbors.row(key), earlier.neighbors.row(key))
+    and match (earlier.schedules.row(key), @schedules.row(key)) {
+      (some(was), some(now)) => now.begins_with(was)
+      (none, none) => true
+      else => false
+    }
+}
+
 pub spec fn State.has_started_plans_of(self, earlier: State) -> Bool {
   every name: Name {
     if earlier.experiments.row(name) is some(was) and was.is_started {
       @experiments.row(name) is some(now)
         and now.has_plan_of(was)
-        and every zone: Name { @has_same_zone(earlier, (name, zone)) }
+        and every zone: Name { @has_kept_zone(earlier, (name, zone)) }
     }
   }
 }

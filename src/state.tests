@@ -19,9 +19,22 @@ fn broken_rule(make_edit: fn(edit State)) -> Text? {
   tx.broken_rule.map(rule => "{rule}")
 }
 
-test "the plan of a started experiment can't change" {
-  rule = "the plan of a started experiment never changes"
+test "the plan of a started experiment can only be extended" {
+  rule = "a started plan only gains blocks, at a zone's end"
   expect broken_rule(state => send_all(edit state, ["EXPERIMENT y 0 1"])) is none
+  expect broken_rule(state => send_all(edit state, ["EXTEND x a 09:00 on 10:00"])) is none
+  for (zone, blocks) in [
+    ("a", "08:00 off 09:00 on 10:00"),
+    ("a", "08:00 on 10:00"),
+    ("a", "07:00 on 08:00 on 09:00"),
+    ("new", "08:00 on 09:00"),
+  ] {
+    expect rule == broken_rule(state => {
+      send_all(edit state, ["EXPERIMENT y 0 1", "SCHEDULE y a {blocks}"])
+      state.schedules.put(("x", zone), state.schedules.get(("y", "a")) else panic("it's there"))
+    })
+  }
+
   expect rule == broken_rule(state => state.schedules.remove(("x", "a")))
   expect rule == broken_rule(state => state.neighbors.remove(("x", "a")))
   expect rule == broken_rule(state => state.experiments.remove("x"))
