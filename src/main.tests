@@ -92,6 +92,7 @@ const samples: List<(Str, Str)> = [
   ("EXPERIMENT", "300 1800"),
   ("SCHEDULE", "north 08:00 on 09:00 gap 09:10 off 11:00"),
   ("SCHEDULE", "south 08:00 on 11:00"),
+  ("EXTEND", "north 11:00 on 12:00"),
   ("TOUCH", "north south"),
   ("START", ""),
   ("START", "2 1"),
@@ -551,5 +552,101 @@ test "an ESTIMATE that races with a late request sees all of it or none" {
 
     after = send("reader", hourly)
     for reply in [replies[0], replies[2]] { expect reply == before or reply == after }
+  })
+}
+
+// ## EXTEND
+
+const two_hours = """
+  EXPERIMENT m 300 3600
+  SCHEDULE m north 08:00 off 09:00 on 10:00
+  SCHEDULE m south 08:00 off 09:00 on 10:00
+  TOUCH m north south
+  START m 2 1
+  REQUEST m a 08:10 north
+  COMPLETE m a 08:20 1000
+  REQUEST m b 09:10 north
+  COMPLETE m b 09:20 1200
+  CLOCK m 09:30
+  """
+
+const two_more_hours = """
+  EXTEND m north 10:00 on 11:00 off 12:00
+  EXTEND m south 10:00 on 11:30 off 12:00
+  """
+
+fn label_reply(block: Str, arm: Str, reason: Str? = none) -> Text {
+  ending = if reason is some(word) { "false,\"reason\":\"{word}\"" } else { `true,"reason":null` }
+  "OK \{\"block\":\"{with_dates(block)}\",\"arm\":\"{arm}\",\"included\":{ending}}"
+}
+
+test "an experiment runs longer, through a restart, repeats and mistakes" {
+  with_server(() => {
+    send_all("{two_hours}\n{two_more_hours}")
+    expect send("reader", "STATUS m").contains(`"zones":2,"blocks":8,"borders":1,`)
+
+    // New blocks count like any others.
+    expect send("feed", "REQUEST m c 10:02 north") == label_reply("10:00", "on")
+    expect send("feed", "REQUEST m d 11:02 north") == label_reply("11:00", "off", "recent_switch")
+    expect send("feed", "REQUEST m e 11:10 north") == label_reply("11:00", "off", "neighbor")
+    expect send("feed", "REQUEST m f 11:40 north") == label_reply("11:00", "off")
+    send_all("COMPLETE m c 10:20 1600\nCANCEL m d 11:15\nCANCEL m e 11:15")
+    send_all("COMPLETE m f 11:50 1100\nCLOCK m 12:00")
+    expect send("reader", "SUMMARIES m").count(`"zone":`) == 8
+    expect estimate("ESTIMATE m 08:00 12:00 3600") == "4 0 [] {four_hours} 2 2 {hourly_interval}"
+
+    // So does a gap before them.
+    after_gap = "EXTEND m north 13:00 on 14:00"
+    send_all(after_gap)
+    if each(false, true) { power_loss() } else { send_sigterm() }
+    start([])
+    expect send("later", "REQUEST m g 12:30 north").ends_with(`"reason":"unscheduled"}`)
+    expect send("later", "REQUEST m h 13:02 north") == label_reply("13:00", "on", "recent_switch")
+    status = send("later", "STATUS m")
+    expect status.contains(`"blocks":9,`) and status.contains(`"requests":8,"included":4,`)
+
+    again = "{two_hours}\n{two_more_hours}\n{after_gap}"
+    expect verdicts(send("later", again)) == again.lines().map(_ => Text("OK"))
+    expect send("later", "STATUS m") == status
+
+    for (line, verdict) in [
+      ("EXTEND m north 13:30 off 15:00", "conflict"),
+      ("EXTEND m north 13:00 off 14:00", "conflict"),
+      ("EXTEND m north 13:00 on 14:00 off 15:00", "conflict"),
+      ("EXTEND m north 12:00 off 12:15", "conflict"),
+      ("EXTEND m east 14:00 on 15:00", "unknown_zone"),
+      ("EXTEND nowhere north 14:00 on 15:00", "unknown_experiment"),
+      ("EXTEND m north 14:00 gap 15:00", "bad_schedule"),
+      ("EXTEND nowhere north 15:00 on 14:00", "bad_schedule"),
+      ("SCHEDULE m east 14:00 on 15:00", "started"),
+    ] {
+      expect verdicts(send("later", line)) == [verdict]
+      expect send("later", "STATUS m") == status
+    }
+  })
+}
+
+test "when EXTEND races with a request, the label follows the plan that was confirmed" {
+  with_server(() => {
+    send_all("{two_hours}\nEXTEND m south 10:00 off 11:00")
+    zone = each("north", "south")
+    lines: List<Text> = ["EXTEND m north 10:00 on 11:00", "REQUEST m c 10:30 {zone}"]
+    replies = simulate(only: [], () => tasks.map_index(2, i => send("client-{i}", lines[i])))
+    is_tainted = replies[1].ends_with(`"reason":"neighbor"}`)
+    expect verdicts(replies[0]) == [if is_tainted { "OK" } else { "conflict" }]
+    expect send("reader", "REQUEST m twin 10:30 {zone}") == replies[1]
+  })
+}
+
+test "whatever fails, an EXTEND adds all of its blocks or none, and only once" {
+  with_server(() => {
+    send_all(two_hours)
+    line = "EXTEND m north 10:00 on 11:00 off 12:00"
+    reply = simulate(() => send("planner", line))
+    status = send("reader", "STATUS m")
+    expect status.contains(`"blocks":6,`) or (reply != "OK" and status.contains(`"blocks":4,`))
+
+    expect send("retry", line) == "OK"
+    expect send("reader", "STATUS m").contains(`"blocks":6,`)
   })
 }

@@ -21,6 +21,7 @@ data Model {
   timeout: Duration,
   is_started: Bool = false,
   spans: List<Span> = [],
+  originals: Map<Text, List<Span>> = Map(),  // Each zone's SCHEDULE line.
   borders: List<(Text, Text)> = [],
   asks: Map<Text, Ask> = Map(),
   pickups: Map<Text, Moment> = Map(),
@@ -396,10 +397,16 @@ data Step { line: Text, verdict: Text = "OK", at: Moment? = none }
 
 fn Model.spans_of(self, zone: Str) -> List<Span> { @spans.filter(span => span.zone == zone) }
 
-fn Model.random_schedule(edit self, edit rng: random.Rng, zone: Str) -> Step {
-  var second = rng.below(3), start = near(edit rng, second)
-  var line = "SCHEDULE {@name} {zone} {stamp(start)}", spans = List<Span>()
-  for at in 0..5 {
+// Returns the words from the zone on, and their blocks.
+fn random_blocks(
+  edit rng: random.Rng,
+  zone: Str,
+  first_second: Int,
+  steps: Int,
+) -> (Text, List<Span>) {
+  var second = first_second, start = near(edit rng, second)
+  var line = "{zone} {stamp(start)}", spans = List<Span>()
+  for at in 0..steps {
     second += 1 + rng.below(8)
     (end, arm) = (near(edit rng, second), ["on", "off", "gap"][rng.below(2 + at % 2)])
     line.add(" {arm} {stamp(end)}")
@@ -407,9 +414,63 @@ fn Model.random_schedule(edit self, edit rng: random.Rng, zone: Str) -> Step {
     start = end
   }
 
-  if @spans_of(zone) == spans { return Step { line } }
+  (line, spans)
+}
+
+// The same for some blocks in a row that the zone already has.
+fn Model.random_known_blocks(self, edit rng: random.Rng, zone: Str) -> (Text, List<Span>) {
+  known = @spans_of(zone)
+  spans = known[rng.below(2) * rng.below(known.size)..].first_items(1 + rng.below(6))
+  var line = "{zone} {stamp(spans[0].start)}"
+  for at, span in spans {
+    if at > 0 and spans[at - 1].end < span.start { line.add(" gap {stamp(span.start)}") }
+    line.add(" {span.arm} {stamp(span.end)}")
+  }
+
+  (line, spans)
+}
+
+fn Model.random_schedule(edit self, edit rng: random.Rng, zone: Str) -> Step {
+  first_second = rng.below(3)
+  (words, spans) = if @originals.has(zone) and rng.below(2) == 0 {
+    @random_known_blocks(edit rng, zone)
+  } else {
+    steps = [1, 2, 5, 5][rng.below(4)]
+    random_blocks(edit rng, zone, first_second, steps)
+  }
+
+  line = "SCHEDULE {@name} {words}"
+  if @originals.get(zone) == spans { return Step { line } }
   if not @spans_of(zone).is_empty() { return Step { line, verdict: "conflict" } }
   if @is_started { return Step { line, verdict: "started" } }
+  @originals[zone] = spans
+  @spans.append(spans)
+  Step { line }
+}
+
+// Most begin near the end of the zone's last block, on either side of it.
+fn Model.random_extension(edit self, edit rng: random.Rng, zone: Str) -> Step {
+  known = @spans_of(zone)
+  (words, spans) = if not known.is_empty() and rng.below(4) == 0 {
+    @random_known_blocks(edit rng, zone)
+  } else {
+    end_second = known.last().map(span => span.end.seconds() + 15) else 0
+    (first_second, steps) = (end_second + rng.below(4), 1 + rng.below(3))
+    random_blocks(edit rng, zone, first_second, steps)
+  }
+
+  line = "EXTEND {@name} {words}"
+  if known.is_empty() { return Step { line, verdict: "unknown_zone" } }
+  for at in 0..known.size {
+    if known[at..].first_items(spans.size) == spans { return Step { line } }
+  }
+
+  extended = Model { ..self, spans: @spans + spans }
+  if known.any(span => span.end > spans[0].start)
+      or @asks.any((_, ask) => extended.label(ask) != @label(ask)) {
+    return Step { line, verdict: "conflict" }
+  }
+
   @spans.append(spans)
   Step { line }
 }
@@ -505,6 +566,11 @@ fn Model.random_event(edit self, edit rng: random.Rng) -> Step {
 
 // Most lines suit the experiment's stage, but any may come too early or too late.
 fn Model.random_step(edit self, edit rng: random.Rng) -> Step {
+  if rng.below(10) == 0 {
+    extended = random_zone(edit rng)
+    return @random_extension(edit rng, extended)
+  }
+
   is_event = (rng.below(12) > 0) == @is_started
   if is_event and @is_started { return @random_event(edit rng) }
   if is_event {
@@ -550,7 +616,7 @@ test "every answer agrees with the model, and only a late event or REWIND change
 ) {
   set_time_limit(120s)
   var rng = random.new(seed), state = State {}, models = Map<Text, Model>()
-  for _ in 0..180 {
+  for _ in 0..200 {
     name = ["x", "xy"][rng.below(2)]
     clock = models.get(name)?.clock
     var before = copy state
