@@ -14,7 +14,8 @@ import ./state { database }
 import ./values { Name }
 
 const max_line_size = 1 << 20
-const max_batch_size = 1_000  // Other writers wait while a batch runs.
+const max_batch_size = 1_000     // Other writers wait while a batch runs.
+const max_extends_in_batch = 20  // Each copies a schedule, which may have a million blocks.
 
 pub const options: listener.Options = listener.Options {
   idle_timeout: 1h,  // A feed may be quiet for a long time at night.
@@ -57,7 +58,8 @@ fn respond(edit connection: listener.Connection, line: [u8]) -> Text {
     :query(name, query) => answer(name, query)
     :command(name, command) => {
       var batch: List<(Name, Command)> = [(name, command)]
-      while batch.size < max_batch_size and take_waiting_command(edit connection) is some(next) {
+      while batch.size < max_batch_size
+          and take_waiting_command(edit connection, batch) is some(next) {
         batch.push(next)
       }
 
@@ -78,13 +80,21 @@ fn in_turn(name: Name, work: fn() -> Text fails error.Error) -> Text {
 
 // Consumes the next line if all of it has arrived and it's a command. Any other line is left for
 // `handle_connection`, so that the replies stay in order.
-fn take_waiting_command(edit connection: listener.Connection) -> (Name, Command)? {
+fn take_waiting_command(
+  edit connection: listener.Connection,
+  batch: [(Name, Command)],
+) -> (Name, Command)? {
   end = try connection.buffered().first_items(max_line_size).find('\n')
   message = protocol.parse(connection.buffered()[..end]) catch _ { return none }
   :command(name, command) = take message else return none
 
   // These go through a whole plan, so many of them might be too much for one change.
   if command is :discard | :start(some(_)) { return none }
+
+  // A change saves the whole of each schedule that it extends, so it only extends one plan's.
+  if command is :extend(_, _) and (name != batch[0].0 or batch.size >= max_extends_in_batch) {
+    return none
+  }
 
   connection.skip(end + 1)
   (name, command)

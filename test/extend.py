@@ -1,0 +1,86 @@
+#!/usr/bin/env python3
+"""Tries EXTEND on the longest schedules, and on an experiment with many trips. The runner sets
+PROGRAM and PORT. For a longer run by hand, pass a number of trips."""
+import sys
+import time
+from concurrent.futures import ThreadPoolExecutor
+
+from client import ask, send, send_all, stamp, start_server, timed
+
+TRIPS = int(sys.argv[1]) if len(sys.argv) > 1 else 100_000
+
+
+def blocks(first, last, arm="on"):
+    """A block for each second."""
+    return f" {arm} ".join(stamp(second) for second in range(first, last + 1))
+
+
+def verdicts(lines):
+    return [reply.split()[1] if reply.startswith("ERR") else reply for reply in send(lines)]
+
+
+def check_longest_schedules():
+    """Four zones with a million blocks each are more than one change can save."""
+    for name in "abcd":
+        send_all([f"EXPERIMENT {name} 0 60", f"SCHEDULE {name} z {blocks(0, 1)}", f"START {name}"])
+    for first in range(1, 999_800, 43_000):
+        more = blocks(first, min(first + 43_000, 999_800))
+        send_all([f"EXTEND {name} z {more}" for name in "abcd"])
+    send_all([f"EXTEND {name} z {blocks(999_800, 999_801)}" for name in "abcd"])
+
+
+def check_feed_keeps_going():
+    lines, waits = [f"EXTEND a z {blocks(at, at + 1)}" for at in range(999_801, 999_999)], []
+    with ThreadPoolExecutor(1) as pool:
+        flood = pool.submit(send_all, lines)
+        while not flood.done():
+            began = time.monotonic()
+            send_all([f"REQUEST b {len(waits)} {stamp(0)} z"])
+            waits.append(time.monotonic() - began)
+
+    flood.result()
+    assert max(waits) < max(1, sum(waits) / 2), "EXTENDs stalled a feed"
+
+
+def check_block_limit():
+    assert verdicts([f"EXTEND a z {blocks(999_999, 1_000_001)}"]) == ["too_large"]
+    assert ask("STATUS a")["blocks"] == 999_999
+    send_all([f"EXTEND a z {blocks(999_999, 1_000_000)}"] * 2 + [f"SCHEDULE a z {blocks(0, 1)}"])
+    assert ask("STATUS a")["blocks"] == 1_000_000
+
+    # Either kind of conflict comes before too_large.
+    send_all([f"REQUEST a t {stamp(1_000_001)} z", f"CLOCK a {stamp(1_000_000)}"])
+    spans = [(999_999, 1_000_001), (1_000_000, 1_000_002), (1_000_000, 1_000_001)]
+    told = verdicts([f"EXTEND a z {blocks(*span)}" for span in spans])
+    assert told == ["conflict", "conflict", "too_large"]
+    assert len(ask(f"SUMMARIES a z {stamp(999_989)}")["blocks"]) == 10
+
+
+def check_many_trips():
+    """The feed has run on past the schedule. Reading every trip for each line would take minutes."""
+    zones = [f"z{zone}" for zone in range(2_000)]
+    send_all(["EXPERIMENT m 0 60"] + [f"SCHEDULE m {zone} {blocks(0, 1)}" for zone in zones])
+    send_all([f"TOUCH m {one} {other}" for one, other in zip(zones, zones[1:])] + ["START m"])
+    send_all([f"REQUEST m {at} {stamp(at + 1)} {zones[at % len(zones)]}" for at in range(TRIPS)])
+
+    began = time.monotonic()
+    for start, verdict in [(1, "conflict"), (TRIPS + 1, "OK")]:
+        lines = [f"EXTEND m {zone} {stamp(start)} on {stamp(2 * TRIPS)}" for zone in zones]
+        assert set(verdicts(lines)) == {verdict}
+    assert time.monotonic() - began < 20, "EXTEND is slow when there are many trips"
+
+
+server = start_server()
+try:
+    timed("the longest schedules", check_longest_schedules)
+    timed("a run of EXTENDs", check_feed_keeps_going)
+    check_block_limit()
+    timed("many trips", check_many_trips)
+
+    server.kill()
+    server.wait()
+    server = timed("a restart", start_server)
+    assert ask("STATUS a")["blocks"] == 1_000_000
+    assert verdicts([f"EXTEND a z {blocks(1_000_000, 1_000_002)}"]) == ["conflict"]
+finally:
+    server.kill()
