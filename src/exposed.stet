@@ -26,7 +26,7 @@ fn has_run_out(state: State, name: Name, zone: Name, at: Moment) -> Bool {
 
 // ## Older data
 
-const max_trips_at_once = 10_000
+const max_trips_at_once = 5_000
 
 // Lists the exposed requests that an older build saved. If it's stopped, the next start goes on.
 pub fn list_old_trips() {

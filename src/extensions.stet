@@ -26,8 +26,7 @@ pub fn extend(edit state: State, name: Name, zone: Name, more: Schedule) {
   state.experiments.put(name, Experiment { ..experiment, block_count })
 }
 
-// Finds a trip that would get another label in `extended`, where the zone has `more` too. It has to
-// be in that zone or beside it, and either during those blocks or within a washout of their end.
+// Finds a trip that would get another label in `extended`, where the zone has `more` too.
 fn relabeled_trip(
   state: State,
   extended: State,
@@ -38,9 +37,10 @@ fn relabeled_trip(
 ) -> Name? {
   require experiment.unlisted is :no_trips  // main sees to that before it serves anyone.
 
-  (first, last) = (try more.blocks.first(), try more.blocks.last())
-  until = last.end + Duration.from_seconds(experiment.washout_seconds)
+  until = (try more.blocks.last()).end + Duration.from_seconds(experiment.washout_seconds)
   for near in [zone] + state.neighbors_of(name, zone) {
+    // To its neighbors the zone was already off, so only an `on` block is news.
+    first = more.blocks.first_where(block => near == zone or block.arm is :on) else continue
     for row in state.exposed.all().from((name, near, first.start)).before((name, near, until)) {
       at = row.key().2
       label = events.find_label(state, name, experiment, near, at)
