@@ -67,8 +67,8 @@ fn run(edit state: State, experiment: Name, command: Command) -> Text {
     :start(expected) => plans.start(edit state, experiment, expected)
     :discard => plans.discard(edit state, experiment)
     :request(trip, at, zone) => {
-      request = events.new_request(state, experiment, zone, at)
-      events.record(edit state, experiment, trip, :request(request))
+      (request, is_exposed) = events.new_request(state, experiment, zone, at)
+      events.record(edit state, experiment, trip, :request(request), is_exposed)
       return label_reply(request.label)
     }
     :pickup(trip, at) => events.record(edit state, experiment, trip, :pickup(at))

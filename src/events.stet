@@ -8,17 +8,20 @@ import ./trips { Event, Request, Trip, has_reached }
 import ./validity { flags_corrections, follows_plan, is_right_label, is_valid, keeps_summaries }
 import ./values { Name }
 
-// Labels a request, without recording it.
-pub fn new_request(state: State, name: Name, zone: Name, at: Moment) -> Request {
+// Labels a request, without recording it. The Bool says whether it's exposed.
+pub fn new_request(state: State, name: Name, zone: Name, at: Moment) -> (Request, Bool) {
   claim succeeds == (state.experiments.row(name)?.is_started == true)
   claim if succeeds {
-    result.zone == zone and result.at == at and follows_plan(state, name, result)
+    result.0.zone == zone and result.0.at == at and follows_plan(state, name, result.0)
   }
 
   experiment = state.started_experiment(name)
   deadline = at + Duration.from_seconds(experiment.timeout_seconds)
-  Request { zone, at, deadline, label: find_label(state, name, experiment, zone, at) }
+  found = find_label(state, name, experiment, zone, at)
+  (Request { zone, at, deadline, label: found.label }, found.is_exposed)
 }
+
+pub data Finding { label: labels.Label, is_exposed: Bool }
 
 pub fn find_label(
   state: State,
@@ -26,20 +29,24 @@ pub fn find_label(
   experiment: Experiment,
   zone: Name,
   at: Moment,
-) -> labels.Label {
+) -> Finding {
   spec since = at - Duration.from_seconds(experiment.washout_seconds)
-  claim is_right_label(state, (name, zone), since, at, result)
+  claim is_right_label(state, (name, zone), since, at, result.label)
 
-  schedule = state.schedules.get((name, zone)) else return :unscheduled
+  schedule = state.schedules.get((name, zone))
+    else return Finding { label: :unscheduled, is_exposed: false }
   neighbors = state.neighbors_of(name, zone).map(other => {
     state.schedules.get((name, other)) else panic("only zones with schedules can touch")
   })
 
-  labels.label(schedule, neighbors, Duration.from_seconds(experiment.washout_seconds), at)
+  Finding {
+    label: labels.label(schedule, neighbors, Duration.from_seconds(experiment.washout_seconds), at),
+    is_exposed: labels.is_exposed(schedule, neighbors, at),
+  }
 }
 
 // An event that was recorded before changes nothing, so a client can send it again.
-pub fn record(edit state: State, name: Name, id: Name, event: Event) {
+pub fn record(edit state: State, name: Name, id: Name, event: Event, is_exposed: Bool = false) {
   spec key = (name, id)
   spec earlier_request = (old state).trips.row(key)?.request
 
@@ -91,7 +98,7 @@ pub fn record(edit state: State, name: Name, id: Name, event: Event) {
   is_late = experiment.clock is some(clock) and event.at() < clock
   if is_late { experiment.late_events += 1 }
 
-  if event is :request(request) { exposed.note(edit state, name, id, request) }
+  if is_exposed and event is :request(request) { exposed.add(edit state, name, id, request) }
   state.blocks.update(name, id, before, trip, is_late)
   state.trips.put((name, id), trip)
   state.experiments.put(name, experiment)

@@ -43,8 +43,8 @@ fn relabeled_trip(
     first = more.blocks.first_where(block => near == zone or block.arm is :on) else continue
     for row in state.exposed.all().from((name, near, first.start)).before((name, near, until)) {
       at = row.key().2
-      label = events.find_label(state, name, experiment, near, at)
-      if events.find_label(extended, name, experiment, near, at) != label {
+      label = events.find_label(state, name, experiment, near, at).label
+      if events.find_label(extended, name, experiment, near, at).label != label {
         return row.value().trip
       }
     }
