@@ -12,7 +12,10 @@ import ./values { Name }
 pub fn new_request(state: State, name: Name, zone: Name, at: Moment) -> (Request, Bool) {
   claim succeeds == (state.experiments.row(name)?.is_started == true)
   claim if succeeds {
-    result.0.zone == zone and result.0.at == at and follows_plan(state, name, result.0)
+    result.0.zone == zone
+      and result.0.at == at
+      and follows_plan(state, name, result.0)
+      and result.1 == validity.is_exposed(state, name, zone, at)
   }
 
   experiment = state.started_experiment(name)
@@ -32,6 +35,7 @@ pub fn find_label(
 ) -> Finding {
   spec since = at - Duration.from_seconds(experiment.washout_seconds)
   claim is_right_label(state, (name, zone), since, at, result.label)
+  claim result.is_exposed == validity.is_exposed(state, name, zone, at)
 
   schedule = state.schedules.get((name, zone))
     else return Finding { label: :unscheduled, is_exposed: false }
@@ -50,7 +54,11 @@ pub fn record(edit state: State, name: Name, id: Name, event: Event, is_exposed:
   spec key = (name, id)
   spec earlier_request = (old state).trips.row(key)?.request
 
-  proved require if event is :request(request) { follows_plan(state, name, request) }
+  proved require if event is :request(request) {
+    follows_plan(state, name, request)
+      and is_exposed == validity.is_exposed(state, name, request.zone, request.at)
+  }
+
   claim if is_valid(old state) { is_valid(state) }
 
   // **Counting.** A trip's first request adds one under its label, and nothing else adds anything.
@@ -115,6 +123,7 @@ pub fn record(edit state: State, name: Name, id: Name, event: Event, is_exposed:
   proof if is_valid(old state) {
     prove validity.knows_if_scheduled(state)
     prove validity.has_right_labels(state)
+    prove validity.lists_exposed_requests(state)
     prove validity.has_only_scheduled_blocks(state)
     prove validity.knows_deadlines(state.blocks, state.trips)
     prove validity.knows_endings(state.blocks, state.trips)

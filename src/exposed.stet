@@ -3,8 +3,9 @@
 // that an EXTEND needn't read every trip, and other requests needn't pay for an index.
 import server/rules
 import ./events
-import ./state { Experiment, Exposed, State, Unlisted, database }
+import ./state { Experiment, Exposed, RequestKey, State, Unlisted, database }
 import ./trips { Request }
+import ./validity { is_listed_if_exposed, is_valid, lists_only_requests }
 import ./values { Name }
 
 pub fn add(edit state: State, name: Name, id: Name, request: Request) {
@@ -28,6 +29,8 @@ pub fn list_old_trips() {
 }
 
 fn list_more(edit state: State, name: Name, limit: Size) {
+  claim if is_valid(old state) { is_valid(state) }
+
   experiment = state.experiments.get(name) else panic("nothing is discarded before serving")
   unlisted = add_unlisted(edit state, name, experiment, limit)
   state.experiments.put(name, Experiment { ..experiment, unlisted })
@@ -35,11 +38,26 @@ fn list_more(edit state: State, name: Name, limit: Size) {
 
 // Goes through at most `limit` of the unlisted trips, and returns which are left.
 fn add_unlisted(edit state: State, name: Name, experiment: Experiment, limit: Size) -> Unlisted {
+  proved require state.experiments.row(name) == experiment
+  claim only_lists_more(old state, state)
+  claim every id: Name {
+    if experiment.unlisted.has(id) and not result.has(id) {
+      is_listed_if_exposed(state, (name, id))
+    }
+  }
+
   saved = copy state.trips
   var rows = saved.all().under(name), done = 0
   if experiment.unlisted is :trips_from(first) { rows = rows.from((name, first)) }
 
   for row in take rows {
+    invariant only_lists_more(old state, state)
+    invariant every other: Name {
+      if experiment.unlisted.has(other) and not _rest.rows_left().has((name, other)) {
+        is_listed_if_exposed(state, (name, other))
+      }
+    }
+
     id = row.key().1
     if done == limit { return :trips_from(id) }
     done += 1
@@ -51,4 +69,12 @@ fn add_unlisted(edit state: State, name: Name, experiment: Experiment, limit: Si
   }
 
   :no_trips
+}
+
+spec fn only_lists_more(before: State, after: State) -> Bool {
+  identical(after, State { ..before, exposed: after.exposed })
+    and (if lists_only_requests(before) { lists_only_requests(after) })
+    and every key: RequestKey {
+      if before.exposed.row(key) is not none { after.exposed.row(key) is not none }
+    }
 }

@@ -67,7 +67,7 @@ pub fn add_schedule(edit state: State, name: Name, zone: Name, schedule: Schedul
 
   experiment.block_count += schedule.blocks.size
   state.experiments.put(name, experiment)
-  state.schedules.insert((name, zone), Frozen.of(schedule))
+  state.schedules.insert((name, zone), Frozen.of(schedule.as_original()))
 }
 
 pub fn touch(edit state: State, name: Name, first: Name, second: Name) {

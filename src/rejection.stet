@@ -1,5 +1,6 @@
 // Why a line was rejected. A rejected line changes nothing.
 import time { Timestamp }
+import ./values { Name }
 
 pub table Rejection  | message: Str {
   unknown_command    | "there is no such command"
@@ -44,7 +45,7 @@ pub data UnknownZone { zone: Text }
 pub fn UnknownZone.reply(self) -> Text { "ERR unknown_zone the zone {@zone} has no schedule" }
 
 // Rejects an EXTEND that contradicts an earlier line.
-pub type ExtendConflict = too_early(last_end: Moment) | relabels(trip: Text)
+pub type ExtendConflict = too_early(last_end: Moment) | relabels(trip: Name)
 
 pub fn ExtendConflict.reply(self) -> Text {
   match self {

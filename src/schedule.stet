@@ -28,18 +28,25 @@ pub fn Schedule.of_blocks(take blocks: List<Block>) -> Schedule? {
 // The blocks of the zone's SCHEDULE line.
 pub fn Schedule.original(self) -> [Block] { @blocks[..@blocks.size - @added_count] }
 
+pub fn Schedule.as_original(self) -> Schedule { Schedule { blocks: @blocks } }
+
 pub fn Schedule.is_over_at(self, moment: Moment) -> Bool {
   not (@blocks.last() is some(last) and moment < last.end)
 }
 
 // Returns the end of the last block, if `more` starts before that.
 pub fn Schedule.overlap_end(self, more: Schedule) -> Moment? {
+  claim (result is none) == every block in @blocks {
+    every added in more.blocks { block.end <= added.start }
+  }
+
   (last, next) = (try @blocks.last(), try more.blocks.first())
   if next.start < last.end { last.end } else { none }
 }
 
 pub fn Schedule.followed_by(self, more: Schedule) -> Schedule {
   require @overlap_end(more) is none
+  claim result.blocks == @blocks + more.blocks and result.original() == @original()
 
   Schedule { blocks: @blocks + more.blocks, added_count: @added_count + more.blocks.size }
 }
@@ -50,6 +57,10 @@ pub fn Schedule.begins_with(self, other: Schedule) -> Bool {
 
 // Whether it has all of the other's blocks, with no more between them.
 pub fn Schedule.has_in_a_row(self, other: Schedule) -> Bool {
+  claim result == any at in 0..=@blocks.size - other.blocks.size {
+    @blocks[at..at + other.blocks.size] == other.blocks
+  }
+
   first = other.blocks.first() else return true
   @blocks[@first_ending_after(first.start)..].first_items(other.blocks.size) == other.blocks
 }

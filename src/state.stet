@@ -153,6 +153,10 @@ pub fn State.is_finished(self, name: Name, zone: Name, progress: Progress, clock
 
 // ## For claims
 
+pub spec fn Unlisted.has(self, id: Name) -> Bool {
+  self is :all_trips or (self is :trips_from(first) and first <= id)
+}
+
 pub spec fn State.touches(self, name: Name, zone: Name, other: Name) -> Bool {
   @neighbors.row((name, zone)) is some(around) and around.zones.has(other)
 }

@@ -4,7 +4,7 @@ import server/store
 import ./blocks { BlockKey, Blocks }
 import ./labels { Label }
 import ./schedule { Block, Schedule }
-import ./state { State, TripKey, ZoneKey }
+import ./state { RequestKey, State, TripKey, ZoneKey }
 import ./tallies { share_of }
 import ./totals { Figure, Trips, is_in_block, total }
 import ./trips { Event, Request, Trip }
@@ -16,6 +16,7 @@ pub spec fn is_valid(state: State) -> Bool {
     and knows_if_scheduled(state)
     and has_no_early_clocks(state)
     and has_right_labels(state)
+    and lists_exposed_requests(state)
     and has_only_scheduled_blocks(state)
     and knows_deadlines(state.blocks, state.trips)
     and knows_endings(state.blocks, state.trips)
@@ -124,6 +125,43 @@ pub proof fn group_depends_only_on_request(state: State, name: Name, first: Name
       and one.zone == other.zone
       and one.at == other.at {
     one.label == other.label
+  }
+}
+
+// Every exposed request is listed, unless its trip is still to be looked at, and all that's listed
+// is a recorded request.
+pub spec fn lists_exposed_requests(state: State) -> Bool {
+  opaque
+  (every key: TripKey {
+    if state.experiments.row(key.0) is some(experiment) and not experiment.unlisted.has(key.1) {
+      is_listed_if_exposed(state, key)
+    }
+  }) and lists_only_requests(state)
+}
+
+pub spec fn is_listed_if_exposed(state: State, key: TripKey) -> Bool {
+  if state.trips.row(key)?.request is some(request)
+      and is_exposed(state, key.0, request.zone, request.at) {
+    state.exposed.row((key.0, request.zone, request.at)) is not none
+  }
+}
+
+pub spec fn lists_only_requests(state: State) -> Bool {
+  every key: RequestKey {
+    if state.exposed.row(key) is some(listed) {
+      state.trips.row((key.0, listed.trip))?.request is some(request)
+        and request.zone == key.1
+        and request.at == key.2
+    }
+  }
+}
+
+pub spec fn is_exposed(state: State, name: Name, zone: Name, at: Moment) -> Bool {
+  own = state.schedules.row((name, zone)) else return false
+  own.is_over_at(at) or any other: Name {
+    state.touches(name, zone, other)
+      and state.schedules.row((name, other)) is some(theirs)
+      and theirs.is_over_at(at)
   }
 }
 
