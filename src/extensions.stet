@@ -11,6 +11,7 @@ pub fn extend(edit state: State, name: Name, zone: Name, more: Schedule) {
   spec earlier = (old state).schedules.row((name, zone))
 
   claim if is_valid(old state) { is_valid(state) }
+  claim state.has_started_plans_of(old state)
 
   // It adds all of its blocks after the zone's own, or changes nothing. Afterward, it's a repeat.
   claim if fails { identical(state, old state) }

@@ -93,10 +93,6 @@ fn relabeled_in_zone(
 
     at = row.key().2
     prove row.key() == (name, zone, at)
-    prove state.exposed.row((name, zone, at)) == row.value()
-    prove every left: Moment {
-      if _rest.rows_left().has((name, zone, left)) { left <= at }
-    }
 
     if at < from { break }
     if at < until and is_relabeled(state, extended, name, experiment, zone, at) {
@@ -194,10 +190,8 @@ proof fn mislabeled_trip_is_listed(
 
   request = before.trips.row((name, id))?.request else return
   only_exposed_requests_are_relabeled(before, after, name, zone, more, request)
-  prove validity.is_listed_if_exposed(before, (name, id))
   listed = before.exposed.row((name, request.zone, request.at)) else return
   validity.group_depends_only_on_request(before, name, id, listed.trip)
-  prove before.trips.row((name, listed.trip))?.request == request
 }
 
 proof fn only_exposed_requests_are_relabeled(
