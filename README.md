@@ -55,9 +55,10 @@ are 1 to 64 letters, digits or `-_.:`, and times are RFC 3339 with any offset.
 | Command | What it does |
 |-|-|
 | `EXPERIMENT x washout timeout` | Begins a plan. Both are in seconds, up to 30 days. |
-| `SCHEDULE x zone time on time off time …` | Gives all of a zone's blocks. Between each two times is `on`, `off` or `gap`. A block includes its start, but not its end. |
+| `SCHEDULE x zone time on time off time …` | Gives a zone its blocks. Between each two times is `on`, `off` or `gap`. A block includes its start, but not its end. |
+| `EXTEND x zone time on time off time …` | Adds blocks to the end of a zone's schedule, before or after START. It's written as SCHEDULE is. |
 | `TOUCH x zone zone` | Says that two scheduled zones touch each other. |
-| `START x zones borders` | Fixes the plan and opens it for events, if it has exactly that many zones with a schedule, and that many borders. Each is from 0 to 1000000, in digits. |
+| `START x zones borders` | Fixes the zones and borders and opens the plan for events, if it has exactly that many zones with a schedule, and that many borders. Each is from 0 to 1000000, in digits. |
 | `START x` | Does the same, however many the plan has. |
 | `DISCARD x` | Removes a plan that hasn't started. |
 | `REQUEST x trip time zone` | Records a request, and replies with its label. |
@@ -85,9 +86,9 @@ discard:
     ERR plan_mismatch the plan has zones=2 borders=0
 
 Only the numbers are compared, so this won't catch a TOUCH that names the wrong scheduled zone. A
-plain `START x` fixes the plan for good, even if a SCHEDULE or a TOUCH was rejected, so check their
-replies before you send one. Send lines in the order that they're needed, too: one that came too
-early, such as a plain START before the schedules, may take effect when it's sent again.
+plain `START x` fixes the zones and borders for good, even if a SCHEDULE or a TOUCH was rejected, so
+check their replies before you send one. Send lines in the order that they're needed, too: one that
+came too early, such as a plain START before the schedules, may take effect when it's sent again.
 
 ### Labels
 A request belongs to its zone's block at that time. It's included unless one of these applies:
@@ -112,6 +113,46 @@ you'll send no requests. Count it and its border in START. The example's plan wo
 The suburb is always off, so all of the north's `on` trips are excluded, and its `off` trips aren't
 affected. The suburb's own requests are `unscheduled`. Its empty block is listed in SUMMARIES, and
 adds nothing to COMPARE.
+
+### Running longer
+This goes on from the first example, on the same connection, and adds two hours to each zone:
+
+```bash
+cat >&3 <<'END'
+EXTEND surge north 2026-03-02T10:00:00Z on 2026-03-02T11:00:00Z off 2026-03-02T12:00:00Z
+EXTEND surge south 2026-03-02T10:00:00Z on 2026-03-02T11:30:00Z off 2026-03-02T12:00:00Z
+REQUEST surge t5 2026-03-02T10:40:00Z north
+END
+head -n 3 <&3
+```
+
+Both EXTENDs get `OK`, and t5 is in the first of the new blocks, which count like any others:
+
+    OK {"block":"2026-03-02T10:00:00Z","arm":"on","included":true,"reason":null}
+
+Blocks are never merged, and any time between the old ones and the new is a gap. An EXTEND adds all
+of its blocks or none. The first row that applies gives its reply:
+
+| If | Reply |
+|-|-|
+| The line is malformed. | As for SCHEDULE |
+| There's no such experiment. | `ERR unknown_experiment` |
+| The zone has no schedule. | `ERR unknown_zone` |
+| The zone already has all of the line's blocks, in a row. | `OK`, and nothing changes |
+| The first block starts before the end of the zone's last. | `ERR conflict`, with that end |
+| With these blocks, a request that's already recorded would get a different label. | `ERR conflict`, with such a trip |
+| The experiment would have over 1,000,000 blocks. | `ERR too_large` |
+| Otherwise, whatever the clock says. | `OK`, and the blocks are added |
+
+**Extend every zone before you send requests for the new time.** A label never changes, so a
+recorded request stands in the way of an EXTEND that would:
+- put it in a block, when it was `unscheduled`.
+- taint it, when it was included as `off` in a zone that touches the extended one.
+- include it, when it was excluded from an `on` block as `neighbor` only because of the extended zone.
+
+No other request does. If you get that `conflict`, start the new blocks after the requests that have
+been sent, or leave a gap around them. The zone's original SCHEDULE line still gets `OK` after an
+EXTEND, and changes nothing. Any other SCHEDULE for that zone gets `ERR conflict`.
 
 ### Summaries and the comparison
 A trip's `outcome` is `completed` or `cancelled` if it ended less than a timeout after its request.
@@ -175,7 +216,7 @@ to be independent, so one that splits a draw can make the interval wrong.
 | Field | Meaning |
 |-|-|
 | `ready` | The periods whose covered blocks are all finished, empty ones too. Only their blocks are used. |
-| `waiting` | The other periods that have a covered block. A late event or a REWIND can make a period wait again. |
+| `waiting` | The other periods that have a covered block. A late event, a REWIND or an EXTEND can make a period wait again. |
 | `one_sided` | The first 1,000 zones, by name, whose used blocks have included trips under just one setting. |
 | `on` to `off_blocks` | As in COMPARE, over the used blocks. |
 | `periods` | The number n of ready periods in which some block has a value for the measure. |
@@ -193,7 +234,7 @@ yet had both settings.
 
 ### Sizes
 An experiment may have 10,000 zones and 1,000,000 blocks, a zone may touch 100 others, and a line
-may be 1 MiB, which limits one zone to about 43,000 blocks.
+may be 1 MiB, which is about 43,000 blocks. EXTEND can give a zone more.
 
 Trips are kept on disk. Plans and blocks' totals stay in memory, at 100 to 200 MB for a million
 blocks. A connection needs room too: with `STET_MEMORY=256M` there may be 32, and the next gets
@@ -207,12 +248,22 @@ ESTIMATE takes up to about three seconds longer than COMPARE, and up to 35 MB mo
 of a million blocks is a period of its own. Feeds go on meanwhile. One experiment's ESTIMATEs are
 answered one at a time.
 
+An EXTEND saves the zone's whole schedule again, which takes about 0.1 s if that has a million
+blocks. It also checks the requests in and beside the zone that were made since its first block
+began, usually in a second or two for each million. Feeds wait meanwhile. So that it can find them, a
+request takes about a third longer to record if its zone's schedule, or a neighbor's, had run out.
+
+The first start on data from before EXTEND existed reads every trip before it listens, at about 6 s
+for each million. It exits if it can't save, and the next start goes on from there. Older builds
+can't open the data after that.
+
 ## How far it's checked
 **Proved,** for data that began empty and was written by this server:
 - **Labels.** Every recorded request is in the block that it was made in, and is excluded exactly
   when the table above says so, by its own experiment's schedules, neighbors and washout. Zones
-  touch both ways. Nothing changes a recorded request, its label or a started plan, and a trip's
-  report has that label whatever became of it.
+  touch both ways. That stays true as schedules are extended. Nothing changes a recorded request or
+  its label, and a trip's report has that label whatever became of it. A started plan only changes
+  by gaining blocks at the end of a zone's schedule.
 - **Counting.** STATUS's counts of requests and of trips awaiting one are those of the stored trips,
   each counted once. Each number in a summary, apart from `late_events`, is the total over the trips
   that were requested in that block. An excluded trip adds nothing to a measure.
@@ -234,8 +285,12 @@ answered one at a time.
 - **Commands.** A rejected command changes nothing, and what an accepted one says is stored. No
   command changes a setting, a schedule, a neighbor, a clock or an event that it isn't about. An
   event, a CLOCK or a REWIND is rejected only if its experiment hasn't started, or the event
-  contradicts an earlier one. Each command that builds a plan has a claim that says exactly when
+  contradicts an earlier one. Each command that builds a plan has claims that say exactly when
   it's accepted, though the limits on a plan's size are only tested.
+- **Extending.** An EXTEND adds all of its blocks after the zone's own, which stay as they were, or
+  it changes nothing. One whose blocks the zone has in a row, as it does after an OK, gets OK and
+  changes nothing. It's only refused for a reason in its table, and a trip that it names really
+  would need another label. That this `conflict` comes before `too_large` is only tested.
 - **Starting.** A START with numbers gets OK exactly when the plan has a schedule, and just that
   many zones and borders, with each pair of touching zones counted once. So if you count your
   borders rightly and the plan has no others, it can't start with one missing. A refusal changes
@@ -247,9 +302,9 @@ answered one at a time.
 - They're about calls that return. They don't rule out a panic, or running out of memory or time.
   For example, a block's totals could overflow if it had over 3 billion trips.
 
-**Checked on every write** as well, which isn't saved otherwise: a started plan and a recorded
-request never change, the experiments' counts add up to the number of requests, and each trip's
-block has a record of its ending or its deadline to wait for.
+**Checked on every write** as well, which isn't saved otherwise: a started plan only gains blocks at
+a zone's end, a recorded request never changes, the experiments' counts add up to the number of
+requests, and each trip's block has a record of its ending or its deadline to wait for.
 
 **Only tested:** everything else. That includes:
 - Parsing, JSON, passing each query its arguments, the text of `next`, the totals of `late_events`,
@@ -260,6 +315,8 @@ block has a record of its ending or its deadline to wait for.
   periods, and that a copy of every zone changes no difference, standard error or interval.
   Student's t is checked against the exact distribution, up to 5,000 degrees of freedom.
 - ESTIMATE's time and memory on the largest plan, and that feeds go on during a run of them.
+- EXTEND's time on the longest schedules and with many trips. Extending an experiment from an older
+  build's actual files was only tried by hand.
 - Batching, the order and promptness of replies, and clients that race.
 - That trips don't fill the memory.
 - That confirmed lines survive crashes, power cuts and a failing disk.
