@@ -267,40 +267,47 @@ can't open the data after that.
 - **Counting.** STATUS's counts of requests and of trips awaiting one are those of the stored trips,
   each counted once. Each number in a summary, apart from `late_events`, is the total over the trips
   that were requested in that block. An excluded trip adds nothing to a measure.
-- **Timeouts.** A trip's deadline is a timeout after its request. It times out exactly when the
-  clock reaches that and it didn't end before. If it did, its outcome is that ending.
+- **Timeouts.** A trip's deadline is its request's time plus the timeout. If it ended before then,
+  its outcome is that ending. Otherwise it times out exactly when the clock reaches the deadline.
 - **Finished blocks.** A block is finished exactly when the clock has reached its end, and the
   ending or deadline of every trip that was requested in it. A page of SUMMARIES has only finished
   blocks, in order and once each, and skips none.
-- **Finality.** No command but a late event or a REWIND changes or takes back a summary. An event
-  that changes a block while it's finished adds one to its `late_events`.
+- **Finality.** Only a REWIND or a late event, which is one stamped before the clock, changes or
+  takes back a summary. An event that changes a finished block adds one to the block's stored count
+  of late events. That the summary shows this count as `late_events` is only tested.
 - **The comparison.** Each finished block that has something to measure gives one value to its own
   setting, worked out from its own trips, and no other block gives any. A setting's mean is the
   plain mean of those values, and `difference` is on minus off. Values and means are rounded to the
   nearest millionth.
-- **Estimates.** `ready` and `waiting` count just the periods that their table says. The five usual
-  fields are the comparison of just the ready periods' covered blocks, so they use nothing from a
-  period until all of its covered blocks are finished. When every block is covered and finished,
-  they equal COMPARE's, whatever the period. ESTIMATE's other fields are only tested.
+- **Estimates.** Of the periods that have a covered block, `ready` counts those whose covered blocks
+  are all finished, and `waiting` counts the rest. `on`, `off`, `difference`, `on_blocks` and
+  `off_blocks` compare just the ready periods' covered blocks. When every block is covered and
+  finished, they equal COMPARE's, whatever the period. The standard error, the interval and
+  ESTIMATE's other fields are only tested.
 - **Commands.** A rejected command changes nothing, and what an accepted one says is stored. No
   command changes a setting, a schedule, a neighbor, a clock or an event that it isn't about. An
   event, a CLOCK or a REWIND is rejected only if its experiment hasn't started, or the event
-  contradicts an earlier one. Each command that builds a plan has claims that say exactly when
-  it's accepted, though the limits on a plan's size are only tested.
+  contradicts an earlier one.
 - **Extending.** An EXTEND adds all of its blocks after the zone's own, which stay as they were, or
-  it changes nothing. One whose blocks the zone has in a row, as it does after an OK, gets OK and
-  changes nothing. It's only refused for a reason in its table, and a trip that it names really
-  would need another label. That this `conflict` comes before `too_large` is only tested.
+  it changes nothing. Repeating one that got OK changes nothing. Its checks accept a repeat, and
+  only refuse a line for a reason in the table under "Running longer". If they name a trip, its label
+  really would have to change. That this `conflict` comes before `too_large` is only tested.
 - **Starting.** A START with numbers gets OK exactly when the plan has a schedule, and just that
   many zones and borders, with each pair of touching zones counted once. So if you count your
   borders rightly and the plan has no others, it can't start with one missing. A refusal changes
-  nothing, and `plan_mismatch` has the plan's own numbers.
+  nothing, and a mismatch is reported with the plan's own numbers.
 
 **Where the proofs stop:**
-- They go from a parsed command to the values in its reply. They take the store's word for its
-  tables, and for what it saves and reads back.
-- They're about calls that return. They don't rule out a panic, or running out of memory or time.
-  For example, a block's totals could overflow if it had over 3 billion trips.
+- They begin once a line is parsed, and end before its reply is written as text. So the word and the
+  explanation after `ERR` are only tested.
+- For EXPERIMENT, SCHEDULE, EXTEND, TOUCH and DISCARD, it's proved when each one's own checks accept
+  a line. That nothing else turns the line away is only tested.
+- The count of a plan's blocks, and the limits behind `too_large`, are only tested.
+- They take the store's word for what it saves and reads back. `ERR down` isn't a rejection: that
+  line, and those after it, may have been saved.
+- They don't rule out a panic, or running out of memory or time. For example, EXTENDs that have
+  millions of requests to check can get `ERR down` when they're sent together (see REVIEWS.md), and
+  a block's totals could overflow if it had over 3 billion trips.
 
 **Checked on every write** as well, which isn't saved otherwise: a started plan only gains blocks at
 a zone's end, a recorded request never changes, the experiments' counts add up to the number of
