@@ -70,3 +70,75 @@ I saw each of these, and don't count them as bugs.
 - A million blocks in one zone, each with a trip. Listing all of its summaries took 11 s.
 - A second server on the same folder through a link, and a journal that was cut short or removed.
   The server refused to start in each case.
+
+## 2027-01-08, at 6c8d112
+A second review of the same code, which looked where the first didn't. I found no separate bug, but
+the one above is wider than was reported: it doesn't need lines to be sent together. I saw no wrong
+label, count or estimate, and no lost data.
+
+### Bug: a single EXTEND can stall every feed for minutes, and get `ERR down` each time
+**Input.** An outside zone touches 100 zones, which is the limit, and its feed is ahead of theirs:
+
+    EXPERIMENT m 300 3600
+    SCHEDULE m suburb 2026-03-01T00:00:00Z off 2026-03-01T00:00:01Z
+    SCHEDULE m z0 2026-03-01T23:00:00Z off 2026-03-02T00:00:00Z      (and so on, to z99)
+    TOUCH m suburb z0                                                (and so on, to z99)
+    START m 101 100
+    REQUEST m t0 2026-03-02T00:00:00Z suburb     (9,000,000 trips, evenly over the next 21 days)
+
+Then send just this line:
+
+    EXTEND m z3 2026-03-02T00:00:00Z on 2026-03-09T00:00:00Z off 2026-03-23T00:00:00Z
+
+**The right answer** is `OK`, since no label would change. At README.md's "a second or two" for each
+million requests, it should come within about 18 s.
+
+**What it did,** on four otherwise idle cores, with no memory limit and a sound disk:
+- It replied `ERR down` after 170 s, and again after 174 s when the line was resent. No block was
+  added. Each time, a REQUEST to another experiment waited 120 s.
+- After a restart, with no other client, it replied `ERR down` after 173 s. So sending lines one at
+  a time, or stopping the feeds, is no way around it.
+- Earlier, at 3 and 6 million requests, such lines for z0 to z2 got `OK` after about 52 s and 109 s,
+  and the other feed waited throughout. That's 18 s for each million requests and each line, where
+  the first review saw 3.5 s with 20 neighbors.
+
+### For the owner to decide
+I saw each of these, and don't count them as bugs. Times are on 2026-03-02.
+1. **A script can start an experiment with the wrong washout, for good.** Send
+   `EXPERIMENT n 30 3600` by mistake, and then the corrected script, all at once:
+   `EXPERIMENT n 300 3600`, a SCHEDULE and `START n 1 0`. Its first line gets `conflict`, but START
+   gets `OK`, and the washout stays at 30 s. A counted START also gets `OK` after a rejected EXTEND.
+   README.md's advice to check the replies first is only for a plain START. Should START check the
+   settings and the blocks too?
+2. **A rejected EXTEND among good ones leaves a hole for good.** North ends at 10:00. Send
+   `10:00 of 11:00`, with its typo, and `11:00 on 12:00` together. The second gets `OK`, so the
+   corrected first gets `conflict`, though no request was ever sent.
+3. **A request in a misspelled zone can't be corrected.** `North` for `north` gets `OK` as
+   `unscheduled`, and the corrected line gets `conflict`. A feed with that mistake loses all of its
+   trips from the comparison.
+4. **REWIND doesn't take back the late counts from a mistyped CLOCK.** After a CLOCK in 2062, one
+   punctual trip, a REWIND and the right CLOCK, the block's summary has `late_events` 2.
+5. **Experiments that can't be removed fill the memory.** With `STET_MEMORY=256M`, requests got
+   `ERR down` partway through the sixth experiment of 300,000 blocks, whose plan had been accepted.
+   An ESTIMATE's connection was then reset with no reply. The reply only says to send again, and
+   only the log gives the reason. A restart kept everything, and freed some room.
+6. **An ESTIMATE whose caller has gone still holds up later ones.** On a million blocks, 20 callers
+   each hung up after half a second. The next ESTIMATE took 42 s, where it takes 0.2 s alone. A
+   dashboard that times out and retries would meet this.
+7. **Damage inside a file of trips isn't noticed at the start.** With two bits flipped, the server
+   started and took a new trip. TRIP for a damaged trip got `ERR down`, and its resent REQUEST had
+   the connection reset with no reply. A feed that resends, as README.md says, would stop at that line.
+
+### What else I tried
+- A month's stream of 5.2 million trips with random ids, in 64 MB. It had four feeds, daily EXTENDs
+  and ten kills. All 144,200 summaries agreed with my own totals.
+- ESTIMATE over 26,000 to 158,000 ready periods, with waiting ones among them, chosen zones, and
+  fares that nearly tie at the limit. Standard errors and intervals agreed with exact fractions.
+- Paging TRIPS and SUMMARIES around multiples of 1,000, with names that are prefixes of each other
+  or all punctuation, and blocks that start a microsecond before 1970, before and after a restart.
+- 10,000 zones and 500,000 borders with the longest names, through a restart, DISCARD, START and an
+  EXTEND of every zone. Also a 30-day washout over 100 neighbors with 9,900 blocks each.
+- Sixteen COMPAREs at once on a million recent blocks, which kept no feed waiting for over 50 ms.
+  In 256 MB, four experiments' largest ESTIMATEs at once, and 28 callers sending lines of nearly 1 MiB.
+- Writes that fail and then work again, and a data folder that's replaced while in use. Both gave
+  `ERR down`, and every `OK` was kept. With a file of trips cut short or missing, it refused to start.
