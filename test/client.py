@@ -6,6 +6,7 @@ import socket
 import subprocess
 import threading
 import time
+from concurrent.futures import ThreadPoolExecutor, wait
 
 PORT = int(os.environ["PORT"])
 MIDNIGHT = datetime.datetime(2026, 3, 2)
@@ -58,3 +59,30 @@ def timed(what, action):
     result = action()
     print(f"{what}: {time.monotonic() - began:.2f} s", flush=True)
     return result
+
+
+def send_beside_feed(lines):
+    """Sends the lines in one write, while another experiment's feed sends a request every 50 ms.
+    Returns the replies, the longest wait for one of them, and the feed's longest wait."""
+    send_all(["EXPERIMENT feed 0 60", f"SCHEDULE feed z {stamp(0)} on {stamp(60)}", "START feed"])
+    replies, waits, feed_waits = [], [], [0]
+
+    def read_replies():
+        with socket.create_connection(("127.0.0.1", PORT), timeout=120) as connection:
+            data = "".join(line + "\n" for line in lines).encode()
+            threading.Thread(target=connection.sendall, args=(data,)).start()
+            reader = connection.makefile()
+            for _ in lines:
+                began = time.monotonic()
+                replies.append(reader.readline().rstrip())
+                waits.append(time.monotonic() - began)
+
+    with ThreadPoolExecutor(1) as pool:
+        reading = pool.submit(read_replies)
+        while wait([reading], timeout=0.05).not_done:
+            began = time.monotonic()
+            send_all([f"REQUEST feed {time.monotonic_ns()} {stamp(0)} z"])
+            feed_waits.append(time.monotonic() - began)
+
+    reading.result()
+    return replies, max(waits), max(feed_waits)
