@@ -1,6 +1,8 @@
 #!/usr/bin/env python3
 """Tries EXTEND beside a zone whose feed is days ahead, as in a replay. The runner sets PROGRAM and
 PORT. slow/replays.py has the larger cases."""
+import random
+
 from client import ask, send_all, send_beside_feed, stamp, start_server
 
 HOUR, DAY = 3_600, 86_400
@@ -8,9 +10,9 @@ SWITCH, WEEK = 3 * DAY + 12 * HOUR, 7 * DAY
 OUTSIDE = f"{stamp(-DAY)} off {stamp(1 - DAY)}"
 
 
-def send_plan(name, zones, suburb):
+def send_plan(name, zones, suburb, washout=300):
     """The zones' schedules end where the week begins, and they all touch the suburb."""
-    send_all([f"EXPERIMENT {name} 300 3600", f"SCHEDULE {name} suburb {suburb}"])
+    send_all([f"EXPERIMENT {name} {washout} 3600", f"SCHEDULE {name} suburb {suburb}"])
     send_all([f"SCHEDULE {name} z{zone} {stamp(-HOUR)} off {stamp(0)}" for zone in range(zones)])
     send_all([f"TOUCH {name} suburb z{zone}" for zone in range(zones)])
     send_all([f"START {name} {zones + 1} {zones}"])
@@ -67,9 +69,31 @@ def check_requests_in_a_block():
     check_status("b", 60, 300_000, "neighbor")
 
 
+def drawn_week(rng):
+    count = rng.choice([1, 168, 4_000])
+    arms = rng.choice([["on"], ["off"], ["on", "off"], ["on", "off", "gap"]])
+    edges = [0] + sorted(rng.sample(range(1, WEEK), count - 1))
+    steps = " ".join(f"{stamp(edge)} {rng.choice(arms)}" for edge in edges)
+    return f"{steps} {stamp(WEEK)} on {stamp(WEEK + 1)}"
+
+
+def check_drawn_plan(seed):
+    """Whatever the schedules and the washout, each EXTEND is promptly accepted or refused."""
+    rng, name = random.Random(seed), f"drawn{seed}"
+    zones, washout = rng.choice([20, 100]), rng.choice([0, 300, DAY, 30 * DAY])
+    send_plan(name, zones, drawn_week(rng), washout)
+    send_week(name, 40_000)
+
+    weeks = [drawn_week(rng) for _ in range(rng.choice([1, 5]))]
+    replies = send_promptly([f"EXTEND {name} z{zone} {rng.choice(weeks)}" for zone in range(zones)])
+    assert all(reply == "OK" or trip_in(reply) for reply in replies)
+
+
 if __name__ == "__main__":
     server = start_server()
     try:
+        for seed in range(10):
+            check_drawn_plan(seed)
         check_outside_zone()
         check_requests_in_a_block()
     finally:
