@@ -111,6 +111,22 @@ test "an EXTEND is refused just if it would change a recorded request's label" {
   }
 }
 
+test "the latest trip that's in the way is found behind any number that aren't" {
+  var state = started_with("09:30 south")
+  count = each(0, 1, 50, 51, 52, 53, 200)
+  for at in 0..count {
+    time = "11:{10 + at / 60}:{(at % 60).zero_pad(2)}"
+    send_all(edit state, ["REQUEST x harmless{at} {time} south"])
+  }
+
+  line = "EXTEND x north 09:00 on 13:00"
+  expect send(edit state, line).contains("the trip t,")
+  for (id, time) in [("tainted", "09:40"), ("included", "10:30")] {
+    send_all(edit state, ["REQUEST x {id} {time} south"])
+    expect send(edit state, line).contains("the trip {id},")
+  }
+}
+
 test "new blocks that the clock has passed are finished, and a later one makes its period wait" {
   var state = started_with("08:30 north")
   send_all(edit state, ["CLOCK x 12:00", "EXTEND x north 09:00 on 10:00"])

@@ -1,10 +1,12 @@
 // Checks that an EXTEND leaves every recorded label right. A label can't be changed, and it mustn't
 // disagree with the plan either, so an EXTEND that would call for another one has to be refused.
-import ./events
+import ./conditions { Condition, are_met }
+import ./exposed { Found }
+import ./labels { Label }
 import ./schedule { Arm, Schedule }
-import ./state { Experiment, State }
+import ./state { Experiment, State, ZoneKey }
 import ./trips { Request }
-import ./validity { follows_plan, is_valid }
+import ./validity { follows_plan, is_exposed, is_right_label, is_valid }
 import ./values { Name }
 
 // Finds a trip that would get another label in `extended`, where the zone has `more` too.
@@ -24,101 +26,104 @@ pub fn relabeled_trip(
     every id: Name { not is_mislabeled(extended, name, id) }
   }
 
+  washout = Duration.from_seconds(experiment.washout_seconds)
   prove every id: Name {
-    if is_valid(state) and is_mislabeled(extended, name, id) {
-      can_be_found(state, extended, name, zone, more, id)
+    if is_valid(state) and state.trips.row((name, id))?.request is some(request) {
+      is_mislabeled(extended, name, id)
+          == is_relabeled(state, extended, name, zone, more, washout, request.zone, request.at)
+        and if is_mislabeled(extended, name, id) {
+          state.exposed.row((name, request.zone, request.at)) is not none
+        }
     }
   } by {
-    mislabeled_trip_is_listed(state, extended, name, zone, more, id)
+    only_these_are_relabeled(state, extended, name, zone, more, washout, id)
   }
 
-  zones = [zone] + state.neighbors_of(name, zone)
-  until = (try more.blocks.last()).end + Duration.from_seconds(experiment.washout_seconds)
-  for done, near in zones {
+  (added, until) = (Frozen.of(more), (try more.blocks.last()).end + washout)
+  if exposed.find_latest(state, (name, zone), until, washout, [:in_block(added)]) is some(found) {
+    return found.trip
+  }
+
+  neighbors = state.neighbors_of(name, zone)
+  for done, near in neighbors {
     invariant if is_valid(state) {
       every seen: Name, at: Moment {
-        if state.exposed.row((name, seen, at)) is some(listed)
-            and zones[..done].has(seen)
-            and is_in_reach(state, name, zone, more, seen, at) {
-          not is_mislabeled(extended, name, listed.trip)
+        if state.exposed.row((name, seen, at)) is not none
+            and (seen == zone or neighbors[..done].has(seen)) {
+          not is_relabeled(state, extended, name, zone, more, washout, seen, at)
         }
       }
     }
 
-    // To its neighbors the zone was already off, so only an `on` block is news.
-    first = more.blocks.first_where(block => near == zone or block.arm is :on) else continue
-    prove every at: Moment {
-      if is_in_reach(state, name, zone, more, near, at) { first.start <= at < until }
-    }
-
-    found = relabeled_in_zone(state, extended, name, experiment, near, first.start, until)
-    if found is not none { return found }
+    found = relabeled_beside(state, extended, (name, near), added, until, washout) else continue
+    return found.trip
   }
 
   none
 }
 
-// Looks at the zone's exposed requests that were made at or after `from`, and before `until`.
-fn relabeled_in_zone(
+// Looks in a zone that touches the extended one.
+fn relabeled_beside(
   state: State,
   extended: State,
-  name: Name,
-  experiment: Experiment,
-  zone: Name,
-  from: Moment,
+  near: ZoneKey,
+  added: Frozen<Schedule>,
   until: Moment,
-) -> Name? {
-  proved require state.experiments.row(name) == experiment
-  proved require identical(extended, State { ..state, schedules: extended.schedules })
-  claim if is_valid(state) and result is some(id) { is_mislabeled(extended, name, id) }
-  claim if is_valid(state) and result is none {
+  washout: Duration,
+) -> Found? {
+  require washout >= 0s
+  claim if result is some(found) {
+    found.is_listed(state, near)
+      and is_relabeled_beside(state, extended, near, added, washout, found.at)
+  }
+
+  claim if result is none {
     every at: Moment {
-      if from <= at < until and state.exposed.row((name, zone, at)) is some(listed) {
-        not is_mislabeled(extended, name, listed.trip)
+      if at < until and state.exposed.row((near.0, near.1, at)) is not none {
+        not is_relabeled_beside(state, extended, near, added, washout, at)
       }
     }
   }
 
-  // This goes from the latest, since there are seldom any after `until`. A proof can't follow a
-  // walk's own `from` or `before` on a key of three parts.
-  for row in state.exposed.all().under((name, zone)).reversed() {
-    invariant if is_valid(state) {
-      every seen: Moment {
-        if from <= seen < until and state.exposed.row((name, zone, seen)) is some(listed) {
-          _rest.rows_left().has((name, zone, seen))
-            or not is_mislabeled(extended, name, listed.trip)
-        }
-      }
-    }
+  // Usually no request is within reach, and there's no need to gather the schedules.
+  _ = try exposed.find_latest(state, near, until, washout, [:was_on(added)])
 
-    at = row.key().2
-    prove row.key() == (name, zone, at)
-
-    if at < from { break }
-    if at < until and is_relabeled(state, extended, name, experiment, zone, at) {
-      return row.value().trip
-    }
-  }
-
-  none
+  later(
+    exposed.find_latest(state, near, until, washout, included_in_reach(state, near, added, :off)),
+    exposed.find_latest(state, near, until, washout, included_in_reach(extended, near, added, :on)),
+  )
 }
 
-fn is_relabeled(
+// What it takes for a request to be included under this setting, with an added `on` block in its
+// washout.
+fn included_in_reach(
   state: State,
-  extended: State,
-  name: Name,
-  experiment: Experiment,
-  zone: Name,
-  at: Moment,
-) -> Bool {
-  proved require state.experiments.row(name) == experiment
-  proved require identical(extended, State { ..state, schedules: extended.schedules })
-  claim if is_valid(state) and state.exposed.row((name, zone, at)) is some(listed) {
-    result == is_mislabeled(extended, name, listed.trip)
+  zone: ZoneKey,
+  added: Frozen<Schedule>,
+  arm: Arm,
+) -> List<Condition> {
+  claim every washout: Duration, at: Moment {
+    are_met(result, washout, at)
+      == (not added.always_had(:off, at - washout, at)
+        and is_included(state, zone, arm, at - washout, at))
   }
 
-  events.find_label(state, name, experiment, zone, at).label
-    != events.find_label(extended, name, experiment, zone, at).label
+  own = state.schedules.get(zone) else panic("only zones with schedules can touch")
+  theirs = state.neighbors_of(zone.0, zone.1).map(other => {
+    state.schedules.get((zone.0, other)) else panic("only zones with schedules can touch")
+  })
+
+  // The first is the only one that doesn't go through a whole washout's blocks.
+  [:in_block(own), :was_on(added), :stayed(own, arm)]
+    + theirs.map(schedule => Condition.stayed(schedule, arm))
+}
+
+fn later(take first: Found?, take second: Found?) -> Found? {
+  if first is some(one) and second is some(other) and one.at < other.at {
+    second
+  } else {
+    first else second
+  }
 }
 
 // ## For claims
@@ -142,83 +147,153 @@ pub spec fn would_mislabel(state: State, name: Name, zone: Name, more: Schedule,
   }
 }
 
-// A new block overlaps the washout of a request in `near`, and is in that zone, or is on beside it.
-spec fn is_in_reach(
-  state: State,
+// These three are README.md's list of the requests that stand in an EXTEND's way.
+spec fn is_relabeled(
+  before: State,
+  after: State,
   name: Name,
   zone: Name,
   more: Schedule,
+  washout: Duration,
   near: Name,
   at: Moment,
 ) -> Bool {
-  opaque
-  experiment = state.experiments.row(name) else return false
-  any block in more.blocks {
-    block.start <= at < block.end + Duration.from_seconds(experiment.washout_seconds)
-      and (near == zone or (block.arm is :on and state.touches(name, zone, near)))
+  if near == zone {
+    any block in more.blocks { block.start <= at < block.end }
+  } else {
+    before.touches(name, zone, near)
+      and is_relabeled_beside(before, after, (name, near), more, washout, at)
   }
 }
 
-// The trip was requested within reach, and the one that's listed there and then is mislabeled.
-spec fn can_be_found(
+// To its neighbors the zone was already off, so only an `on` block is news.
+spec fn is_relabeled_beside(
   before: State,
   after: State,
-  name: Name,
-  zone: Name,
+  near: ZoneKey,
   more: Schedule,
-  id: Name,
+  washout: Duration,
+  at: Moment,
 ) -> Bool {
-  before.trips.row((name, id))?.request is some(request)
-    and is_in_reach(before, name, zone, more, request.zone, request.at)
-    and before.exposed.row((name, request.zone, request.at)) is some(listed)
-    and is_mislabeled(after, name, listed.trip)
+  not more.always_had(:off, at - washout, at)
+    and (is_included(before, near, :off, at - washout, at)
+      or is_included(after, near, :on, at - washout, at))
 }
 
-proof fn mislabeled_trip_is_listed(
+spec fn is_included(state: State, zone: ZoneKey, arm: Arm, since: Moment, at: Moment) -> Bool {
+  own = state.schedules.row(zone) else return false
+  (any block in own.blocks { block.start <= at < block.end })
+    and own.always_had(arm, since, at)
+    and every other: Name {
+      if state.touches(zone.0, zone.1, other)
+          and state.schedules.row((zone.0, other)) is some(theirs) {
+        theirs.always_had(arm, since, at)
+      }
+    }
+}
+
+proof fn only_these_are_relabeled(
   before: State,
   after: State,
   name: Name,
   zone: Name,
   more: Schedule,
+  washout: Duration,
   id: Name,
 ) {
-  require is_valid(before),
-    is_extension(before, after, name, zone, more),
+  require is_valid(before), is_extension(before, after, name, zone, more)
+  require before.experiments.row(name) is some(experiment)
+    and experiment.unlisted is :no_trips
+    and washout == Duration.from_seconds(experiment.washout_seconds)
+  claim if before.trips.row((name, id))?.request is some(request) {
     is_mislabeled(after, name, id)
-  require before.experiments.row(name)?.unlisted is some(:no_trips)
-  claim can_be_found(before, after, name, zone, more, id)
+        == is_relabeled(before, after, name, zone, more, washout, request.zone, request.at)
+      and if is_mislabeled(after, name, id) {
+        before.exposed.row((name, request.zone, request.at)) is not none
+      }
+  }
 
   request = before.trips.row((name, id))?.request else return
-  only_exposed_requests_are_relabeled(before, after, name, zone, more, request)
-  listed = before.exposed.row((name, request.zone, request.at)) else return
-  validity.group_depends_only_on_request(before, name, id, listed.trip)
+  prove follows_plan(before, name, request)
+  if request.zone == zone {
+    labels_in_zone(before, after, name, zone, more, washout, request.at, request.label)
+  } else {
+    labels_elsewhere(before, after, name, zone, more, washout, request)
+  }
 }
 
-proof fn only_exposed_requests_are_relabeled(
+proof fn labels_in_zone(
   before: State,
   after: State,
   name: Name,
   zone: Name,
   more: Schedule,
-  request: Request,
+  washout: Duration,
+  at: Moment,
+  label: Label,
 ) {
-  require validity.has_valid_plans(before), is_extension(before, after, name, zone, more)
-  require follows_plan(before, name, request)
-  claim if is_in_reach(before, name, zone, more, request.zone, request.at) {
-    validity.is_exposed(before, name, request.zone, request.at)
+  require is_extension(before, after, name, zone, more), washout >= 0s
+  require is_right_label(before, (name, zone), at - washout, at, label)
+  claim if any block in more.blocks { block.start <= at < block.end } {
+    is_exposed(before, name, zone, at)
+      and not is_right_label(after, (name, zone), at - washout, at, label)
   } else {
-    follows_plan(after, name, request)
+    is_right_label(after, (name, zone), at - washout, at, label)
   }
 
   was = before.schedules.row((name, zone)) else return
   now = after.schedules.row((name, zone)) else return
-  experiment = before.experiments.row(name) else return
-  since = request.at - Duration.from_seconds(experiment.washout_seconds)
   prove every block in more.blocks { was.is_over_at(block.start) }
-  other_times_keep_setting(was, now, more, since, request.at)
+  only_on_blocks_are_news(was, now, more, at - washout, at)
 }
 
-proof fn other_times_keep_setting(
+proof fn labels_elsewhere(
+  before: State,
+  after: State,
+  name: Name,
+  zone: Name,
+  more: Schedule,
+  washout: Duration,
+  request: Request,
+) {
+  spec near = (name, request.zone)
+  spec since = request.at - washout
+
+  require validity.has_valid_plans(before),
+    is_extension(before, after, name, zone, more),
+    washout >= 0s
+  require request.zone != zone, is_right_label(before, near, since, request.at, request.label)
+
+  claim if is_relabeled(before, after, name, zone, more, washout, request.zone, request.at) {
+    is_exposed(before, name, request.zone, request.at)
+      and not is_right_label(after, near, since, request.at, request.label)
+  } else {
+    is_right_label(after, near, since, request.at, request.label)
+  }
+
+  was = before.schedules.row((name, zone)) else return
+  now = after.schedules.row((name, zone)) else return
+  only_on_blocks_are_news(was, now, more, since, request.at)
+  prove before.touches(name, zone, request.zone) == after.touches(name, request.zone, zone)
+  inclusion_is_label(before, near, since, request.at, request.label)
+  inclusion_is_label(after, near, since, request.at, request.label)
+}
+
+proof fn inclusion_is_label(state: State, zone: ZoneKey, since: Moment, at: Moment, label: Label) {
+  require since <= at
+  claim if is_right_label(state, zone, since, at, label) {
+    every arm: Arm {
+      is_included(state, zone, arm, since, at) == (label is :included(block) and block.arm == arm)
+    }
+  }
+
+  own = state.schedules.row(zone) else return
+  prove every block in own.blocks {
+    if block.start <= at < block.end { own.setting_at(at) == block.arm }
+  }
+}
+
+proof fn only_on_blocks_are_news(
   was: Schedule,
   now: Schedule,
   more: Schedule,
@@ -226,12 +301,19 @@ proof fn other_times_keep_setting(
   last: Moment,
 ) {
   require now.blocks == was.blocks + more.blocks
-  claim if every block in more.blocks {
-    block.arm is :off or block.end <= first or last < block.start
-  } {
+  claim if more.always_had(:off, first, last) {
     every arm: Arm {
       now.always_had(arm, first, last) == was.always_had(arm, first, last)
     }
+  } else {
+    was.is_over_at(last)
+      and not was.always_had(:on, first, last)
+      and not now.always_had(:off, first, last)
+  }
+
+  prove every block in more.blocks { was.is_over_at(block.start) }
+  prove every at: Moment {
+    (now.setting_at(at) is :on) == (was.setting_at(at) is :on or more.setting_at(at) is :on)
   }
 }
 

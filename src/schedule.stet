@@ -86,6 +86,10 @@ pub fn Schedule.first_ending_after(self, moment: Moment) -> Size {
   @blocks.partition_point(block => block.end <= moment)
 }
 
+pub fn Schedule.begun_before(self, moment: Moment) -> [Block] {
+  @blocks[..@blocks.partition_point(block => block.start < moment)]
+}
+
 pub fn Schedule.block_at(self, moment: Moment) -> Block? {
   claim if result is some(found) { @blocks.has(found) and found.start <= moment < found.end }
   claim every block in @blocks {
