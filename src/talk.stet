@@ -16,6 +16,7 @@ import ./values { Name }
 const max_line_size = 1 << 20
 const max_batch_size = 1_000     // Other writers wait while a batch runs.
 const max_extends_in_batch = 20  // Each copies a schedule, which may have a million blocks.
+const max_batch_time = 500ms
 
 pub const options: listener.Options = listener.Options {
   idle_timeout: 1h,  // A feed may be quiet for a long time at night.
@@ -33,13 +34,13 @@ pub fn handle_connection(edit connection: listener.Connection) {
     line = connection.read_line(max_line_size)
     if line.trim().is_empty() { continue }
 
-    reply = respond(edit connection, line) catch e {
+    replies = respond(line, connection.buffered()) catch e {
       match e {
         // The client may be speaking another protocol, so its later lines mustn't run as commands.
         Rejection(:unknown_command) => {
           return connection.send("{Rejection.unknown_command.reply()}\n")
         }
-        Rejection(rejection) => rejection.reply()
+        Rejection(rejection) => [rejection.reply()]
         error.Error(failure) => {
           Log.line("the store failed: {failure}")
           return connection.send("ERR down send this line and those after it again\n")
@@ -47,23 +48,25 @@ pub fn handle_connection(edit connection: listener.Connection) {
       }
     }
 
-    connection.send("{reply}\n")
+    for _ in 1..replies.size { connection.skip_line() }
+    connection.send("{replies.join("\n")}\n")
     connection.flush()  // The next line may take a long time.
   }
 }
 
-fn respond(edit connection: listener.Connection, line: [u8]) -> Text {
+// Replies to the line, and maybe to the first few of those that are waiting after it.
+fn respond(line: [u8], waiting: [u8]) -> List<Text> {
   match protocol.parse(line) {
-    :query(name, query) if query is :estimate(_) => in_turn(name, () => answer(name, query))
-    :query(name, query) => answer(name, query)
+    :query(name, query) if query is :estimate(_) => [in_turn(name, () => answer(name, query))]
+    :query(name, query) => [answer(name, query)]
     :command(name, command) => {
-      var batch: List<(Name, Command)> = [(name, command)]
-      while batch.size < max_batch_size
-          and take_waiting_command(edit connection, batch) is some(next) {
+      var batch: List<(Name, Command)> = [(name, command)], rest = waiting
+      while batch.size < max_batch_size and next_in_batch(rest, batch) is some((next, size)) {
         batch.push(next)
+        rest = rest[size..]
       }
 
-      save(batch).join("\n")
+      save(batch)
     }
   }
 }
@@ -78,14 +81,11 @@ fn in_turn(name: Name, work: fn() -> Text fails error.Error) -> Text {
   slots.run_when_free(name, () => 1, forever, work) else fail error.new(503, "it's shutting down")
 }
 
-// Consumes the next line if all of it has arrived and it's a command. Any other line is left for
-// `handle_connection`, so that the replies stay in order.
-fn take_waiting_command(
-  edit connection: listener.Connection,
-  batch: [(Name, Command)],
-) -> (Name, Command)? {
-  end = try connection.buffered().first_items(max_line_size).find('\n')
-  message = protocol.parse(connection.buffered()[..end]) catch _ { return none }
+// Returns the next line's command and its size in bytes, if all of it has arrived. Any other line
+// is left for `handle_connection`, so that the replies stay in order.
+fn next_in_batch(waiting: [u8], batch: [(Name, Command)]) -> ((Name, Command), Size)? {
+  end = try waiting.first_items(max_line_size).find('\n')
+  message = protocol.parse(waiting[..end]) catch _ { return none }
   :command(name, command) = take message else return none
 
   // These go through a whole plan, so many of them might be too much for one change.
@@ -96,15 +96,20 @@ fn take_waiting_command(
     return none
   }
 
-  connection.skip(end + 1)
-  (name, command)
+  ((name, command), end + 1)
 }
 
-// Runs the commands as one change, so that a stream doesn't wait for the disk after every line.
+// Runs the commands as one change, so that a stream doesn't wait for the disk after every line. If
+// they're slow, it leaves the rest for another change, so that other writers get a turn.
 fn save(batch: [(Name, Command)]) -> List<Text> {
   database.change(rules.no_caller(), (state, _) => {
+    began = Clock.monotonic()
     var replies = List<Text>()
-    for (name, command) in batch { replies.push(commands.reply(edit state, name, command)) }
+    for (name, command) in batch {
+      replies.push(commands.reply(edit state, name, command))
+      if Clock.monotonic() - began > max_batch_time { break }
+    }
+
     replies
   })
 }
