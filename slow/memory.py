@@ -1,13 +1,15 @@
 #!/usr/bin/env python3
-"""Takes more trips than fit in memory through every stage. It's too slow for the gate, so run it
-after a change to what's stored: stet build && PROGRAM=tmp/main PORT=7071 slow/memory.py"""
+"""Takes more trips than fit in memory through every stage, and then fills the memory with plans.
+It's too slow for the gate, so run it after a change to what's stored:
+stet build && PROGRAM=tmp/main PORT=7071 slow/memory.py"""
 import pathlib
 import random
 import sys
 import tempfile
 
 sys.path.insert(0, str(pathlib.Path(__file__).resolve().parents[1] / "test"))
-from client import ask, send_all, stamp, start_server, timed
+from client import ask, send_all, serving, stamp, timed
+from failures import check_full_memory
 
 
 def check_every_stage():
@@ -31,9 +33,7 @@ def check_every_stage():
     assert ask("STATUS m")["excluded"]["unscheduled"] == len(trips)
 
 
-with tempfile.TemporaryDirectory() as folder:
-    with start_server(folder, STET_MEMORY="48M") as server:
-        try:
-            timed("every stage", check_every_stage)
-        finally:
-            server.kill()
+with tempfile.TemporaryDirectory() as folder, serving(folder, STET_MEMORY="48M"):
+    timed("every stage", check_every_stage)
+with tempfile.TemporaryDirectory() as folder, serving(folder, STET_MEMORY="256M"):
+    timed("a full memory", lambda: check_full_memory(300_000))

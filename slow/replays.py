@@ -1,23 +1,13 @@
 #!/usr/bin/env python3
 """Tries EXTEND beside millions of requests. It's too slow for the gate, so run it after a change to
 EXTEND: stet build && PROGRAM=tmp/main PORT=7071 slow/replays.py"""
-import contextlib
 import pathlib
 import sys
 import tempfile
 
 sys.path.insert(0, str(pathlib.Path(__file__).resolve().parents[1] / "test"))
-from client import send_all, send_beside_feed, stamp, start_server
+from client import send_all, send_beside_feed, serving, stamp
 from replay import OUTSIDE, check_status, extend, send_plan, send_week
-
-
-@contextlib.contextmanager
-def serving(folder):
-    with start_server(folder) as server:
-        try:
-            yield
-        finally:
-            server.kill()
 
 
 def check_most_neighbors(trips, lines):

@@ -1,4 +1,5 @@
 """Starts the built server and talks to it, for the scripts. They need PROGRAM and PORT to be set."""
+import contextlib
 import datetime
 import json
 import os
@@ -21,6 +22,15 @@ def start_server(data="data", **settings):
     process = subprocess.Popen(command, stdout=subprocess.PIPE, env={**os.environ, **settings})
     assert process.stdout.readline().startswith(b"listening"), "the server didn't start"
     return process
+
+
+@contextlib.contextmanager
+def serving(data, **settings):
+    with start_server(data, **settings) as server:
+        try:
+            yield server
+        finally:
+            server.kill()
 
 
 def send(lines):
