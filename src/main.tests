@@ -1,6 +1,7 @@
 // These tests run the real main on a simulated network, disk and clock.
 import json
 import random
+import runtime
 import tasks
 import server/scenarios { checkpoint, power_loss, send_sigterm, set_disk_fault, start, write_bytes }
 import ./helpers { city, with_dates }
@@ -195,6 +196,20 @@ test "a request that can't be saved isn't confirmed or counted" {
 
     set_disk_fault(:ok)
     expect verdicts(send("retry", "REQUEST x a 09:30 north")) == ["OK"]
+  })
+}
+
+test "when memory is short, the first line that needs more is told so, after the earlier replies" {
+  with_city(() => {
+    runtime.simulate_memory_shortage(true)
+    earlier = List.filled(each(0..6), Text("START x"))
+    line = each("REQUEST x a 09:30 north", "EXTEND x north 11:00 on 12:00", "EXPERIMENT y 0 1")
+    stream = with_dates((earlier + [line, "START x"]).join("\n"))
+
+    reply = write_bytes("feed", "{stream}\n", 1s)
+    text = reply.bytes().utf8_lossy()
+    expect verdicts(text) == earlier.map(_ => Text("OK")) + ["down"]
+    expect text.contains("memory") and reply.is_closed()
   })
 }
 

@@ -1,13 +1,15 @@
 #!/usr/bin/env python3
 """Tries lines that the server can't carry out, because its memory is full or its files are damaged.
-The runner sets PROGRAM and PORT. slow/memory.py fills a larger memory."""
+The runner sets PROGRAM and PORT. slow/memory.py and slow/damage.py have the longer cases."""
 import contextlib
 import itertools
 import pathlib
+import random
 import socket
 import threading
+from concurrent.futures import ThreadPoolExecutor
 
-from client import PORT, send_all, serving, stamp
+from client import PORT, send_all, serving, stamp, timed
 
 TRIPS = 400_000
 
@@ -78,15 +80,49 @@ def check_damaged_trip():
     """Returns the first trip that's damaged."""
     first = send_until_down([f"TRIP 0 t{at:06}" for at in range(TRIPS)], "damaged")
     assert send_until_down([request(0, first)], "damaged") == 0
-    assert send_until_down([request(0, at) for at in range(first - 700, first + 700)], "damaged") == 700
+    around = [request(0, at) for at in range(first - 700, first + 700)]
+    assert send_until_down(around, "damaged") == 700
     send_all(["TRIP 0 t000000"])
     return first
 
 
-if __name__ == "__main__":
-    with serving("full", STET_MEMORY="48M"):
-        check_full_memory(100_000)
+def drawn_line(rng, plan, at):
+    """Any kind of line that the first experiment should accept."""
+    trip, later = f"t{at:06}", stamp(at + 1)
+    return rng.choice(plan + [
+        "EXPERIMENT 0 0 60", "START 0 1 0", request(0, at), f"PICKUP 0 {trip} {later}",
+        f"CANCEL 0 {trip} {later}" if at % 2 else f"COMPLETE 0 {trip} {later} 900",
+        f"CLOCK 0 {later}", f"REWIND 0 {later}", "STATUS 0", f"TRIP 0 {trip}", f"TRIPS 0 {trip}",
+        "SUMMARIES 0", "COMPARE 0", f"ESTIMATE 0 {stamp(0)} {later} 1",
+    ])
 
-    save_damaged_trips("damaged")
+
+def check_drawn_lines_in_full_memory():
+    """Lines of every kind and length come on several connections at once."""
+    rng = random.Random(1)
+    plan = [f"EXTEND 0 z {blocks(0, size)}" for size in [1, 5_000, 20_000, 40_000]]
+    streams = [[drawn_line(rng, plan, rng.randrange(40_000)) for _ in range(6)] for _ in range(60)]
+    with ThreadPoolExecutor(3) as pool:
+        failures = set(pool.map(lambda lines: send_until_down(lines, "memory"), streams))
+    assert failures > {0}
+
+
+def check_drawn_lines_near_damage(first):
+    """The line that's blamed is one that fails by itself too."""
+    rng = random.Random(2)
+    plan = [f"EXTEND 0 z {stamp(0)} on {stamp(TRIPS)}"]
+    for _ in range(40):
+        lines = [drawn_line(rng, plan, rng.choice([first, 0, 1, 2])) for _ in range(200)]
+        blamed = lines[send_until_down(lines, "damaged")]
+        assert send_until_down([blamed], "damaged") == 0
+
+
+if __name__ == "__main__":
+    with serving("full", STET_MEMORY="32M"):
+        timed("filling the memory", lambda: check_full_memory(40_000))
+        timed("drawn lines", check_drawn_lines_in_full_memory)
+
+    timed("the trips to damage", lambda: save_damaged_trips("damaged"))
     with serving("damaged"):
-        check_damaged_trip()
+        damaged = timed("a damaged trip", check_damaged_trip)
+        timed("drawn lines", lambda: check_drawn_lines_near_damage(damaged))
