@@ -114,6 +114,10 @@ pub spec fn Blocks.is_unended(self, key: BlockKey, deadline: Moment, id: Name) -
   @unended.row((key.0, key.1, key.2, deadline, id)) is not none
 }
 
+pub fn Blocks.read_disk_rows(self) {
+  for _ in @unended.all() {}
+}
+
 // ## For the store's rules
 
 // Whether this trip keeps its block from finishing until the trip is over.

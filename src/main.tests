@@ -10,6 +10,12 @@ with scenarios
 
 const down = "ERR down send this line and those after it again"
 
+const out_of_memory =
+  "ERR down the server needs more memory before you send this line and those after it again"
+
+// A simulation can also stop a connection's task, as a lack of memory does.
+fn is_down(reply: Str) -> Bool { reply == down or reply == out_of_memory }
+
 fn with_server(scenario: fn()) {
   scenarios.run(main, settings: ["--listen", "127.0.0.1:8090"], scenario)
 }
@@ -283,8 +289,8 @@ test "whatever fails among rejected lines, doing as ERR down says gives an unbro
       var count = 0
       for part in lines.chunks(6) {
         replies = send("feed", part.join("\n"))
-        if replies.contains("ERR down") { expect replies.ends_with(down) }
-        verdict_count = replies.lines().count(reply => reply != down)
+        if replies.contains("ERR down") { expect is_down(replies.cut_last('\n').1 else replies) }
+        verdict_count = replies.lines().count(reply => not is_down(reply))
         count += verdict_count
         if verdict_count < part.size { break }
       }
@@ -292,7 +298,7 @@ test "whatever fails among rejected lines, doing as ERR down says gives an unbro
       count
     })
 
-    for line in lines[answered..] { expect send("retry", line) != down }
+    for line in lines[answered..] { expect not is_down(send("retry", line)) }
 
     var unbroken = helpers.city_after(request)
     for query in ["STATUS x", "TRIPS x"] {

@@ -151,6 +151,13 @@ pub fn State.is_finished(self, name: Name, zone: Name, progress: Progress, clock
     or @blocks.is_finished(name, zone, progress, clock)
 }
 
+// Reads every row that's on disk, which is the only way to learn whether one is damaged.
+pub fn State.read_disk_rows(self) {
+  for _ in @trips.all() {}
+  for _ in @exposed.all() {}
+  @blocks.read_disk_rows()
+}
+
 // ## For claims
 
 pub spec fn Unlisted.has(self, id: Name) -> Bool {

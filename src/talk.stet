@@ -7,6 +7,7 @@ import server/rules
 import server/slots
 import server/store
 import ./commands
+import ./outages { Down, Outage }
 import ./protocol { Command, Query }
 import ./queries
 import ./rejection { Rejection }
@@ -34,17 +35,15 @@ pub fn handle_connection(edit connection: listener.Connection) {
     line = connection.read_line(max_line_size)
     if line.trim().is_empty() { continue }
 
-    replies = respond(line, connection.buffered()) catch e {
+    waiting = connection.buffered()
+    replies = outages.contain(() => respond(line, waiting)) catch e {
       match e {
         // The client may be speaking another protocol, so its later lines mustn't run as commands.
         Rejection(:unknown_command) => {
           return connection.send("{Rejection.unknown_command.reply()}\n")
         }
         Rejection(rejection) => [rejection.reply()]
-        error.Error(failure) => {
-          Log.line("the store failed: {failure}")
-          return connection.send("ERR down send this line and those after it again\n")
-        }
+        Down(down) => return connection.send("{down.outage.reply()}\n")
       }
     }
 
@@ -66,7 +65,7 @@ fn respond(line: [u8], waiting: [u8]) -> List<Text> {
         rest = rest[size..]
       }
 
-      save(batch)
+      save_first_few(batch)
     }
   }
 }
@@ -99,6 +98,15 @@ fn next_in_batch(waiting: [u8], batch: [(Name, Command)]) -> ((Name, Command), S
   ((name, command), end + 1)
 }
 
+// One command may fail a whole batch. This then tries fewer, so that those before it get their
+// replies, and it's the one that gets `ERR down`.
+fn save_first_few(batch: [(Name, Command)]) -> List<Text> {
+  outages.contain(() => save(batch)) catch Down(down) {
+    if batch.size <= 1 or not down.fewer_may_work { fail down }
+    save_first_few(batch[..batch.size / 2])
+  }
+}
+
 // Runs the commands as one change, so that a stream doesn't wait for the disk after every line. If
 // they're slow, it leaves the rest for another change, so that other writers get a turn.
 fn save(batch: [(Name, Command)]) -> List<Text> {
@@ -118,6 +126,12 @@ pub fn send_goodbye(socket: net.Conn, reason: listener.EndReason) {
   match reason {
     :full => _ = Net.write(socket, "ERR busy the server has no room for this connection\n")
     :too_long => _ = Net.write(socket, "ERR too_long a line is at most {max_line_size} bytes\n")
+    // Memory can run out as a long line is read. The listener then resets the connection, so this
+    // ends its output first.
+    :stopped(why) if why is :memory | :cpu | :panic => {
+      _ = Net.write(socket, "{Outage.of_stop(why).reply()}\n")
+      Net.shutdown(socket)
+    }
     :draining | :idle | :stopped(_) | :closed | :aborted => {}
   }
 }
