@@ -169,6 +169,16 @@ test "a line that has only partly arrived isn't run" {
   })
 }
 
+test "a quiet feed may pause in the middle of a line" {
+  with_server(() => {
+    send_all("EXPERIMENT q 0 60\nSCHEDULE q north 08:00 on 09:00\nSTART q 1 0")
+    expect write_bytes("feed", with_dates("REQUEST q t 08:10 nor"), 1s).bytes() == ""
+    scenarios.wait(90s)
+    expect send("feed", "th") == label_reply("08:00", "on")
+    expect send("feed", "STATUS q").contains(`"requests":1,`)
+  })
+}
+
 test "feeds that race with the same trip have it counted once" {
   with_city(() => {
     lines: List<Str> = [
