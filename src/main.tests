@@ -179,6 +179,35 @@ test "a quiet feed may pause in the middle of a line" {
   })
 }
 
+test "a line is run just if it arrives within an hour, wherever it pauses" {
+  set_time_limit(120s)
+  with_city(() => {
+    line = "{with_dates("REQUEST x a 09:30 north")}\r\n"
+    cut = each(1, line.size - 2)
+    (first_pause, second_pause) = each((1s, 59m), (29m, 30m), (31m, 30m), (1s, 61m))
+
+    // The time that it was idle beforehand doesn't count.
+    if each(false, true) {
+      send_all("STATUS x")
+      scenarios.wait(50m, jumps: 10)
+    }
+
+    _ = write_bytes("feed", line[..cut], 1s)
+    scenarios.wait(first_pause, jumps: 10)
+    _ = write_bytes("feed", line[cut..cut + 1], 1s)
+    scenarios.wait(second_pause, jumps: 10)
+
+    silence = write_bytes("feed", "", 1s)
+    is_in_time = first_pause + second_pause < 1h
+    expect silence.bytes() == "" and silence.is_closed() == not is_in_time
+    if is_in_time {
+      expect write_bytes("feed", line[cut + 1..], 1s).bytes().starts_with("OK")
+    }
+
+    expect verdicts(send("reader", "TRIP x a")) == [if is_in_time { "OK" } else { "unknown_trip" }]
+  })
+}
+
 test "feeds that race with the same trip have it counted once" {
   with_city(() => {
     lines: List<Str> = [
