@@ -20,8 +20,8 @@ const max_extends_in_batch = 20  // Each copies a schedule, which may have a mil
 const max_batch_time = 500ms
 
 pub const options: listener.Options = listener.Options {
-  idle_timeout: 1h,  // A feed may be quiet for a long time at night.
-  request_read_timeout: 60s,
+  idle_timeout: 1h,          // A feed may be quiet for a long time at night.
+  request_read_timeout: 1h,  // Through a buffered pipe, that may be in the middle of a line.
   shutdown_timeout: 4s,
   files_per_connection: 0,
   memory_per_connection: 4 * max_line_size,  // A long schedule and its words, or a page of trips.
