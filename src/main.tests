@@ -477,6 +477,25 @@ test "a START with numbers that races with the rest of its plan only starts all 
   })
 }
 
+test "a script that begins with DISCARD replaces a plan, and ERR started points to EXTEND" {
+  with_server(() => {
+    send_all("EXPERIMENT n 30 3600\nSCHEDULE n north 08:00 on 09:00 off 10:00")
+    send_all("""
+      DISCARD n
+      EXPERIMENT n 300 3600
+      SCHEDULE n north 08:00 off 09:00 on 10:00
+      START n 1 0
+      """)
+    expect send("feed", "REQUEST n t 09:02 north") == label_reply("09:00", "on", "recent_switch")
+
+    for line in ["DISCARD n", "SCHEDULE n east 08:00 on 09:00", "TOUCH n north east"] {
+      expect send("feed", line)
+        == "ERR started a started experiment can't be discarded or gain zones or borders, "
+          + "but EXTEND adds blocks"
+    }
+  })
+}
+
 // ## ESTIMATE
 
 const hourly = "ESTIMATE s 08:00 12:00 3600"
