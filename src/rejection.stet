@@ -17,7 +17,7 @@ pub table Rejection  | message: Str {
   unknown_zone       | "a zone needs a schedule before it can touch another"
   no_zones           | "an experiment needs a schedule before it can start"
   too_large          | "the limits are 10000 zones, 1000000 blocks and 100 neighbors for a zone"
-  started            | "the experiment has started, so its plan is fixed"
+  started            | "a started experiment can't be discarded or gain zones or borders, but EXTEND adds blocks"
   not_started        | "the experiment hasn't started"
   unknown_trip       | "there is no such trip"
   unknown_experiment | "there is no such experiment"
