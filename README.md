@@ -11,7 +11,8 @@ how sure that comparison is.
 There's no sign-in or encryption, so listen only where you trust everyone who can connect.
 
 ## An example
-With the server running, paste this into bash:
+With the server running, paste this into bash. It sends everything at once, where a real script
+should check its plan's replies before START (see "What can't be undone").
 
 ```bash
 exec 3<> /dev/tcp/127.0.0.1/7070
@@ -75,8 +76,12 @@ A listing has up to 1,000 items. If its `next` isn't null, add that to the comma
 
 `OK` means that the line is on disk. Events, CLOCK and the lines that build a plan are harmless to
 repeat, so after `ERR down` or a lost connection, go on from the line that got `ERR down`, or the
-first that got no reply. Send many lines at once for speed, but read the replies as you go. The
-server closes a connection after `ERR down`, after an unknown command, and after an hour of silence.
+first that got no reply. Send many events at once for speed, but read the replies as you go. START
+and EXTEND need more care, as the next section says.
+
+The server closes a connection after `ERR down`, after an unknown command, and after an hour of
+silence. A line may take up to an hour to arrive. After that the connection is closed, and the
+partial line isn't run.
 
 **A script should always give START its numbers.** A border is a pair of zones that touch, and counts
 once, however often and in whichever order it was sent. If a zone or a border is missing, or there's
@@ -85,10 +90,35 @@ discard:
 
     ERR plan_mismatch the plan has zones=2 borders=0
 
-Only the numbers are compared, so this won't catch a TOUCH that names the wrong scheduled zone. A
-plain `START x` fixes the zones and borders for good, even if a SCHEDULE or a TOUCH was rejected, so
-check their replies before you send one. Send lines in the order that they're needed, too: one that
-came too early, such as a plain START before the schedules, may take effect when it's sent again.
+Only the numbers are compared, so this won't catch a TOUCH that names the wrong scheduled zone.
+
+### What can't be undone
+**START fixes the washout, the timeout, the zones, the borders and the blocks so far,** and a started
+experiment can't be removed. It can get `OK` though an earlier line was rejected, even with the right
+numbers. So if an unstarted plan was left over, a corrected EXPERIMENT or SCHEDULE gets `conflict`,
+and START then has the old washout or schedule label every trip.
+- Begin a plan's script with `DISCARD x`. Its `ERR unknown_experiment` just means that nothing was
+  left over. After `ERR started`, a different plan needs another name.
+- Check the replies to all of the plan's lines before you send any START, with or without numbers.
+- Send lines in the order that they're needed. One that came too early, such as a plain START before
+  the schedules, may take effect when it's sent again.
+
+**After START, an EXTEND's blocks stay, and so does any gap before them.** If a rejected EXTEND is
+followed by a good one for the same zone, the gap between can't be filled. One with a mistyped year
+takes up the zone's schedule until that year.
+- Read the reply to a zone's EXTEND before you send its next, and go on only after `OK`. That goes
+  for `ERR down` too. Different zones' lines can be sent together.
+- Check an EXTEND's dates and settings before you send it. The server doesn't limit how far it reaches.
+- Extend every zone before you send requests for the new time, since a recorded request can bar a
+  block for good (see "Running longer").
+
+**A trip's first request, pickup and ending stand,** and a corrected one gets `conflict`. A REQUEST
+with a misspelled zone gets `OK`, and its trip is `unscheduled` for good.
+- Check a feed's zone names against the plan's before you send it. `North` isn't `north`.
+- Send a few requests first, and watch the replies, or STATUS, for `unscheduled`.
+
+**A CLOCK that goes too far makes punctual events late.** REWIND takes back the clock, but not the
+counts in `late_events`. So take its time from the feeds, and don't type it.
 
 ### Labels
 A request belongs to its zone's block at that time. It's included unless one of these applies:
