@@ -1,9 +1,7 @@
 # Notes
 
 ## Open questions about the spec
-- Should an EXTEND be accepted if it would give a recorded request another label? The ticket doesn't
-  say. Relabeling would break rule 1, and keeping the old label would break rule 2, so it gets
-  `conflict`. That includes a request in a zone that touches the extended one.
+None.
 
 ## Rules that must always hold
 1. A trip's group depends only on where and when it was requested. Nothing afterward changes it.
@@ -27,6 +25,10 @@
     interval.
 15. An EXTEND never moves or removes a block that a zone already had, or changes its setting.
 16. An EXTEND adds all of its blocks or none, and repeating one that got OK changes nothing.
+17. An EXTEND that would give a recorded request another label, in its zone or one that touches it,
+    gets `conflict`. No other request stands in its way.
+18. While the server runs, a whole line that it can't carry out gets an `ERR` before its connection
+    is closed.
 
 ## Other rules
 - A request that arrives after its block was summarized gets its usual label. The summary is
@@ -65,12 +67,17 @@
 - A CLOCK that's earlier than the clock is ignored, and so is a REWIND that's later. After a REWIND,
   blocks that are no longer finished lose their summaries until they finish again.
 - A blank line gets no reply, and a last line with no line ending isn't run.
-- The line that got `ERR down`, and those after it, may have been saved all the same.
+- Of lines that are sent together, the one that meets a damaged trip is the one that gets `ERR down`.
+- If the store can't take a line and doesn't say why, `ERR down` may take 10 s longer, while the
+  server looks for damage.
+- A line's hour runs from its first byte, and its connection is then closed with no reply.
 - The clock has no say in an EXTEND. New blocks that it has already passed are finished at once.
 - A SCHEDULE is only a repeat if it has just the blocks of the zone's original line. One that also
   has blocks that an EXTEND added gets `conflict`.
 - EXTEND's `unknown_zone` names the zone. Its `conflict` gives the end of the zone's last block if
   it starts too early, and otherwise names a trip whose label would change.
+- With a neighbor's feed days ahead, each EXTEND's reply comes within 10 s of the one before, and no
+  other feed waits over 5 s. README.md's worst case is the exception.
 - A malformed ESTIMATE is rejected first, even for a bad zone name at the end of the line. Then come
   `bad_period`, `unknown_experiment` and `unknown_zone`, in that order. The last names the first
   zone on the line that has no schedule.

@@ -120,6 +120,24 @@ with a misspelled zone gets `OK`, and its trip is `unscheduled` for good.
 **A CLOCK that goes too far makes punctual events late.** REWIND takes back the clock, but not the
 counts in `late_events`. So take its time from the feeds, and don't type it.
 
+### After `ERR down`
+A line that the server can't carry out gets `ERR down`, after the replies to all earlier lines, and
+then the connection is closed. That line and those after it may have been saved. What to do depends
+on whether the explanation has one of these words:
+
+- **`memory`.** Restart the server with a larger `STET_MEMORY`, or on a larger machine, and go on
+  from that line. Nothing that got `OK` is lost. A retry may work once large queries have ended, or
+  you've discarded an unstarted plan, but don't keep retrying: a started experiment never frees its
+  memory. Put new experiments on another server if this one has no more to give.
+- **`damaged`.** A file of trips has gone bad on the disk, and neither a retry nor a restart helps.
+  Lines that don't read the bad part work for a while, but then all new events fail. Stop the feeds
+  and the server. Put back a copy of the data folder from before the damage, or else start with an
+  empty one, and send again all that it lacks. So keep your feeds, and copy the folder now and then
+  while the server is stopped.
+- **Neither.** Reconnect, and go on from that line. If it keeps failing, the server's log says why,
+  as for a full disk. The server looks for damage for at most 10 s, so with very many trips it may
+  be only the log that says `damaged`.
+
 ### Labels
 A request belongs to its zone's block at that time. It's included unless one of these applies:
 
@@ -278,10 +296,24 @@ ESTIMATE takes up to about three seconds longer than COMPARE, and up to 35 MB mo
 of a million blocks is a period of its own. Feeds go on meanwhile. One experiment's ESTIMATEs are
 answered one at a time.
 
-An EXTEND saves the zone's whole schedule again, which takes about 0.1 s if that has a million
-blocks. It also checks the requests in and beside the zone that were made since its first block
-began, usually in a second or two for each million. Feeds wait meanwhile. So that it can find them, a
-request takes about a third longer to record if its zone's schedule, or a neighbor's, had run out.
+Feeds wait while an EXTEND checks the requests in and beside its zone. It skips each stretch of time
+in which the schedules show that no label would change, so with 100 neighbors and 9,000,000 requests
+it took 10 ms. So that it can find them, a request takes about a third longer to record if its zone's
+schedule, or a neighbor's, had run out.
+
+**EXTEND's measured worst case is about 5 s.** For that, a zone beside the extended one had 500,000
+requests in the new blocks' time, and 100 neighbors with a million blocks among them. There was no
+washout, and a setting changed between every two requests, so none could be skipped. That's 10 s for
+each million such requests, and each further zone like it would add as much. Lines that are sent
+together take turns with other feeds, which wait for just one slow EXTEND at a time.
+
+An EXTEND also saves the zone's whole schedule again, which takes 0.1 to 0.3 s if that has a million
+blocks. **To extend such a zone while queries run, allow `STET_MEMORY=512M`, and 0.4 GB of disk plus
+25 MB for each EXTEND.** That's with a trip in every block, and six connections running COMPARE or
+ESTIMATE without a pause. Other experiments and trips need their own room. With 320M or less, most
+of the EXTENDs got `ERR down`, though 256M was enough with no trips. The data folder grew to 2.5 GB
+after 100 EXTENDs, and 7.3 GB after 300. It shrank once they and the queries had stopped, and was
+0.3 GB after a restart. So add many blocks with each line.
 
 The first start on data from before EXTEND existed reads every trip before it listens, at about 6 s
 for each million. It exits if it can't save, and the next start goes on from there. Older builds
@@ -335,9 +367,9 @@ can't open the data after that.
 - The count of a plan's blocks, and the limits behind `too_large`, are only tested.
 - They take the store's word for what it saves and reads back. `ERR down` isn't a rejection: that
   line, and those after it, may have been saved.
-- They don't rule out a panic, or running out of memory or time. For example, EXTENDs that have
-  millions of requests to check can get `ERR down` when they're sent together (see REVIEWS.md), and
-  a block's totals could overflow if it had over 3 billion trips.
+- They don't rule out a panic, or running out of memory or time. For example, an EXTEND that took
+  many times the worst case above could get `ERR down`, and a block's totals could overflow if it had
+  over 3 billion trips.
 
 **Checked on every write** as well, which isn't saved otherwise: a started plan only gains blocks at
 a zone's end, a recorded request never changes, the experiments' counts add up to the number of
@@ -352,8 +384,10 @@ requests, and each trip's block has a record of its ending or its deadline to wa
   periods, and that a copy of every zone changes no difference, standard error or interval.
   Student's t is checked against the exact distribution, up to 5,000 degrees of freedom.
 - ESTIMATE's time and memory on the largest plan, and that feeds go on during a run of them.
-- EXTEND's time on the longest schedules and with many trips. Extending an experiment from an older
-  build's actual files was only tried by hand.
+- EXTEND's time on the longest schedules, with many trips and on random plans, and that feeds go on
+  meanwhile. Its memory and disk under queries, and extending an experiment from an older build's
+  actual files, were only tried by hand.
+- That a line that fails gets `ERR down` and its reason, and that a line has an hour to arrive.
 - Batching, the order and promptness of replies, and clients that race.
 - That trips don't fill the memory.
 - That confirmed lines survive crashes, power cuts and a failing disk.
