@@ -61,7 +61,6 @@ fn end_of_staying_on(schedule: Schedule, washout: Duration, until: Moment) -> Mo
   blocks = schedule.begun_before(until)
   var start = until, end = until  // These bound a run of `on` blocks.
   for done, block in reverse blocks {
-    invariant start <= end <= until
     invariant every i in done..schedule.blocks.size {
       if schedule.blocks[i].arm is :on { start <= schedule.blocks[i].start }
     }
@@ -93,14 +92,8 @@ fn end_of_staying_off(schedule: Schedule, washout: Duration, until: Moment) -> M
     if at < until and schedule.always_had(:off, at - washout, at) { at < result }
   }
 
-  blocks = schedule.begun_before(until)
   var end = until
-  for done, block in reverse blocks {
-    invariant end <= until and every i in 0..done { blocks[i].start < end }
-    invariant every at: Moment {
-      if end <= at < until { not schedule.always_had(:off, at - washout, at) }
-    }
-
+  for block in reverse schedule.begun_before(until) {
     if block.end < end - washout { break }
     if block.arm is :off { continue }
 

@@ -274,7 +274,6 @@ proof fn labels_elsewhere(
   was = before.schedules.row((name, zone)) else return
   now = after.schedules.row((name, zone)) else return
   only_on_blocks_are_news(was, now, more, since, request.at)
-  prove before.touches(name, zone, request.zone) == after.touches(name, request.zone, zone)
   inclusion_is_label(before, near, since, request.at, request.label)
   inclusion_is_label(after, near, since, request.at, request.label)
 }
@@ -285,11 +284,6 @@ proof fn inclusion_is_label(state: State, zone: ZoneKey, since: Moment, at: Mome
     every arm: Arm {
       is_included(state, zone, arm, since, at) == (label is :included(block) and block.arm == arm)
     }
-  }
-
-  own = state.schedules.row(zone) else return
-  prove every block in own.blocks {
-    if block.start <= at < block.end { own.setting_at(at) == block.arm }
   }
 }
 
@@ -312,9 +306,6 @@ proof fn only_on_blocks_are_news(
   }
 
   prove every block in more.blocks { was.is_over_at(block.start) }
-  prove every at: Moment {
-    (now.setting_at(at) is :on) == (was.setting_at(at) is :on or more.setting_at(at) is :on)
-  }
 }
 
 pub proof fn extension_keeps_state_valid(
