@@ -56,6 +56,7 @@ pub fn find_latest(
 
 type WalkResult = found(Found) | not_found | skip_to(Moment)
 
+// Reads on through a short stretch, and leaves a long one for the next walk to start beyond.
 fn walk_back(
   state: State,
   zone: ZoneKey,

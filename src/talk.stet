@@ -101,9 +101,13 @@ fn next_in_batch(waiting: [u8], batch: [(Name, Command)]) -> ((Name, Command), S
 // One command may fail a whole batch. This then tries fewer, so that those before it get their
 // replies, and it's the one that gets `ERR down`.
 fn save_first_few(batch: [(Name, Command)]) -> List<Text> {
-  outages.contain(() => save(batch)) catch Down(down) {
-    if batch.size <= 1 or not down.fewer_may_work { fail down }
-    save_first_few(batch[..batch.size / 2])
+  var size = batch.size
+  loop {
+    return outages.contain(() => save(batch[..size])) catch Down(down) {
+      if size == 1 or not down.fewer_may_work { fail down }
+      size /= 2
+      continue
+    }
   }
 }
 
