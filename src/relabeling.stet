@@ -44,6 +44,9 @@ pub fn relabeled_trip(
     return found.trip
   }
 
+  // To its neighbors the zone was already off, so only an `on` block is news.
+  if more.blocks.all(block => block.arm is :off) { return none }
+
   neighbors = state.neighbors_of(name, zone)
   for done, near in neighbors {
     invariant if is_valid(state) {
@@ -147,7 +150,7 @@ pub spec fn would_mislabel(state: State, name: Name, zone: Name, more: Schedule,
   }
 }
 
-// These three are README.md's list of the requests that stand in an EXTEND's way.
+// This is README.md's list of the requests that stand in an EXTEND's way.
 spec fn is_relabeled(
   before: State,
   after: State,
@@ -166,7 +169,6 @@ spec fn is_relabeled(
   }
 }
 
-// To its neighbors the zone was already off, so only an `on` block is news.
 spec fn is_relabeled_beside(
   before: State,
   after: State,
