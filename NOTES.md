@@ -1,7 +1,9 @@
 # Notes
 
 ## Open questions about the spec
-None.
+- Should the server refuse to start with under 48 MB, which is the least that its store asks for? It
+  only logs a warning. In a full 32 MB, the runtime may stop even the task that sends `ERR down`, so
+  rule 18 can't be kept there.
 
 ## Rules that must always hold
 1. A trip's group depends only on where and when it was requested. Nothing afterward changes it.

@@ -128,7 +128,8 @@ on whether the explanation has one of these words:
 - **`memory`.** Restart the server with a larger `STET_MEMORY`, or on a larger machine, and go on
   from that line. Nothing that got `OK` is lost. A retry may work once large queries have ended, or
   you've discarded an unstarted plan, but don't keep retrying: a started experiment never frees its
-  memory. Put new experiments on another server if this one has no more to give.
+  memory. Put new experiments on another server if this one has no more to give. Always allow at
+  least 48M. In a full 32M, there was sometimes no room even for this reply.
 - **`damaged`.** A file of trips has gone bad on the disk, and neither a retry nor a restart helps.
   Lines that don't read the bad part work for a while, but then all new events fail. Stop the feeds
   and the server. Put back a copy of the data folder from before the damage, or else start with an

@@ -9,7 +9,7 @@ import tempfile
 
 sys.path.insert(0, str(pathlib.Path(__file__).resolve().parents[1] / "test"))
 from client import ask, send_all, serving, stamp, timed
-from failures import check_full_memory
+from failures import blocks, first_lines, request, send_until_down
 
 
 def check_every_stage():
@@ -33,7 +33,26 @@ def check_every_stage():
     assert ask("STATUS m")["excluded"]["unscheduled"] == len(trips)
 
 
+def check_full_memory():
+    """Builds one experiment after another, with a request in every block, until a request fails."""
+    size = 300_000
+    extensions = [blocks(at, min(at + 40_000, size)) for at in range(1, size, 40_000)]
+    for name in range(20):
+        send_all(first_lines(name))
+        for more in extensions:
+            send_until_down([f"EXTEND {name} z {more}"], "memory")
+
+        events = [request(name, at) for at in range(size)] + [f"CLOCK {name} {stamp(size + 60)}"]
+        if send_until_down(events, "memory") is not None:
+            break
+    else:
+        assert False, "the memory never filled"
+
+    send_until_down([f"ESTIMATE 0 {stamp(0)} {stamp(size)} 1"], "memory")
+    send_all(["STATUS 0"])
+
+
 with tempfile.TemporaryDirectory() as folder, serving(folder, STET_MEMORY="48M"):
     timed("every stage", check_every_stage)
 with tempfile.TemporaryDirectory() as folder, serving(folder, STET_MEMORY="256M"):
-    timed("a full memory", lambda: check_full_memory(300_000))
+    timed("a full memory", check_full_memory)

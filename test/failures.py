@@ -2,7 +2,6 @@
 """Tries lines that the server can't carry out, because its memory is full or its files are damaged.
 The runner sets PROGRAM and PORT. slow/memory.py and slow/damage.py have the longer cases."""
 import contextlib
-import itertools
 import pathlib
 import random
 import socket
@@ -40,25 +39,24 @@ def blocks(first, last):
     return " on ".join(stamp(second) for second in range(first, last + 1))
 
 
+def first_lines(name):
+    return [f"EXPERIMENT {name} 0 60", f"SCHEDULE {name} z {blocks(0, 1)}", f"START {name} 1 0"]
+
+
 def request(name, at):
     return f"REQUEST {name} t{at:06} {stamp(at)} z"
 
 
-def check_full_memory(size):
-    """Builds one experiment of this many blocks after another, until a request fails."""
-    extensions = [blocks(at, min(at + 40_000, size)) for at in range(1, size, 40_000)]
-    for name in itertools.count():
-        plan = [f"EXPERIMENT {name} 0 60", f"SCHEDULE {name} z {blocks(0, 1)}", f"START {name} 1 0"]
-        if send_until_down(plan, "memory") is not None:
-            break
-        for more in extensions:
-            send_until_down([f"EXTEND {name} z {more}"], "memory")
+def check_full_memory():
+    """Plans fill it until an EXTEND fails, and then their blocks' totals until a REQUEST does."""
+    names, more = range(100), blocks(1, 40_000)
+    for name in names:
+        send_all(first_lines(name))
+    send_all([f"EXTEND 0 z {more}"] + [request(0, at) for at in range(40_000)])
 
-        events = [request(name, at) for at in range(size)] + [f"CLOCK {name} {stamp(size + 60)}"]
-        if send_until_down(events, "memory") is not None:
-            break
-
-    send_until_down([f"ESTIMATE 0 {stamp(0)} {stamp(size)} 1"], "memory")
+    extended = send_until_down([f"EXTEND {name} z {more}" for name in names], "memory")
+    feeds = ([request(name, at) for at in range(40_000)] for name in names[:extended])
+    assert extended and any(send_until_down(feed, "memory") is not None for feed in feeds)
     send_all(["STATUS 0"])
 
 
@@ -69,11 +67,12 @@ def save_damaged_trips(folder):
         server.terminate()
         server.wait()
 
-    file = max(pathlib.Path(folder).glob("store/*.table"), key=lambda path: path.stat().st_size)
-    contents = bytearray(file.read_bytes())
-    for fraction in [0.2, 0.4]:  # The trips take up the first half of a file.
-        contents[int(len(contents) * fraction)] ^= 1
-    file.write_bytes(contents)
+    # There may be several, and a start removes one that a merge hadn't finished.
+    for file in pathlib.Path(folder).glob("store/*.table"):
+        contents = bytearray(file.read_bytes())
+        for fraction in [0.2, 0.4] if contents else []:  # The trips take up the first half of a file.
+            contents[int(len(contents) * fraction)] ^= 1
+        file.write_bytes(contents)
 
 
 def check_damaged_trip():
@@ -118,8 +117,8 @@ def check_drawn_lines_near_damage(first):
 
 
 if __name__ == "__main__":
-    with serving("full", STET_MEMORY="32M"):
-        timed("filling the memory", lambda: check_full_memory(40_000))
+    with serving("full", STET_MEMORY="64M"):
+        timed("filling the memory", check_full_memory)
         timed("drawn lines", check_drawn_lines_in_full_memory)
 
     timed("the trips to damage", lambda: save_damaged_trips("damaged"))
