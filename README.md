@@ -129,7 +129,8 @@ on whether the explanation has one of these words:
   from that line. Nothing that got `OK` is lost. A retry may work once large queries have ended, or
   you've discarded an unstarted plan, but don't keep retrying: a started experiment never frees its
   memory. Put new experiments on another server if this one has no more to give. Always allow at
-  least 48M. In a full 32M, there was sometimes no room even for this reply.
+  least 48M. The server starts with less, and logs a warning, but in a full 32M there was sometimes
+  no room even for this reply.
 - **`damaged`.** A file of trips has gone bad on the disk, and neither a retry nor a restart helps.
   Lines that don't read the bad part work for a while, but then all new events fail. Stop the feeds
   and the server. Put back a copy of the data folder from before the damage, or else start with an
@@ -148,7 +149,9 @@ A request belongs to its zone's block at that time. It's included unless one of 
 | `recent_switch` | Its zone had the other setting within the washout before it. |
 | `neighbor` | Its own zone didn't, but one that touches it did, or does now. |
 
-Outside its blocks, a zone counts as off.
+Outside its blocks, a zone counts as off. So a zone's first block begins with a switch if it's `on`,
+but not if it's `off`. A schedule that always keeps touching zones on opposite settings excludes
+every trip.
 
 ### A zone outside the experiment
 A TOUCH needs a schedule for both zones, since that's what catches a typo. To make a zone outside the
@@ -206,7 +209,8 @@ EXTEND, and changes nothing. Any other SCHEDULE for that zone gets `ERR conflict
 ### Summaries and the comparison
 A trip's `outcome` is `completed` or `cancelled` if it ended less than a timeout after its request.
 Otherwise it's `open` until the clock reaches that deadline, and then `timed_out`. A block is
-finished once the clock has reached its end, and the ending or deadline of each of its trips.
+finished once the clock has reached its end, and the ending or deadline of each of its trips. A block
+with no requests is summarized too.
 
 A summary counts all of the block's requests, and measures the included ones. An event that's
 stamped before the clock still counts: its block is corrected, or reopened, and adds one to
