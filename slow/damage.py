@@ -6,8 +6,9 @@ import sys
 import tempfile
 
 sys.path.insert(0, str(pathlib.Path(__file__).resolve().parents[1] / "test"))
-from client import serving, stamp, timed
-from failures import save_damaged_trips, send_until_down
+from support.client import serving, timed
+from support.lines import stamp
+from support.outages import save_damaged_trips, send_until_down
 
 
 def check_feed_after_damage():

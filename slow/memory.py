@@ -8,8 +8,9 @@ import sys
 import tempfile
 
 sys.path.insert(0, str(pathlib.Path(__file__).resolve().parents[1] / "test"))
-from client import ask, send_all, serving, stamp, timed
-from failures import blocks, first_lines, request, send_until_down
+from support.client import ask, send_all, serving, timed
+from support.lines import blocks, one_block_plan, request, stamp
+from support.outages import send_until_down
 
 
 def check_every_stage():
@@ -17,7 +18,7 @@ def check_every_stage():
     They all go through each stage together, so that no stage can keep one."""
     rng = random.Random(2)
     trips = [f"{number:06}{rng.getrandbits(232):058x}" for number in range(600_000)]
-    send_all(["EXPERIMENT m 0 60", f"SCHEDULE m z {stamp(0)} on {stamp(60)}", "START m"])
+    send_all(one_block_plan("m", 60))
     send_all([f"PICKUP m {trip} {stamp(1)}" for trip in trips])
     assert ask("STATUS m")["awaiting_request"] == len(trips)
 
@@ -38,7 +39,7 @@ def check_full_memory():
     size = 300_000
     extensions = [blocks(at, min(at + 40_000, size)) for at in range(1, size, 40_000)]
     for name in range(20):
-        send_all(first_lines(name))
+        send_all(one_block_plan(name, 1))
         for more in extensions:
             send_until_down([f"EXTEND {name} z {more}"], "memory")
 

@@ -6,8 +6,9 @@ import sys
 import tempfile
 
 sys.path.insert(0, str(pathlib.Path(__file__).resolve().parents[1] / "test"))
-from client import send_all, send_beside_feed, serving, stamp
-from replay import OUTSIDE, check_status, extend, send_plan, send_week
+from support.client import send_all, send_beside_feed, serving
+from support.lines import stamp
+from support.suburb import OUTSIDE, check_status, extend, send_plan, send_week
 
 
 def check_most_neighbors(trips, lines):

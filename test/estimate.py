@@ -7,7 +7,8 @@ import sys
 import time
 from concurrent.futures import ThreadPoolExecutor
 
-from client import ask, send, send_all, stamp, start_server, timed
+from support.client import ask, send, send_all, start_server, timed
+from support.lines import stamp
 
 TRIPS = int(sys.argv[1]) if len(sys.argv) > 1 else 30_000
 ZONES = [f"z{number}".ljust(64, "_") for number in range(10_000)]

@@ -5,14 +5,10 @@ import sys
 import time
 from concurrent.futures import ThreadPoolExecutor
 
-from client import ask, send, send_all, stamp, start_server, timed
+from support.client import ask, send, send_all, start_server, timed
+from support.lines import blocks, one_block_plan, stamp
 
 TRIPS = int(sys.argv[1]) if len(sys.argv) > 1 else 100_000
-
-
-def blocks(first, last, arm="on"):
-    """A block for each second."""
-    return f" {arm} ".join(stamp(second) for second in range(first, last + 1))
 
 
 def verdicts(lines):
@@ -22,7 +18,7 @@ def verdicts(lines):
 def check_longest_schedules():
     """Four zones with a million blocks each are more than one change can save."""
     for name in "abcd":
-        send_all([f"EXPERIMENT {name} 0 60", f"SCHEDULE {name} z {blocks(0, 1)}", f"START {name}"])
+        send_all(one_block_plan(name, 1))
     for first in range(1, 999_800, 43_000):
         more = blocks(first, min(first + 43_000, 999_800))
         send_all([f"EXTEND {name} z {more}" for name in "abcd"])

@@ -1,57 +1,19 @@
 #!/usr/bin/env python3
 """Tries lines that the server can't carry out, because its memory is full or its files are damaged.
 The runner sets PROGRAM and PORT. slow/memory.py and slow/damage.py have the longer cases."""
-import contextlib
-import pathlib
 import random
-import socket
-import threading
 from concurrent.futures import ThreadPoolExecutor
 
-from client import PORT, send_all, serving, stamp, timed
-
-TRIPS = 400_000
-
-
-def send_until_down(lines, reason):
-    """Every line must get OK, until one gets ERR down with this reason and the connection is closed.
-    Returns that line's position, if there's one."""
-    with socket.create_connection(("127.0.0.1", PORT), timeout=120) as connection:
-        def write():
-            with contextlib.suppress(OSError):
-                connection.sendall("".join(line + "\n" for line in lines).encode())
-
-        writer = threading.Thread(target=write)
-        writer.start()
-        try:
-            with connection.makefile() as reader:
-                for at, line in enumerate(lines):
-                    reply = reader.readline()
-                    if not reply.startswith("OK"):
-                        assert reply.startswith("ERR down") and reason in reply, (line[:60], reply)
-                        assert reader.read() == ""
-                        return at
-        finally:
-            writer.join()
-
-
-def blocks(first, last):
-    return " on ".join(stamp(second) for second in range(first, last + 1))
-
-
-def first_lines(name):
-    return [f"EXPERIMENT {name} 0 60", f"SCHEDULE {name} z {blocks(0, 1)}", f"START {name} 1 0"]
-
-
-def request(name, at):
-    return f"REQUEST {name} t{at:06} {stamp(at)} z"
+from support.client import send_all, serving, timed
+from support.lines import blocks, one_block_plan, request, stamp
+from support.outages import SAVED_TRIPS, save_damaged_trips, send_until_down
 
 
 def check_full_memory():
     """Plans fill it until an EXTEND fails, and then their blocks' totals until a REQUEST does."""
     names, more = range(100), blocks(1, 40_000)
     for name in names:
-        send_all(first_lines(name))
+        send_all(one_block_plan(name, 1))
     send_all([f"EXTEND 0 z {more}"] + [request(0, at) for at in range(40_000)])
 
     extended = send_until_down([f"EXTEND {name} z {more}" for name in names], "memory")
@@ -60,24 +22,9 @@ def check_full_memory():
     send_all(["STATUS 0"])
 
 
-def save_damaged_trips(folder):
-    with serving(folder) as server:
-        send_all(["EXPERIMENT 0 0 60", f"SCHEDULE 0 z {stamp(0)} on {stamp(TRIPS)}", "START 0 1 0"])
-        send_all([request(0, at) for at in range(TRIPS)])
-        server.terminate()
-        server.wait()
-
-    # There may be several, and a start removes one that a merge hadn't finished.
-    for file in pathlib.Path(folder).glob("store/*.table"):
-        contents = bytearray(file.read_bytes())
-        for fraction in [0.2, 0.4] if contents else []:  # The trips take up the first half of a file.
-            contents[int(len(contents) * fraction)] ^= 1
-        file.write_bytes(contents)
-
-
 def check_damaged_trip():
     """Returns the first trip that's damaged."""
-    first = send_until_down([f"TRIP 0 t{at:06}" for at in range(TRIPS)], "damaged")
+    first = send_until_down([f"TRIP 0 t{at:06}" for at in range(SAVED_TRIPS)], "damaged")
     assert send_until_down([request(0, first)], "damaged") == 0
     around = [request(0, at) for at in range(first - 700, first + 700)]
     assert send_until_down(around, "damaged") == 700
@@ -109,19 +56,18 @@ def check_drawn_lines_in_full_memory():
 def check_drawn_lines_near_damage(first):
     """The line that's blamed is one that fails by itself too."""
     rng = random.Random(2)
-    plan = [f"EXTEND 0 z {stamp(0)} on {stamp(TRIPS)}"]
+    plan = [f"EXTEND 0 z {stamp(0)} on {stamp(SAVED_TRIPS)}"]
     for _ in range(40):
         lines = [drawn_line(rng, plan, rng.choice([first, 0, 1, 2])) for _ in range(200)]
         blamed = lines[send_until_down(lines, "damaged")]
         assert send_until_down([blamed], "damaged") == 0
 
 
-if __name__ == "__main__":
-    with serving("full", STET_MEMORY="64M"):
-        timed("filling the memory", check_full_memory)
-        timed("drawn lines", check_drawn_lines_in_full_memory)
+with serving("full", STET_MEMORY="64M"):
+    timed("filling the memory", check_full_memory)
+    timed("drawn lines", check_drawn_lines_in_full_memory)
 
-    timed("the trips to damage", lambda: save_damaged_trips("damaged"))
-    with serving("damaged"):
-        damaged = timed("a damaged trip", check_damaged_trip)
-        timed("drawn lines", lambda: check_drawn_lines_near_damage(damaged))
+timed("the trips to damage", lambda: save_damaged_trips("damaged"))
+with serving("damaged"):
+    damaged = timed("a damaged trip", check_damaged_trip)
+    timed("drawn lines", lambda: check_drawn_lines_near_damage(damaged))

@@ -3,48 +3,15 @@
 PORT. slow/replays.py has the larger cases."""
 import random
 
-from client import ask, send_all, send_beside_feed, stamp, start_server
-
-HOUR, DAY = 3_600, 86_400
-SWITCH, WEEK = 3 * DAY + 12 * HOUR, 7 * DAY
-OUTSIDE = f"{stamp(-DAY)} off {stamp(1 - DAY)}"
-
-
-def send_plan(name, zones, suburb, washout=300):
-    """The zones' schedules end where the week begins, and they all touch the suburb."""
-    send_all([f"EXPERIMENT {name} {washout} 3600", f"SCHEDULE {name} suburb {suburb}"])
-    send_all([f"SCHEDULE {name} z{zone} {stamp(-HOUR)} off {stamp(0)}" for zone in range(zones)])
-    send_all([f"TOUCH {name} suburb z{zone}" for zone in range(zones)])
-    send_all([f"START {name} {zones + 1} {zones}"])
-
-
-def send_week(name, trips):
-    for first in range(0, trips, 100_000):
-        part = range(first, min(first + 100_000, trips))
-        send_all([f"REQUEST {name} t{at:07} {stamp(at * WEEK / trips)} suburb" for at in part])
-
-
-def send_promptly(lines):
-    replies, longest, feed_longest = send_beside_feed(lines)
-    print(f"{len(lines)} lines: {longest:.2f} s, and a feed waited {feed_longest:.2f} s", flush=True)
-    assert longest < 10, "an EXTEND was slow"
-    assert feed_longest < 5, "EXTENDs stalled a feed"
-    return replies
-
-
-def extend(name, zones):
-    blocks = f"{stamp(0)} on {stamp(SWITCH)} off {stamp(WEEK)}"
-    return send_promptly([f"EXTEND {name} z{zone} {blocks}" for zone in zones])
+from support.client import ask, send_all, start_server
+from support.lines import stamp
+from support.suburb import DAY, OUTSIDE, SWITCH, WEEK
+from support.suburb import check_status, extend, send_plan, send_promptly, send_week
 
 
 def trip_in(conflict):
     assert conflict.startswith("ERR conflict"), conflict
     return conflict.partition("the trip ")[2].partition(",")[0]
-
-
-def check_status(name, blocks, requests, reason):
-    told = ask(f"STATUS {name}")
-    assert (told["blocks"], told["requests"], told["excluded"][reason]) == (blocks, requests, requests)
 
 
 def check_outside_zone():
@@ -89,12 +56,11 @@ def check_drawn_plan(seed):
     assert all(reply == "OK" or trip_in(reply) for reply in replies)
 
 
-if __name__ == "__main__":
-    server = start_server()
-    try:
-        for seed in range(10):
-            check_drawn_plan(seed)
-        check_outside_zone()
-        check_requests_in_a_block()
-    finally:
-        server.kill()
+server = start_server()
+try:
+    for seed in range(10):
+        check_drawn_plan(seed)
+    check_outside_zone()
+    check_requests_in_a_block()
+finally:
+    server.kill()

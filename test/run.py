@@ -8,7 +8,8 @@ import sys
 import time
 from concurrent.futures import ThreadPoolExecutor
 
-from client import PORT, ask, every_item, send, send_all, stamp, start_server, timed
+from support.client import PORT, ask, every_item, send, send_all, start_server, timed
+from support.lines import blocks, one_block_plan, stamp
 
 TRIPS = int(sys.argv[1]) if len(sys.argv) > 1 else 30_000
 
@@ -18,8 +19,8 @@ def busy_day():
     rng = random.Random(1)
     arms = [[rng.choice(["on", "off"]) for _ in range(48)] for _ in range(40)]
     plan = ["EXPERIMENT day 300 3600"]
-    for zone, blocks in enumerate(arms):
-        steps = " ".join(f"{arm} {stamp(1800 * (at + 1))}" for at, arm in enumerate(blocks))
+    for zone, settings in enumerate(arms):
+        steps = " ".join(f"{arm} {stamp(1800 * (at + 1))}" for at, arm in enumerate(settings))
         plan.append(f"SCHEDULE day z{zone} {stamp(0)} {steps}")
     plan += [f"TOUCH day z{zone} z{zone + 1}" for zone in range(0, 40, 2)] + ["START day"]
 
@@ -39,17 +40,17 @@ def send_together(feeds):
 
 
 def check_day():
-    status, blocks = ask("STATUS day"), list(every_item("SUMMARIES day", "blocks"))
+    status, summaries = ask("STATUS day"), list(every_item("SUMMARIES day", "blocks"))
     assert status["requests"] == TRIPS == status["included"] + sum(status["excluded"].values())
-    assert len(blocks) == 40 * 48 and sum(block["requests"] for block in blocks) == TRIPS
-    assert sum(block["completed"] for block in blocks) == status["included"] > 0
+    assert len(summaries) == 40 * 48 and sum(block["requests"] for block in summaries) == TRIPS
+    assert sum(block["completed"] for block in summaries) == status["included"] > 0
     assert sum(trip["wait_seconds"] == 240 for trip in every_item("TRIPS day", "trips")) == TRIPS
     assert ask("COMPARE day")["fare_per_request"]["difference"] == 150
 
 
 def check_largest_plan():
     """A million blocks, a zone with 100 neighbors, and a washout that spans all of their blocks."""
-    steps = " on ".join(stamp(second) for second in range(10_001))
+    steps = blocks(0, 10_000)
     send_all(["EXPERIMENT big 9900 2592000"])
     send_all([f"SCHEDULE big z{zone} {steps}" for zone in range(99)])
     half = " on ".join(stamp(2 * second) for second in range(5_001))
@@ -116,7 +117,7 @@ def check_more_trips_than_memory():
     """A row in memory for each of these trips would be too much for a server that has 48 MB."""
     rng = random.Random(2)
     trips = [f"{number:06}{rng.getrandbits(232):058x}" for number in range(600_000)]
-    send_all(["EXPERIMENT m 0 60", f"SCHEDULE m z {stamp(0)} on {stamp(60)}", "START m"])
+    send_all(one_block_plan("m", 60))
     send_all([f"REQUEST m {trip} {stamp(0)} z" for trip in trips])
     send_all([f"CLOCK m {stamp(60)}"])
     assert ask("SUMMARIES m")["blocks"][0]["timed_out"] == len(trips)

@@ -1,6 +1,5 @@
 """Starts the built server and talks to it, for the scripts. They need PROGRAM and PORT to be set."""
 import contextlib
-import datetime
 import json
 import os
 import socket
@@ -9,12 +8,9 @@ import threading
 import time
 from concurrent.futures import ThreadPoolExecutor, wait
 
+from .lines import stamp
+
 PORT = int(os.environ["PORT"])
-MIDNIGHT = datetime.datetime(2026, 3, 2)
-
-
-def stamp(second):
-    return (MIDNIGHT + datetime.timedelta(seconds=second)).isoformat() + "Z"
 
 
 def start_server(data="data", **settings):
