@@ -7,7 +7,7 @@ import sys
 import time
 from concurrent.futures import ThreadPoolExecutor
 
-from support.client import ask, send, send_all, start_server, timed
+from support.client import ask, send, send_all, serving, timed
 from support.lines import stamp
 
 TRIPS = int(sys.argv[1]) if len(sys.argv) > 1 else 30_000
@@ -91,12 +91,9 @@ def check_new_feeds_keep_going(connections, lines, allowed):
     assert max(waits) < allowed, "ESTIMATEs stalled a feed"
 
 
-server = start_server(STET_MEMORY=f"{128 + TRIPS // 5_000}M")
-try:
+with serving("data", STET_MEMORY=f"{128 + TRIPS // 5_000}M"):
     trips = timed("the plan and its trips", send_plan)
     send_all(["EXPERIMENT feed 0 60", f"SCHEDULE feed z {stamp(0)} on {stamp(60)}", "START feed"])
     allowed = max(2, check_largest(trips))
     timed("a run of them", lambda: check_new_feeds_keep_going(1, 10, allowed))
     timed("many at once", lambda: check_new_feeds_keep_going(12, 1, allowed))
-finally:
-    server.kill()

@@ -5,7 +5,7 @@ import sys
 import time
 from concurrent.futures import ThreadPoolExecutor
 
-from support.client import ask, send, send_all, start_server, timed
+from support.client import ask, send, send_all, serving, timed
 from support.lines import blocks, one_block_plan, stamp
 
 TRIPS = int(sys.argv[1]) if len(sys.argv) > 1 else 100_000
@@ -66,17 +66,12 @@ def check_many_trips():
     assert time.monotonic() - began < 20, "EXTEND is slow when there are many trips"
 
 
-server = start_server()
-try:
+with serving("data"):
     timed("the longest schedules", check_longest_schedules)
     timed("a run of EXTENDs", check_feed_keeps_going)
     check_block_limit()
     timed("many trips", check_many_trips)
 
-    server.kill()
-    server.wait()
-    server = timed("a restart", start_server)
+with serving("data"):  # It was killed.
     assert ask("STATUS a")["blocks"] == 1_000_000
     assert verdicts([f"EXTEND a z {blocks(1_000_000, 1_000_002)}"]) == ["conflict"]
-finally:
-    server.kill()

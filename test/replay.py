@@ -3,7 +3,7 @@
 PORT. slow/replays.py has the larger cases."""
 import random
 
-from support.client import ask, send_all, start_server
+from support.client import ask, send_all, serving
 from support.lines import stamp
 from support.suburb import DAY, OUTSIDE, SWITCH, WEEK
 from support.suburb import check_status, extend, send_plan, send_promptly, send_week
@@ -56,11 +56,8 @@ def check_drawn_plan(seed):
     assert all(reply == "OK" or trip_in(reply) for reply in replies)
 
 
-server = start_server()
-try:
+with serving("data"):
     for seed in range(10):
         check_drawn_plan(seed)
     check_outside_zone()
     check_requests_in_a_block()
-finally:
-    server.kill()

@@ -8,7 +8,7 @@ import sys
 import time
 from concurrent.futures import ThreadPoolExecutor
 
-from support.client import PORT, ask, every_item, send, send_all, start_server, timed
+from support.client import PORT, ask, every_item, send, send_all, serving, timed
 from support.lines import blocks, one_block_plan, stamp
 
 TRIPS = int(sys.argv[1]) if len(sys.argv) > 1 else 30_000
@@ -123,16 +123,13 @@ def check_more_trips_than_memory():
     assert ask("SUMMARIES m")["blocks"][0]["timed_out"] == len(trips)
 
 
-server = start_server()
-try:
+with serving("data"):
     plan, feeds = busy_day()
     send_all(plan)
     timed(f"{3 * TRIPS} events", lambda: send_together(feeds))
     send_all([f"CLOCK day {stamp(90_000)}"])
 
-    server.kill()
-    server.wait()
-    server = timed("a restart", start_server)
+with serving("data") as server:  # It was killed.
     timed("reading everything", check_day)
     timed("the requests again", lambda: send_all(plan + feeds[0]))
     assert ask("STATUS day")["requests"] == TRIPS
@@ -144,7 +141,5 @@ try:
     server.terminate()
     assert server.wait(20) == 0, "the server didn't stop cleanly"
 
-    server = start_server("small", STET_MEMORY="48M")
+with serving("small", STET_MEMORY="48M"):
     timed("more trips than fit in memory", check_more_trips_than_memory)
-finally:
-    server.kill()

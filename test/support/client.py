@@ -13,32 +13,43 @@ from .lines import stamp
 PORT = int(os.environ["PORT"])
 
 
-def start_server(data="data", **settings):
-    command = [os.environ["PROGRAM"], "--listen", f"127.0.0.1:{PORT}", "--data", data]
-    process = subprocess.Popen(command, stdout=subprocess.PIPE, env={**os.environ, **settings})
-    assert process.stdout.readline().startswith(b"listening"), "the server didn't start"
-    return process
-
-
 @contextlib.contextmanager
 def serving(data, **settings):
-    with start_server(data, **settings) as server:
+    """Runs the server on this data folder, with these environment variables, and then kills it."""
+    command = [os.environ["PROGRAM"], "--listen", f"127.0.0.1:{PORT}", "--data", data]
+    with subprocess.Popen(command, stdout=subprocess.PIPE, env={**os.environ, **settings}) as server:
         try:
+            greeting = timed("the server's start", server.stdout.readline)
+            assert greeting.startswith(b"listening"), "the server didn't start"
             yield server
         finally:
             server.kill()
 
 
-def send(lines):
-    """Streams the lines while it reads their replies."""
-    with socket.create_connection(("127.0.0.1", PORT), timeout=120) as connection:
-        data = "".join(line + "\n" for line in lines).encode()
-        writer = threading.Thread(target=connection.sendall, args=(data,))
+def connect():
+    return socket.create_connection(("127.0.0.1", PORT), timeout=120)
+
+
+@contextlib.contextmanager
+def streaming(lines):
+    """Sends the lines in one write on a new connection, and gives a file of their replies."""
+    def write():
+        with contextlib.suppress(OSError):  # If the server closes early, its replies will show why.
+            connection.sendall(data)
+
+    data = "".join(line + "\n" for line in lines).encode()
+    with connect() as connection, connection.makefile() as replies:
+        writer = threading.Thread(target=write)
         writer.start()
-        reader = connection.makefile()
-        replies = [reader.readline().rstrip() for _ in lines]
-        writer.join()
-        return replies
+        try:
+            yield replies
+        finally:
+            writer.join()
+
+
+def send(lines):
+    with streaming(lines) as replies:
+        return [replies.readline().rstrip() for _ in lines]
 
 
 def send_all(lines):
@@ -74,10 +85,7 @@ def send_beside_feed(lines):
     replies, waits, feed_waits = [], [], [0]
 
     def read_replies():
-        with socket.create_connection(("127.0.0.1", PORT), timeout=120) as connection:
-            data = "".join(line + "\n" for line in lines).encode()
-            threading.Thread(target=connection.sendall, args=(data,)).start()
-            reader = connection.makefile()
+        with streaming(lines) as reader:
             for _ in lines:
                 began = time.monotonic()
                 replies.append(reader.readline().rstrip())

@@ -1,10 +1,7 @@
 """For the scripts that expect ERR down."""
-import contextlib
 import pathlib
-import socket
-import threading
 
-from .client import PORT, send_all, serving
+from .client import send_all, serving, streaming
 from .lines import one_block_plan, request
 
 SAVED_TRIPS = 400_000
@@ -13,23 +10,13 @@ SAVED_TRIPS = 400_000
 def send_until_down(lines, reason):
     """Every line must get OK, until one gets ERR down with this reason and the connection is closed.
     Returns that line's position, if there's one."""
-    with socket.create_connection(("127.0.0.1", PORT), timeout=120) as connection:
-        def write():
-            with contextlib.suppress(OSError):
-                connection.sendall("".join(line + "\n" for line in lines).encode())
-
-        writer = threading.Thread(target=write)
-        writer.start()
-        try:
-            with connection.makefile() as reader:
-                for at, line in enumerate(lines):
-                    reply = reader.readline()
-                    if not reply.startswith("OK"):
-                        assert reply.startswith("ERR down") and reason in reply, (line[:60], reply)
-                        assert reader.read() == ""
-                        return at
-        finally:
-            writer.join()
+    with streaming(lines) as replies:
+        for at, line in enumerate(lines):
+            reply = replies.readline()
+            if not reply.startswith("OK"):
+                assert reply.startswith("ERR down") and reason in reply, (line[:60], reply)
+                assert replies.read() == ""
+                return at
 
 
 def save_damaged_trips(folder):
