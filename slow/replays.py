@@ -6,9 +6,9 @@ import sys
 import tempfile
 
 sys.path.insert(0, str(pathlib.Path(__file__).resolve().parents[1] / "test"))
-from support.client import send_all, send_beside_feed, serving
+from support.client import send_all, serving
 from support.lines import stamp
-from support.suburb import OUTSIDE, check_status, extend, send_plan, send_week
+from support.suburb import OUTSIDE, check_status, extend, send_plan, send_week, time_extends
 
 
 def check_most_neighbors(trips, lines):
@@ -38,11 +38,11 @@ def check_worst_case():
 
         send_all([f"REQUEST w t{at:07} {stamp(at)} suburb" for at in range(seconds)])
         lines = [f"EXTEND w z{zone} {stamp(1)} on {stamp(seconds)}" for zone in range(95, 100)]
-        first, alone, _ = send_beside_feed(lines[:1])
-        rest, longest, feed_longest = send_beside_feed(lines[1:])
+        first, alone, _ = time_extends(lines[:1])
+        rest, reply_wait, feed_wait = time_extends(lines[1:])
         print(f"the worst case: {alone:.2f} s alone, and {longest:.2f} s in a run", flush=True)
         assert first + rest == ["OK"] * len(lines)
-        assert max(longest, feed_longest) < 2 * alone, "a run of EXTENDs stalled a feed"
+        assert max(reply_wait, feed_wait) < 2 * alone, "a run of EXTENDs stalled a feed"
 
 
 check_worst_case()

@@ -4,11 +4,11 @@ The runner sets PROGRAM and PORT. For a longer run by hand, pass how many blocks
 import math
 import random
 import sys
-import time
 from concurrent.futures import ThreadPoolExecutor
 
-from support.client import ask, send, send_all, serving, timed
-from support.lines import stamp
+from support.client import ask, send, send_all, serving, timed, with_seconds
+from support.feeds import beside_feeds
+from support.lines import one_block_plan, stamp
 
 TRIPS = int(sys.argv[1]) if len(sys.argv) > 1 else 30_000
 ZONES = [f"z{number}".ljust(64, "_") for number in range(10_000)]
@@ -52,21 +52,15 @@ def check_interval(trips, told):
         assert abs(told[field] - value) <= 0.00001 + error / 1e6, (field, told, value)
 
 
-def seconds_for(line):
-    began = time.monotonic()
-    reply = ask(line)
-    return reply, time.monotonic() - began
-
-
 def check_largest(trips):
-    compared, allowed = seconds_for("COMPARE big")
+    compared, allowed = with_seconds(lambda: ask("COMPARE big"))
     longest_periods = f"ESTIMATE big {stamp(0)} {stamp(BLOCKS)} 2592000"
     for line, ready in [
         (longest_periods, 1),
         (EVERY_SECOND + " z0".ljust(65, "_") * 5_000 + " " + " ".join(reversed(ZONES)), BLOCKS),
         (EVERY_SECOND, BLOCKS),
     ]:
-        reply, took = seconds_for(line)
+        reply, took = with_seconds(lambda: ask(line))
         print(f"{ready} periods: {took:.2f} s, and COMPARE took {allowed:.2f} s", flush=True)
         assert took < allowed + 5, "ESTIMATE is slow on a large plan"
         assert (reply["ready"], reply["waiting"]) == (ready, 0)
@@ -77,23 +71,21 @@ def check_largest(trips):
     return took
 
 
-def check_new_feeds_keep_going(connections, lines, allowed):
-    """Each request comes on a new connection. The ESTIMATEs mustn't run out of memory either."""
-    waits = []
-    with ThreadPoolExecutor(connections) as pool:
-        floods = [pool.submit(send, [EVERY_SECOND] * lines) for _ in range(connections)]
-        while not all(flood.done() for flood in floods):
-            time.sleep(0.02)
-            waits.append(seconds_for(f"REQUEST feed {time.monotonic_ns()} {stamp(0)} z")[1])
+def check_many_estimates(connections, lines_each, allowed):
+    """They mustn't stall a feed, or run out of memory."""
+    def flood():
+        with ThreadPoolExecutor(connections) as pool:
+            streams = pool.map(send, [[EVERY_SECOND] * lines_each] * connections)
+            return {reply for stream in streams for reply in stream}
 
-    replies = {reply for flood in floods for reply in flood.result()}
+    replies, feed_wait = beside_feeds(flood, "feed", "z")
     assert replies == set(send([EVERY_SECOND]))
-    assert max(waits) < allowed, "ESTIMATEs stalled a feed"
+    assert feed_wait < allowed, "ESTIMATEs stalled a feed"
 
 
 with serving("data", STET_MEMORY=f"{128 + TRIPS // 5_000}M"):
     trips = timed("the plan and its trips", send_plan)
-    send_all(["EXPERIMENT feed 0 60", f"SCHEDULE feed z {stamp(0)} on {stamp(60)}", "START feed"])
+    send_all(one_block_plan("feed", 60))
     allowed = max(2, check_largest(trips))
-    timed("a run of them", lambda: check_new_feeds_keep_going(1, 10, allowed))
-    timed("many at once", lambda: check_new_feeds_keep_going(12, 1, allowed))
+    timed("a run of them", lambda: check_many_estimates(1, 10, allowed))
+    timed("many at once", lambda: check_many_estimates(12, 1, allowed))

@@ -3,9 +3,9 @@
 PROGRAM and PORT. For a longer run by hand, pass a number of trips."""
 import sys
 import time
-from concurrent.futures import ThreadPoolExecutor
 
 from support.client import ask, send, send_all, serving, timed
+from support.feeds import check_feeds_get_turns
 from support.lines import blocks, one_block_plan, stamp
 
 TRIPS = int(sys.argv[1]) if len(sys.argv) > 1 else 100_000
@@ -25,17 +25,9 @@ def check_longest_schedules():
     send_all([f"EXTEND {name} z {blocks(999_800, 999_801)}" for name in "abcd"])
 
 
-def check_feed_keeps_going():
-    lines, waits = [f"EXTEND a z {blocks(at, at + 1)}" for at in range(999_801, 999_999)], []
-    with ThreadPoolExecutor(1) as pool:
-        flood = pool.submit(send_all, lines)
-        while not flood.done():
-            began = time.monotonic()
-            send_all([f"REQUEST b {len(waits)} {stamp(0)} z"])
-            waits.append(time.monotonic() - began)
-
-    flood.result()
-    assert max(waits) < max(1, sum(waits) / 2), "EXTENDs stalled a feed"
+def check_run_of_extends():
+    lines = [f"EXTEND a z {blocks(at, at + 1)}" for at in range(999_801, 999_999)]
+    check_feeds_get_turns(lambda: send_all(lines), "b", "z")
 
 
 def check_block_limit():
@@ -68,7 +60,7 @@ def check_many_trips():
 
 with serving("data"):
     timed("the longest schedules", check_longest_schedules)
-    timed("a run of EXTENDs", check_feed_keeps_going)
+    timed("a run of EXTENDs", check_run_of_extends)
     check_block_limit()
     timed("many trips", check_many_trips)
 

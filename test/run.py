@@ -3,12 +3,11 @@
 and more trips than fit in memory. The runner sets PROGRAM and PORT. For a longer run by hand, pass
 a number of trips."""
 import random
-import socket
 import sys
-import time
 from concurrent.futures import ThreadPoolExecutor
 
-from support.client import PORT, ask, every_item, send, send_all, serving, timed
+from support.client import ask, every_item, send, send_all, serving, timed, with_seconds
+from support.feeds import check_feeds_get_turns
 from support.lines import blocks, one_block_plan, stamp
 
 TRIPS = int(sys.argv[1]) if len(sys.argv) > 1 else 30_000
@@ -78,33 +77,12 @@ def check_most_borders():
     assert send([start, touches[0], start]) == [refusal, "OK", "OK"]
     assert ask("STATUS web")["borders"] == 500_000
 
-    began = time.monotonic()
-    send_all(["STATUS web"] * 1_000)
-    assert time.monotonic() - began < 5, "STATUS is slow on a large plan"
+    _, seconds = with_seconds(lambda: send_all(["STATUS web"] * 1_000))
+    assert seconds < 5, "STATUS is slow on a large plan"
 
     for line in [start, "START web 1 1"]:
-        check_feed_keeps_going(line)
-
-
-def check_feed_keeps_going(line):
-    """The feed connects first, since the listener has new callers wait while its core is busy."""
-    with socket.create_connection(("127.0.0.1", PORT), timeout=120) as feed:
-        replies, waits = feed.makefile(), []
-
-        def request():
-            began = time.monotonic()
-            feed.sendall(f"REQUEST web {len(waits)} {stamp(0)} z0\n".encode())
-            assert replies.readline().startswith("OK")
-            waits.append(time.monotonic() - began)
-
-        request()
-        with ThreadPoolExecutor(1) as pool:
-            flood = pool.submit(send, [line] * 300)
-            while not flood.done():
-                request()
-
-    assert flood.result() == send([line]) * 300
-    assert max(waits) < max(1, sum(waits) / 2), f"{line} stalled a feed"
+        replies = check_feeds_get_turns(lambda: send([line] * 300), "web", "z0")
+        assert replies == send([line]) * 300
 
 
 def check_longest_line():

@@ -6,9 +6,6 @@ import socket
 import subprocess
 import threading
 import time
-from concurrent.futures import ThreadPoolExecutor, wait
-
-from .lines import stamp
 
 PORT = int(os.environ["PORT"])
 
@@ -28,6 +25,13 @@ def serving(data, **settings):
 
 def connect():
     return socket.create_connection(("127.0.0.1", PORT), timeout=120)
+
+
+def send_on(connection, line):
+    """Sends one line on a connection that stays open, and returns its reply."""
+    connection.sendall(f"{line}\n".encode())
+    with connection.makefile() as replies:
+        return replies.readline().rstrip()
 
 
 @contextlib.contextmanager
@@ -52,6 +56,13 @@ def send(lines):
         return [replies.readline().rstrip() for _ in lines]
 
 
+def send_with_longest_wait(lines):
+    """Returns the replies, and the most seconds that one came after the one before."""
+    with streaming(lines) as replies:
+        arrivals = [with_seconds(replies.readline) for _ in lines]
+    return [reply.rstrip() for reply, _ in arrivals], max(seconds for _, seconds in arrivals)
+
+
 def send_all(lines):
     rejected = [reply for reply in send(lines) if not reply.startswith("OK")]
     assert not rejected, rejected[:3]
@@ -71,32 +82,14 @@ def every_item(query, field):
         yield from page[field]
 
 
-def timed(what, action):
+def with_seconds(action):
+    """Returns the action's result, and how long it took."""
     began = time.monotonic()
     result = action()
-    print(f"{what}: {time.monotonic() - began:.2f} s", flush=True)
+    return result, time.monotonic() - began
+
+
+def timed(what, action):
+    result, seconds = with_seconds(action)
+    print(f"{what}: {seconds:.2f} s", flush=True)
     return result
-
-
-def send_beside_feed(lines):
-    """Sends the lines in one write, while another experiment's feed sends a request every 50 ms.
-    Returns the replies, the longest wait for one of them, and the feed's longest wait."""
-    send_all(["EXPERIMENT feed 0 60", f"SCHEDULE feed z {stamp(0)} on {stamp(60)}", "START feed"])
-    replies, waits, feed_waits = [], [], [0]
-
-    def read_replies():
-        with streaming(lines) as reader:
-            for _ in lines:
-                began = time.monotonic()
-                replies.append(reader.readline().rstrip())
-                waits.append(time.monotonic() - began)
-
-    with ThreadPoolExecutor(1) as pool:
-        reading = pool.submit(read_replies)
-        while wait([reading], timeout=0.05).not_done:
-            began = time.monotonic()
-            send_all([f"REQUEST feed {time.monotonic_ns()} {stamp(0)} z"])
-            feed_waits.append(time.monotonic() - began)
-
-    reading.result()
-    return replies, max(waits), max(feed_waits)

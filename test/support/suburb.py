@@ -1,6 +1,7 @@
 """Sets up and extends an experiment in which a suburb's feed is a week ahead of its neighbors'."""
-from .client import ask, send_all, send_beside_feed
-from .lines import stamp
+from .client import ask, send_all, send_with_longest_wait
+from .feeds import beside_feeds
+from .lines import one_block_plan, stamp
 
 HOUR, DAY = 3_600, 86_400
 SWITCH, WEEK = 3 * DAY + 12 * HOUR, 7 * DAY
@@ -21,11 +22,18 @@ def send_week(name, trips):
         send_all([f"REQUEST {name} t{at:07} {stamp(at * WEEK / trips)} suburb" for at in part])
 
 
+def time_extends(lines):
+    """Returns the replies, the longest wait for one, and that of another experiment's feeds."""
+    send_all(one_block_plan("feed", 60))
+    (replies, reply_wait), feed_wait = beside_feeds(lambda: send_with_longest_wait(lines), "feed", "z")
+    return replies, reply_wait, feed_wait
+
+
 def send_promptly(lines):
-    replies, longest, feed_longest = send_beside_feed(lines)
-    print(f"{len(lines)} lines: {longest:.2f} s, and a feed waited {feed_longest:.2f} s", flush=True)
-    assert longest < 10, "an EXTEND was slow"
-    assert feed_longest < 5, "EXTENDs stalled a feed"
+    replies, reply_wait, feed_wait = time_extends(lines)
+    print(f"{len(lines)} lines: {reply_wait:.2f} s, and a feed waited {feed_wait:.2f} s", flush=True)
+    assert reply_wait < 10, "an EXTEND was slow"
+    assert feed_wait < 5, "EXTENDs stalled a feed"
     return replies
 
 
