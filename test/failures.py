@@ -49,8 +49,11 @@ def check_drawn_lines_in_full_memory():
     plan = [f"EXTEND 0 z {blocks(0, size)}" for size in [1, 5_000, 20_000, 40_000]]
     streams = [[drawn_line(rng, plan, rng.randrange(40_000)) for _ in range(6)] for _ in range(60)]
     with ThreadPoolExecutor(3) as pool:
-        failures = set(pool.map(lambda lines: send_until_down(lines, "memory"), streams))
-    assert failures > {0}
+        stopped_at = set(pool.map(lambda lines: send_until_down(lines, "memory"), streams))
+
+    # Any outcome is allowed for one stream, so these make sure that the run showed something.
+    assert 0 in stopped_at, "no first line failed, so the memory may not be full"
+    assert stopped_at != {0}, "every first line failed, so no later line was tried"
 
 
 def check_drawn_lines_near_damage(first):
