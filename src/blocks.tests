@@ -1,5 +1,5 @@
 import json
-import ./helpers { ask, city_after, send, send_all }
+import ./helpers { ask, city_after, send, send_all, village_after }
 import ./state { State }
 
 // Returns the summary of the block in the north from 09:00 to 10:00, if it has one.
@@ -115,4 +115,30 @@ test "a block waits for its trips at both ends of the calendar" {
 
   send_all(edit state, ["CANCEL x last {last}"])
   expect ask(edit state, "SUMMARIES x north {first}", "blocks.0.cancelled") == "1"
+}
+
+// Both events are late, the ending comes first, and each is sent twice.
+fn after_late_trip() -> State {
+  events: List<Str> = ["COMPLETE x a 08:20 900", "REQUEST x a 08:10 north"]
+  var state = village_after(["CLOCK x 09:00"])
+  send_all(edit state, events + events)
+  state
+}
+
+test "a block doesn't count a late event from before its request, and nothing counts a repeat" {
+  var state = after_late_trip()
+  expect ask(edit state, "STATUS x", "late_events") == "2"
+  expect ask(edit state, "SUMMARIES x", "blocks.0.requests") == "1"
+  expect ask(edit state, "SUMMARIES x", "blocks.0.late_events") == "1"
+}
+
+test "after a REWIND, a block can come back with new numbers and the same late_events" {
+  var state = after_late_trip()
+  send_all(edit state, ["REWIND x 08:30"])
+  expect ask(edit state, "SUMMARIES x", "blocks") == "[]"
+
+  send_all(edit state, ["REQUEST x b 08:30 north", "CANCEL x b 08:35", "CLOCK x 09:00"])
+  expect ask(edit state, "SUMMARIES x", "blocks.0.requests") == "2"
+  expect ask(edit state, "SUMMARIES x", "blocks.0.late_events") == "1"
+  expect ask(edit state, "STATUS x", "late_events") == "2"
 }

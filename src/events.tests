@@ -1,4 +1,4 @@
-import ./helpers { ask, city_after, send, send_all, verdict }
+import ./helpers { ask, city_after, send, send_all, verdict, village_after }
 
 test "a request is answered with its label, and counted under it" {
   var state = city_after([])
@@ -117,4 +117,34 @@ test "CLOCK only goes forward, and REWIND only goes back" {
   send_all(edit state, ["REWIND x 09:45", "REWIND x 11:00"])
   expect ask(edit state, "STATUS x", "clock") == `"2026-03-02T09:45:00Z"`
   expect ask(edit state, "TRIP x a", "outcome") == `"open"`
+}
+
+test "a leap second counts as the second after it" {
+  var state = State {}
+  send_all(edit state, [
+    "EXPERIMENT y 0 60",
+    "SCHEDULE y north 2016-12-31T23:00:00Z on 2017-01-01T00:00:00Z off 2017-01-01T01:00:00Z",
+    "START y 1 0",
+  ])
+
+  for time in ["2016-12-31T23:59:60Z", "2017-01-01T00:00:00Z"] {
+    expect send(edit state, "REQUEST y t {time} north")
+      == `OK {"block":"2017-01-01T00:00:00Z","arm":"off","included":true,"reason":null}`
+    expect ask(edit state, "TRIP y t", "requested_at") == `"2017-01-01T00:00:00Z"`
+    expect ask(edit state, "STATUS y", "requests") == "1"
+  }
+}
+
+test "an ending that's stamped before the request still ends the trip" {
+  var state = village_after([
+    "REQUEST x a 08:10 north",
+    "PICKUP x a 08:15",
+    "COMPLETE x a 07:20 900",
+    "CLOCK x 09:00",
+  ])
+  expect ask(edit state, "TRIP x a", "outcome") == `"completed"`
+  expect ask(edit state, "TRIP x a", "wait_seconds") == "null"
+  for (field, value) in [("completed", "1"), ("total_fares", "900"), ("pickups", "0")] {
+    expect ask(edit state, "SUMMARIES x", "blocks.0.{field}") == value
+  }
 }

@@ -68,3 +68,17 @@ pub fn city_after(lines: [Str]) -> State {
   send_all(edit state, lines)
   state
 }
+
+// The only zone is on and then off. There's no washout, and the timeout is an hour.
+pub const village: List<Str> = [
+  "EXPERIMENT x 0 3600",
+  "SCHEDULE x north 08:00 on 09:00 off 10:00",
+  "START x 1 0",
+]
+
+pub fn village_after(lines: [Str]) -> State {
+  var state = State {}
+  send_all(edit state, village)
+  send_all(edit state, lines)
+  state
+}
