@@ -51,6 +51,16 @@ pub fn ask(edit state: State, line: Str, path: Str) -> Text {
   node.json()
 }
 
+// The reply to a REQUEST that's in a block.
+pub fn label_reply(block: Str, arm: Str, reason: Str? = none) -> Text {
+  ending = if reason is some(word) { "false,\"reason\":\"{word}\"" } else { `true,"reason":null` }
+  "OK \{\"block\":\"{with_dates(block)}\",\"arm\":\"{arm}\",\"included\":{ending}}"
+}
+
+pub fn mismatch_reply(zones: Int, borders: Int) -> Text {
+  "ERR plan_mismatch the plan has zones={zones} borders={borders}"
+}
+
 // North and south touch, and differ from 10:00. The airport touches neither. The washout is five
 // minutes, and the timeout is half an hour.
 pub const city: List<Str> = [

@@ -4,7 +4,8 @@ import random
 import runtime
 import tasks
 import server/scenarios { checkpoint, power_loss, send_sigterm, set_disk_fault, start, write_bytes }
-import ./helpers { city, with_dates }
+import ./helpers { city, label_reply, mismatch_reply, with_dates }
+import ./scenes { exchange, expect_confirmed, reply_words, with_city, with_server }
 
 with scenarios
 
@@ -16,33 +17,13 @@ const out_of_memory =
 // A simulation can also stop a connection's task, as a lack of memory does.
 fn is_down(reply: Str) -> Bool { reply == down or reply == out_of_memory }
 
-fn with_server(scenario: fn()) {
-  scenarios.run(main, settings: ["--listen", "127.0.0.1:8090"], scenario)
-}
-
-// Sends lines on the named connection, which stays open, and returns the replies.
-fn send(connection: Str, lines: Str) -> Text {
-  write_bytes(connection, "{with_dates(lines)}\n", 10s).bytes().utf8_lossy().trim_end()
-}
-
-// Returns "OK" or the word for the rejection, for each reply.
-fn verdicts(replies: Str) -> List<Text> {
-  replies.lines().map(reply => Text(reply.strip_prefix("ERR ")?.cut(' ').0 else reply.cut(' ').0))
-}
-
-fn with_city(scenario: fn()) {
-  with_server(() => {
-    expect verdicts(send("planner", city.join("\n"))) == city.map(_ => Text("OK"))
-    scenario()
-  })
-}
-
 test "an experiment survives a power failure" {
   with_server(() => {
-    expect send("before", "EXPERIMENT x 300 3600") == "OK"
+    expect exchange("before", "EXPERIMENT x 300 3600") == "OK"
     power_loss()
     start([])
-    expect send("after", "STATUS x").starts_with(`OK {"washout_seconds":300,"timeout_seconds":3600`)
+    expect exchange("after", "STATUS x")
+      .starts_with(`OK {"washout_seconds":300,"timeout_seconds":3600`)
   })
 }
 
@@ -59,13 +40,13 @@ test "a line that isn't a command closes the connection, and the lines after it 
     reply = write_bytes("stranger", "EXPERIMENT a 0 1\nHELLO\nEXPERIMENT b 0 1\n", 1s)
     expect reply.bytes() == "OK\nERR unknown_command there is no such command\n"
     expect reply.is_closed()
-    expect send("client", "STATUS b").starts_with("ERR unknown_experiment")
+    expect exchange("client", "STATUS b").starts_with("ERR unknown_experiment")
   })
 }
 
 test "a shutdown doesn't wait for an idle client" {
   with_server(() => {
-    expect send("a", "EXPERIMENT x 300 3600") == "OK"
+    expect exchange("a", "EXPERIMENT x 300 3600") == "OK"
     since = checkpoint()
     send_sigterm()
     expect since.exit_codes() == [0]
@@ -76,7 +57,7 @@ test "a shutdown doesn't wait for an idle client" {
 
 test "lines that are sent together are answered in order, and one's rejection spares the others" {
   with_city(() => {
-    replies = send(
+    replies = exchange(
       "feed",
       """
         REQUEST x a 09:30 north
@@ -89,7 +70,7 @@ test "lines that are sent together are answered in order, and one's rejection sp
         STATUS x
         """,
     )
-    expect verdicts(replies) == ["OK", "conflict", "OK", "bad_time", "unknown_trip", "OK", "OK"]
+    expect reply_words(replies) == ["OK", "conflict", "OK", "bad_time", "unknown_trip", "OK", "OK"]
     expect replies.contains(`"requests":2`)
   })
 }
@@ -156,26 +137,26 @@ test "a reply isn't held back while a later line is slow" {
   with_city(() => {
     set_disk_fault(:slow(1s))
     (first, verdict) = each(("STATUS x", "OK"), ("PICKUP x a soon", "bad_time"))
-    expect verdicts(send("feed", "{first}\nREQUEST x a 09:30 north")) == [verdict]
+    expect reply_words(exchange("feed", "{first}\nREQUEST x a 09:30 north")) == [verdict]
   })
 }
 
 test "a line that has only partly arrived isn't run" {
   with_city(() => {
     partial = with_dates("REQUEST x a 09:30 north\nCOMPLETE x a 09:40 12")
-    expect verdicts(write_bytes("feed", partial, 1s).bytes().utf8_lossy()) == ["OK"]
-    expect send("feed", "50") == "OK"
-    expect send("feed", "TRIP x a").contains(`"fare":1250`)
+    expect reply_words(write_bytes("feed", partial, 1s).bytes().utf8_lossy()) == ["OK"]
+    expect exchange("feed", "50") == "OK"
+    expect exchange("feed", "TRIP x a").contains(`"fare":1250`)
   })
 }
 
 test "a quiet feed may pause in the middle of a line" {
   with_server(() => {
-    send_all("EXPERIMENT q 0 60\nSCHEDULE q north 08:00 on 09:00\nSTART q 1 0")
+    expect_confirmed("EXPERIMENT q 0 60\nSCHEDULE q north 08:00 on 09:00\nSTART q 1 0")
     expect write_bytes("feed", with_dates("REQUEST q t 08:10 nor"), 1s).bytes() == ""
     scenarios.wait(90s)
-    expect send("feed", "th") == label_reply("08:00", "on")
-    expect send("feed", "STATUS q").contains(`"requests":1,`)
+    expect exchange("feed", "th") == label_reply("08:00", "on")
+    expect exchange("feed", "STATUS q").contains(`"requests":1,`)
   })
 }
 
@@ -188,7 +169,7 @@ test "a line is run just if it arrives within an hour, wherever it pauses" {
 
     // The time that it was idle beforehand doesn't count.
     if each(false, true) {
-      send_all("STATUS x")
+      expect_confirmed("STATUS x")
       scenarios.wait(50m, jumps: 10)
     }
 
@@ -204,7 +185,8 @@ test "a line is run just if it arrives within an hour, wherever it pauses" {
       expect write_bytes("feed", line[cut + 1..], 1s).bytes().starts_with("OK")
     }
 
-    expect verdicts(send("reader", "TRIP x a")) == [if is_in_time { "OK" } else { "unknown_trip" }]
+    expect reply_words(exchange("reader", "TRIP x a"))
+      == [if is_in_time { "OK" } else { "unknown_trip" }]
   })
 }
 
@@ -216,31 +198,31 @@ test "feeds that race with the same trip have it counted once" {
       "COMPLETE x a 09:40 900",
       "CLOCK x 10:00",
     ]
-    replies = simulate(only: [], () => tasks.map_index(4, i => send("feed-{i}", lines[i])))
-    expect verdicts(replies.join("\n")) == ["OK", "OK", "OK", "OK"]
-    expect send("reader", "STATUS x").contains(`"requests":1,`)
-    expect send("reader", "COMPARE x").contains(`"fare_per_request":{"on":900.000000,`)
+    replies = simulate(only: [], () => tasks.map_index(4, i => exchange("feed-{i}", lines[i])))
+    expect reply_words(replies.join("\n")) == ["OK", "OK", "OK", "OK"]
+    expect exchange("reader", "STATUS x").contains(`"requests":1,`)
+    expect exchange("reader", "COMPARE x").contains(`"fare_per_request":{"on":900.000000,`)
   })
 }
 
 test "when two feeds disagree about a request at once, only one is believed" {
   with_city(() => {
     replies = simulate(only: [], () => {
-      tasks.map_index(2, i => send("feed-{i}", "REQUEST x a 09:3{i} north"))
+      tasks.map_index(2, i => exchange("feed-{i}", "REQUEST x a 09:3{i} north"))
     })
 
-    expect verdicts(replies.join("\n")).sorted() == ["OK", "conflict"]
+    expect reply_words(replies.join("\n")).sorted() == ["OK", "conflict"]
   })
 }
 
 test "a request that can't be saved isn't confirmed or counted" {
   with_city(() => {
     set_disk_fault(:full)
-    expect verdicts(send("feed", "REQUEST x a 09:30 north")) == ["down"]
-    expect send("reader", "STATUS x").contains(`"requests":0,`)
+    expect reply_words(exchange("feed", "REQUEST x a 09:30 north")) == ["down"]
+    expect exchange("reader", "STATUS x").contains(`"requests":0,`)
 
     set_disk_fault(:ok)
-    expect verdicts(send("retry", "REQUEST x a 09:30 north")) == ["OK"]
+    expect reply_words(exchange("retry", "REQUEST x a 09:30 north")) == ["OK"]
   })
 }
 
@@ -253,7 +235,7 @@ test "when memory is short, the first line that needs more is told so, after the
 
     reply = write_bytes("feed", "{stream}\n", 1s)
     text = reply.bytes().utf8_lossy()
-    expect verdicts(text) == earlier.map(_ => Text("OK")) + ["down"]
+    expect reply_words(text) == earlier.map(_ => Text("OK")) + ["down"]
     expect text.contains("memory") and reply.is_closed()
   })
 }
@@ -261,9 +243,9 @@ test "when memory is short, the first line that needs more is told so, after the
 // Sending the rejected DISCARD again would remove the plan that was confirmed after it.
 test "ERR down doesn't ask for a line that was rejected" {
   with_server(() => {
-    expect verdicts(send("planner", "DISCARD x\n{city[0]}")) == ["unknown_experiment", "OK"]
+    expect reply_words(exchange("planner", "DISCARD x\n{city[0]}")) == ["unknown_experiment", "OK"]
     set_disk_fault(:full)
-    expect send("planner", city[1]) == down
+    expect exchange("planner", city[1]) == down
   })
 }
 
@@ -271,12 +253,12 @@ test "ERR down doesn't ask for a line that was rejected" {
 test "whatever fails, a confirmed request is kept, and sending it again counts it once" {
   with_city(() => {
     stream = "REQUEST x a 09:30 north\nCOMPLETE x a 09:40 900\nCLOCK x 10:00"
-    replies = simulate(() => send("feed", stream))
-    if replies.starts_with("OK") { expect verdicts(send("reader", "TRIP x a")) == ["OK"] }
+    replies = simulate(() => exchange("feed", stream))
+    if replies.starts_with("OK") { expect reply_words(exchange("reader", "TRIP x a")) == ["OK"] }
 
-    expect verdicts(send("retry", stream)) == ["OK", "OK", "OK"]
-    expect send("reader", "STATUS x").contains(`"requests":1,`)
-    expect send("reader", "COMPARE x").contains(`"fare_per_request":{"on":900.000000,`)
+    expect reply_words(exchange("retry", stream)) == ["OK", "OK", "OK"]
+    expect exchange("reader", "STATUS x").contains(`"requests":1,`)
+    expect exchange("reader", "COMPARE x").contains(`"fare_per_request":{"on":900.000000,`)
   })
 }
 
@@ -297,7 +279,7 @@ test "whatever fails, sending just the lines that had no OK gives an unbroken ru
     confirmed = simulate(() => {
       var count = 0
       for part in lines.chunks(4) {
-        oks = verdicts(send("feed", part.join("\n"))).count(verdict => verdict == "OK")
+        oks = reply_words(exchange("feed", part.join("\n"))).count(verdict => verdict == "OK")
         count += oks
         if oks < part.size { break }
       }
@@ -305,11 +287,11 @@ test "whatever fails, sending just the lines that had no OK gives an unbroken ru
       count
     })
 
-    for line in lines[confirmed..] { expect verdicts(send("retry", line)) == ["OK"] }
+    for line in lines[confirmed..] { expect reply_words(exchange("retry", line)) == ["OK"] }
 
     var unbroken = helpers.city_after(events)
     for query in ["STATUS x", "TRIPS x", "SUMMARIES x", "COMPARE x"] {
-      expect send("reader", query) == helpers.send(edit unbroken, query)
+      expect exchange("reader", query) == helpers.send(edit unbroken, query)
     }
   })
 }
@@ -319,7 +301,7 @@ test "whatever fails among rejected lines, doing as ERR down says gives an unbro
   with_server(() => {
     // These are all rejected here, but each would do something if it were sent again later.
     rejected: List<Str> = ["DISCARD x", "TOUCH x north airport", "START x", "CLOCK x 23:00"]
-    expect verdicts(send("feed", rejected.join("\n")))
+    expect reply_words(exchange("feed", rejected.join("\n")))
       == rejected.map(_ => Text("unknown_experiment"))
 
     request: List<Str> = ["REQUEST x a 09:30 north"]
@@ -327,7 +309,7 @@ test "whatever fails among rejected lines, doing as ERR down says gives an unbro
     answered = simulate(() => {
       var count = 0
       for part in lines.chunks(6) {
-        replies = send("feed", part.join("\n"))
+        replies = exchange("feed", part.join("\n"))
         if replies.contains("ERR down") { expect is_down(replies.cut_last('\n').1 else replies) }
         verdict_count = replies.lines().count(reply => not is_down(reply))
         count += verdict_count
@@ -337,11 +319,11 @@ test "whatever fails among rejected lines, doing as ERR down says gives an unbro
       count
     })
 
-    for line in lines[answered..] { expect not is_down(send("retry", line)) }
+    for line in lines[answered..] { expect not is_down(exchange("retry", line)) }
 
     var unbroken = helpers.city_after(request)
     for query in ["STATUS x", "TRIPS x"] {
-      expect send("reader", query) == helpers.send(edit unbroken, query)
+      expect exchange("reader", query) == helpers.send(edit unbroken, query)
     }
   })
 }
@@ -350,9 +332,10 @@ test "whatever fails among rejected lines, doing as ERR down says gives an unbro
 test "a line that came too early takes effect if it's sent again after its reply was lost" {
   with_server(() => {
     lines = "START x\n{city[..2].join("\n")}"
-    expect verdicts(send("lost", lines)) == ["unknown_experiment", "OK", "OK"]
-    expect verdicts(send("retry", lines)) == ["OK", "OK", "OK"]
-    expect send("reader", "STATUS x").contains(`"zones":1,"blocks":3,"borders":0,"started":true`)
+    expect reply_words(exchange("lost", lines)) == ["unknown_experiment", "OK", "OK"]
+    expect reply_words(exchange("retry", lines)) == ["OK", "OK", "OK"]
+    expect exchange("reader", "STATUS x")
+      .contains(`"zones":1,"blocks":3,"borders":0,"started":true`)
   })
 }
 
@@ -366,8 +349,8 @@ test "a plan's rejected lines leave no trace in the change that's saved with the
       "CLOCK x 23:00",
     ]
     too_late: List<Str> = ["SCHEDULE x moon 08:00 on 09:00", "TOUCH x north airport", "DISCARD x"]
-    replies = send("planner", (city[..5] + rejected + city[5..] + too_late).join("\n"))
-    expect verdicts(replies).join(" ")
+    replies = exchange("planner", (city[..5] + rejected + city[5..] + too_late).join("\n"))
+    expect reply_words(replies).join(" ")
       == "OK OK OK OK OK conflict conflict unknown_zone unknown_zone not_started "
         + "OK started started started"
 
@@ -375,35 +358,31 @@ test "a plan's rejected lines leave no trace in the change that's saved with the
     start([])
     var plain = helpers.city_after([])
     for line in ["STATUS x", "REQUEST x a 09:30 north", "CLOCK x 23:00", "SUMMARIES x"] {
-      expect send("reader", line) == helpers.send(edit plain, line)
+      expect exchange("reader", line) == helpers.send(edit plain, line)
     }
   })
 }
 
 test "when TOUCH races with START and a request, the label follows the plan that was confirmed" {
   with_server(() => {
-    expect verdicts(send("planner", city[..4].join("\n"))) == ["OK", "OK", "OK", "OK"]
+    expect reply_words(exchange("planner", city[..4].join("\n"))) == ["OK", "OK", "OK", "OK"]
     lines: List<Str> = ["TOUCH x north south", "START x", "REQUEST x a 10:30 north"]
-    replies = simulate(only: [], () => tasks.map_index(3, i => send("client-{i}", lines[i])))
-    expect verdicts(replies[0]) is ["OK"] | ["started"]
+    replies = simulate(only: [], () => tasks.map_index(3, i => exchange("client-{i}", lines[i])))
+    expect reply_words(replies[0]) is ["OK"] | ["started"]
 
-    label = send("reader", lines[2])
+    label = exchange("reader", lines[2])
     expect label.ends_with(
       if replies[0] == "OK" { `"reason":"neighbor"}` } else { `"reason":null}` }
     )
-    expect replies[2] == label or verdicts(replies[2]) == ["not_started"]
-    expect send("reader", "STATUS x").contains(`"requests":1,`)
+    expect replies[2] == label or reply_words(replies[2]) == ["not_started"]
+    expect exchange("reader", "STATUS x").contains(`"requests":1,`)
   })
-}
-
-fn mismatch(zones: Int, borders: Int) -> Text {
-  "ERR plan_mismatch the plan has zones={zones} borders={borders}"
 }
 
 test "a START with numbers refuses a plan that didn't all arrive" {
   with_server(() => {
     // A typo leaves the plan open.
-    replies = send(
+    replies = exchange(
       "script",
       """
         EXPERIMENT a 300 3600
@@ -414,38 +393,40 @@ test "a START with numbers refuses a plan that didn't all arrive" {
         REQUEST a t1 08:30 north
         """,
     )
-    expect verdicts(replies) == ["OK", "OK", "OK", "unknown_zone", "plan_mismatch", "not_started"]
-    expect replies.lines()[4] == mismatch(2, 0)
-    expect send("script", "STATUS a")
+    expect reply_words(replies)
+      == ["OK", "OK", "OK", "unknown_zone", "plan_mismatch", "not_started"]
+    expect replies.lines()[4] == mismatch_reply(2, 0)
+    expect exchange("script", "STATUS a")
       .contains(`"zones":2,"blocks":2,"borders":0,"started":false,"clock":null,"requests":0,`)
 
     // Once it's finished, only the right numbers start it.
-    expect send("script", "TOUCH a north south\nTOUCH a south north") == "OK\nOK"
+    expect exchange("script", "TOUCH a north south\nTOUCH a south north") == "OK\nOK"
     for numbers in ["2 2", "2 0", "1 1", "1 2"] {
-      expect send("script", "START a {numbers}") == mismatch(2, 1)
+      expect exchange("script", "START a {numbers}") == mismatch_reply(2, 1)
     }
 
-    expect send("script", "START a 2 1") == "OK"
-    expect send("script", "REQUEST a t1 08:30 north").ends_with(`"reason":"neighbor"}`)
+    expect exchange("script", "START a 2 1") == "OK"
+    expect exchange("script", "REQUEST a t1 08:30 north").ends_with(`"reason":"neighbor"}`)
 
     // The numbers are still checked after it has started, and after a restart.
     send_sigterm()
     start([])
-    expect send("later", "START a 2 1\nSTART a\nSTART a 3 1") == "OK\nOK\n{mismatch(2, 1)}"
-    expect send("later", "STATUS a")
+    expect exchange("later", "START a 2 1\nSTART a\nSTART a 3 1")
+      == "OK\nOK\n{mismatch_reply(2, 1)}"
+    expect exchange("later", "STATUS a")
       .contains(`"zones":2,"blocks":2,"borders":1,"started":true,"clock":null,"requests":1,`)
 
     // A START that came too early doesn't fix half a plan when it's sent again.
     early = "START b 2 1\nEXPERIMENT b 0 60\nSCHEDULE b north 08:00 on 09:00"
-    expect verdicts(send("later", early)) == ["unknown_experiment", "OK", "OK"]
-    expect send("later", early) == "{mismatch(1, 0)}\nOK\nOK"
-    expect send("later", "STATUS b").contains(`"started":false`)
+    expect reply_words(exchange("later", early)) == ["unknown_experiment", "OK", "OK"]
+    expect exchange("later", early) == "{mismatch_reply(1, 0)}\nOK\nOK"
+    expect exchange("later", "STATUS b").contains(`"started":false`)
 
     // Nothing of a discarded plan is counted.
     anew = "SCHEDULE b south 08:00 off 09:00\nTOUCH b north south\nDISCARD b\nEXPERIMENT b 0 60"
-    expect verdicts(send("later", anew)) == ["OK", "OK", "OK", "OK"]
-    expect verdicts(send("later", "START b 0 0\nSTART b 2 1")) == ["no_zones", "no_zones"]
-    expect send("later", "SCHEDULE b north 08:00 on 09:00\nSTART b 1 0") == "OK\nOK"
+    expect reply_words(exchange("later", anew)) == ["OK", "OK", "OK", "OK"]
+    expect reply_words(exchange("later", "START b 0 0\nSTART b 2 1")) == ["no_zones", "no_zones"]
+    expect exchange("later", "SCHEDULE b north 08:00 on 09:00\nSTART b 1 0") == "OK\nOK"
 
     // A malformed START is rejected first, and leaves the connection open.
     for (line, verdict) in [
@@ -458,38 +439,40 @@ test "a START with numbers refuses a plan that didn't all arrive" {
       ("START a 2 1000000", "plan_mismatch"),
       ("STATUS a", "OK"),
     ] {
-      expect verdicts(send("later", line)) == [verdict]
+      expect reply_words(exchange("later", line)) == [verdict]
     }
   })
 }
 
 test "a START with numbers that races with the rest of its plan only starts all of it" {
   with_server(() => {
-    expect verdicts(send("planner", city[..3].join("\n"))) == ["OK", "OK", "OK"]
+    expect reply_words(exchange("planner", city[..3].join("\n"))) == ["OK", "OK", "OK"]
     lines: List<Str> = [city[3], city[4], "START x 3 1"]
-    replies = simulate(only: [], () => tasks.map_index(3, i => send("client-{i}", lines[i])))
+    replies = simulate(only: [], () => tasks.map_index(3, i => exchange("client-{i}", lines[i])))
     expect replies[0] == "OK" and replies[1] == "OK"
 
     has_started = replies[2] == "OK"
-    expect has_started or [mismatch(2, 0), mismatch(2, 1), mismatch(3, 0)].has(replies[2])
-    expect send("reader", "STATUS x")
+    expect has_started
+      or [mismatch_reply(2, 0), mismatch_reply(2, 1), mismatch_reply(3, 0)].has(replies[2])
+    expect exchange("reader", "STATUS x")
       .contains(`"zones":3,"blocks":8,"borders":1,"started":` + "{has_started}")
   })
 }
 
 test "a script that begins with DISCARD replaces a plan, and ERR started points to EXTEND" {
   with_server(() => {
-    send_all("EXPERIMENT n 30 3600\nSCHEDULE n north 08:00 on 09:00 off 10:00")
-    send_all("""
+    expect_confirmed("EXPERIMENT n 30 3600\nSCHEDULE n north 08:00 on 09:00 off 10:00")
+    expect_confirmed("""
       DISCARD n
       EXPERIMENT n 300 3600
       SCHEDULE n north 08:00 off 09:00 on 10:00
       START n 1 0
       """)
-    expect send("feed", "REQUEST n t 09:02 north") == label_reply("09:00", "on", "recent_switch")
+    expect exchange("feed", "REQUEST n t 09:02 north")
+      == label_reply("09:00", "on", "recent_switch")
 
     for line in ["DISCARD n", "SCHEDULE n east 08:00 on 09:00", "TOUCH n north east"] {
-      expect send("feed", line)
+      expect exchange("feed", line)
         == "ERR started a started experiment can't be discarded or gain zones or borders, "
           + "but EXTEND adds blocks"
     }
@@ -500,22 +483,18 @@ test "a script that begins with DISCARD replaces a plan, and ERR started points 
 
 const hourly = "ESTIMATE s 08:00 12:00 3600"
 
-fn send_all(lines: Str) {
-  expect verdicts(send("feed", lines)) == lines.lines().map(_ => Text("OK"))
-}
-
 fn plan_four_hours(name: Str) {
-  send_all("EXPERIMENT {name} 0 3600")
+  expect_confirmed("EXPERIMENT {name} 0 3600")
   for zone in ["north", "south"] {
-    send_all("SCHEDULE {name} {zone} 08:00 on 09:00 off 10:00 on 11:00 off 12:00")
+    expect_confirmed("SCHEDULE {name} {zone} 08:00 on 09:00 off 10:00 on 11:00 off 12:00")
   }
 }
 
 fn send_hourly_trips(name: Str) {
   for zone in ["north", "south"] {
     for (hour, fare) in [("08", 1200), ("09", 1000), ("10", 1600), ("11", 1100)] {
-      send_all("REQUEST {name} {zone}{hour} {hour}:10 {zone}")
-      send_all("COMPLETE {name} {zone}{hour} {hour}:20 {fare}")
+      expect_confirmed("REQUEST {name} {zone}{hour} {hour}:10 {zone}")
+      expect_confirmed("COMPLETE {name} {zone}{hour} {hour}:20 {fare}")
     }
   }
 }
@@ -523,7 +502,7 @@ fn send_hourly_trips(name: Str) {
 fn with_hourly_trips(scenario: fn()) {
   with_server(() => {
     plan_four_hours("s")
-    send_all("TOUCH s north south\nSTART s 2 1")
+    expect_confirmed("TOUCH s north south\nSTART s 2 1")
     send_hourly_trips("s")
     scenario()
   })
@@ -531,7 +510,7 @@ fn with_hourly_trips(scenario: fn()) {
 
 // The reply's first three values and then the measure's nine, with spaces between them.
 fn estimate(line: Str, measure: Str = "fare_per_request", connection: Str = "reader") -> Text {
-  reply = json.parse(send(connection, line).trim_prefix("OK "))
+  reply = json.parse(exchange(connection, line).trim_prefix("OK "))
   head = ["ready", "waiting", "one_sided"].map(field => Text(reply.at(field).json()))
   (head + reply.at(measure).entries().map(entry => Text(entry.value.json()))).join(" ")
 }
@@ -542,11 +521,11 @@ const hourly_interval = "4 252.487623 -453.415618 1153.415618"
 
 test "ESTIMATE says how sure the comparison is, as its periods finish, reopen and are rewound" {
   with_hourly_trips(() => {
-    send_all("CLOCK s 11:30")
+    expect_confirmed("CLOCK s 11:30")
     expect estimate(hourly) == three_hours
 
-    send_all("CLOCK s 12:00")
-    whole = send("reader", hourly)
+    expect_confirmed("CLOCK s 12:00")
+    whole = exchange("reader", hourly)
     expect whole.starts_with(`OK {"ready":4,"waiting":0,"one_sided":[],"completion_rate":`)
     expect whole.contains(
       `"fare_per_request":{"on":1400.000000,"off":1050.000000,"difference":350.000000,`
@@ -563,25 +542,25 @@ test "ESTIMATE says how sure the comparison is, as its periods finish, reopen an
       == "2 0 [] {four_hours} 4 4 2 150.000000 -1555.900000 2255.900000"
     expect estimate("ESTIMATE s 08:30 11:30 5400")
       == "2 0 [] 1600.000000 1050.000000 550.000000 2 4 2 null null null"
-    expect send("reader", "ESTIMATE s 0001-01-01T00:00:00Z 9999-01-01T00:00:00Z 1") == whole
+    expect exchange("reader", "ESTIMATE s 0001-01-01T00:00:00Z 9999-01-01T00:00:00Z 1") == whole
     expect estimate("ESTIMATE s 12:00 13:00 60") == "0 0 [] null null null 0 0 0 null null null"
 
     // A late request makes its period wait again, unless its zone isn't covered.
-    send_all("REQUEST s late 11:50 south")
+    expect_confirmed("REQUEST s late 11:50 south")
     expect estimate(hourly) == three_hours
-    expect send("reader", "COMPARE s").contains(`"on_blocks":4,"off_blocks":3}`)
+    expect exchange("reader", "COMPARE s").contains(`"on_blocks":4,"off_blocks":3}`)
     expect estimate("{hourly} north") == north
 
-    send_all("CANCEL s late 11:55")
+    expect_confirmed("CANCEL s late 11:55")
     expect estimate(hourly)
       == "4 0 [] 1400.000000 912.500000 487.500000 4 4 4 267.365620 -363.257404 1338.257404"
     expect estimate(hourly, "completion_rate").contains(" 0.125000 4 4 4 0.153093 ")
 
-    corrected = send("reader", hourly)
+    corrected = exchange("reader", hourly)
     send_sigterm()
     start([])
-    expect send("later", hourly) == corrected
-    expect send("later", "REWIND s 11:30") == "OK"
+    expect exchange("later", hourly) == corrected
+    expect exchange("later", "REWIND s 11:30") == "OK"
     expect estimate(hourly, connection: "later") == three_hours
   })
 }
@@ -590,13 +569,13 @@ test "ESTIMATE works before START, and points out a zone that kept only its off 
   with_server(() => {
     line = "ESTIMATE t 08:00 12:00 3600"
     plan_four_hours("t")
-    send_all("SCHEDULE t suburb 2026-03-01T00:00:00Z off 2026-03-01T00:00:01Z")
-    send_all("TOUCH t north suburb")
+    expect_confirmed("SCHEDULE t suburb 2026-03-01T00:00:00Z off 2026-03-01T00:00:01Z")
+    expect_confirmed("TOUCH t north suburb")
     expect estimate(line) == "0 4 [] null null null 0 0 0 null null null"
 
-    send_all("START t 3 1")
+    expect_confirmed("START t 3 1")
     send_hourly_trips("t")
-    send_all("CLOCK t 12:00")
+    expect_confirmed("CLOCK t 12:00")
     expect estimate(line) == "4 0 [\"north\"] {four_hours} 2 4 {hourly_interval}"
     expect estimate("{line} south") == "4 0 [] {four_hours} 2 2 {hourly_interval}"
   })
@@ -616,20 +595,20 @@ test "a rejected ESTIMATE gets the first word that applies, and leaves the conne
       ("{hourly} no/rth", "bad_name"),
       (hourly, "OK"),
     ] {
-      expect verdicts(send("reader", line)) == [verdict]
+      expect reply_words(exchange("reader", line)) == [verdict]
     }
   })
 }
 
 test "an ESTIMATE that races with a late request sees all of it or none" {
   with_hourly_trips(() => {
-    send_all("CLOCK s 12:00")
-    before = send("reader", hourly)
+    expect_confirmed("CLOCK s 12:00")
+    before = exchange("reader", hourly)
     lines: List<Str> = [hourly, "REQUEST s late 11:50 south", hourly]
-    replies = simulate(only: [], () => tasks.map_index(3, i => send("client-{i}", lines[i])))
+    replies = simulate(only: [], () => tasks.map_index(3, i => exchange("client-{i}", lines[i])))
     expect estimate(hourly) == three_hours
 
-    after = send("reader", hourly)
+    after = exchange("reader", hourly)
     for reply in [replies[0], replies[2]] { expect reply == before or reply == after }
   })
 }
@@ -654,39 +633,36 @@ const two_more_hours = """
   EXTEND m south 10:00 on 11:30 off 12:00
   """
 
-fn label_reply(block: Str, arm: Str, reason: Str? = none) -> Text {
-  ending = if reason is some(word) { "false,\"reason\":\"{word}\"" } else { `true,"reason":null` }
-  "OK \{\"block\":\"{with_dates(block)}\",\"arm\":\"{arm}\",\"included\":{ending}}"
-}
-
 test "an experiment runs longer, through a restart, repeats and mistakes" {
   with_server(() => {
-    send_all("{two_hours}\n{two_more_hours}")
-    expect send("reader", "STATUS m").contains(`"zones":2,"blocks":8,"borders":1,`)
+    expect_confirmed("{two_hours}\n{two_more_hours}")
+    expect exchange("reader", "STATUS m").contains(`"zones":2,"blocks":8,"borders":1,`)
 
     // New blocks count like any others.
-    expect send("feed", "REQUEST m c 10:02 north") == label_reply("10:00", "on")
-    expect send("feed", "REQUEST m d 11:02 north") == label_reply("11:00", "off", "recent_switch")
-    expect send("feed", "REQUEST m e 11:10 north") == label_reply("11:00", "off", "neighbor")
-    expect send("feed", "REQUEST m f 11:40 north") == label_reply("11:00", "off")
-    send_all("COMPLETE m c 10:20 1600\nCANCEL m d 11:15\nCANCEL m e 11:15")
-    send_all("COMPLETE m f 11:50 1100\nCLOCK m 12:00")
-    expect send("reader", "SUMMARIES m").count(`"zone":`) == 8
+    expect exchange("feed", "REQUEST m c 10:02 north") == label_reply("10:00", "on")
+    expect exchange("feed", "REQUEST m d 11:02 north")
+      == label_reply("11:00", "off", "recent_switch")
+    expect exchange("feed", "REQUEST m e 11:10 north") == label_reply("11:00", "off", "neighbor")
+    expect exchange("feed", "REQUEST m f 11:40 north") == label_reply("11:00", "off")
+    expect_confirmed("COMPLETE m c 10:20 1600\nCANCEL m d 11:15\nCANCEL m e 11:15")
+    expect_confirmed("COMPLETE m f 11:50 1100\nCLOCK m 12:00")
+    expect exchange("reader", "SUMMARIES m").count(`"zone":`) == 8
     expect estimate("ESTIMATE m 08:00 12:00 3600") == "4 0 [] {four_hours} 2 2 {hourly_interval}"
 
     // So does a gap before them.
     after_gap = "EXTEND m north 13:00 on 14:00"
-    send_all(after_gap)
+    expect_confirmed(after_gap)
     if each(false, true) { power_loss() } else { send_sigterm() }
     start([])
-    expect send("later", "REQUEST m g 12:30 north").ends_with(`"reason":"unscheduled"}`)
-    expect send("later", "REQUEST m h 13:02 north") == label_reply("13:00", "on", "recent_switch")
-    status = send("later", "STATUS m")
+    expect exchange("later", "REQUEST m g 12:30 north").ends_with(`"reason":"unscheduled"}`)
+    expect exchange("later", "REQUEST m h 13:02 north")
+      == label_reply("13:00", "on", "recent_switch")
+    status = exchange("later", "STATUS m")
     expect status.contains(`"blocks":9,`) and status.contains(`"requests":8,"included":4,`)
 
     again = "{two_hours}\n{two_more_hours}\n{after_gap}"
-    expect verdicts(send("later", again)) == again.lines().map(_ => Text("OK"))
-    expect send("later", "STATUS m") == status
+    expect reply_words(exchange("later", again)) == again.lines().map(_ => Text("OK"))
+    expect exchange("later", "STATUS m") == status
 
     for (line, verdict) in [
       ("EXTEND m north 13:30 off 15:00", "conflict"),
@@ -699,33 +675,33 @@ test "an experiment runs longer, through a restart, repeats and mistakes" {
       ("EXTEND nowhere north 15:00 on 14:00", "bad_schedule"),
       ("SCHEDULE m east 14:00 on 15:00", "started"),
     ] {
-      expect verdicts(send("later", line)) == [verdict]
-      expect send("later", "STATUS m") == status
+      expect reply_words(exchange("later", line)) == [verdict]
+      expect exchange("later", "STATUS m") == status
     }
   })
 }
 
 test "when EXTEND races with a request, the label follows the plan that was confirmed" {
   with_server(() => {
-    send_all("{two_hours}\nEXTEND m south 10:00 off 11:00")
+    expect_confirmed("{two_hours}\nEXTEND m south 10:00 off 11:00")
     zone = each("north", "south")
     lines: List<Text> = ["EXTEND m north 10:00 on 11:00", "REQUEST m c 10:30 {zone}"]
-    replies = simulate(only: [], () => tasks.map_index(2, i => send("client-{i}", lines[i])))
+    replies = simulate(only: [], () => tasks.map_index(2, i => exchange("client-{i}", lines[i])))
     is_tainted = replies[1].ends_with(`"reason":"neighbor"}`)
-    expect verdicts(replies[0]) == [if is_tainted { "OK" } else { "conflict" }]
-    expect send("reader", "REQUEST m twin 10:30 {zone}") == replies[1]
+    expect reply_words(replies[0]) == [if is_tainted { "OK" } else { "conflict" }]
+    expect exchange("reader", "REQUEST m twin 10:30 {zone}") == replies[1]
   })
 }
 
 test "whatever fails, an EXTEND adds all of its blocks or none, and only once" {
   with_server(() => {
-    send_all(two_hours)
+    expect_confirmed(two_hours)
     line = "EXTEND m north 10:00 on 11:00 off 12:00"
-    reply = simulate(() => send("planner", line))
-    status = send("reader", "STATUS m")
+    reply = simulate(() => exchange("planner", line))
+    status = exchange("reader", "STATUS m")
     expect status.contains(`"blocks":6,`) or (reply != "OK" and status.contains(`"blocks":4,`))
 
-    expect send("retry", line) == "OK"
-    expect send("reader", "STATUS m").contains(`"blocks":6,`)
+    expect exchange("retry", line) == "OK"
+    expect exchange("reader", "STATUS m").contains(`"blocks":6,`)
   })
 }
