@@ -1,4 +1,7 @@
-import ./helpers { ask, send, send_all, verdict }
+import server/scenarios
+import ./estimates { estimate_values, four_hours, hourly_interval }
+import ./helpers { ask, label_reply, send, send_all, verdict }
+import ./scenes { exchange, expect_confirmed, reply_words, with_server }
 
 const plan: List<Str> = ["EXPERIMENT p 0 60", "SCHEDULE p north 08:00 on 09:00"]
 
@@ -135,4 +138,73 @@ test "new blocks that the clock has passed are finished, and a later one makes i
 
   send_all(edit state, ["EXTEND x north 12:00 on 13:00"])
   expect ask(edit state, "ESTIMATE x 00:00 23:00 86400", "ready") == "0"
+}
+
+// ## Through the server
+
+pub const two_hours = """
+  EXPERIMENT m 300 3600
+  SCHEDULE m north 08:00 off 09:00 on 10:00
+  SCHEDULE m south 08:00 off 09:00 on 10:00
+  TOUCH m north south
+  START m 2 1
+  REQUEST m a 08:10 north
+  COMPLETE m a 08:20 1000
+  REQUEST m b 09:10 north
+  COMPLETE m b 09:20 1200
+  CLOCK m 09:30
+  """
+
+const two_more_hours = """
+  EXTEND m north 10:00 on 11:00 off 12:00
+  EXTEND m south 10:00 on 11:30 off 12:00
+  """
+
+test "an experiment runs longer, through a restart, repeats and mistakes" with scenarios {
+  with_server(() => {
+    expect_confirmed("{two_hours}\n{two_more_hours}")
+    expect exchange("reader", "STATUS m").contains(`"zones":2,"blocks":8,"borders":1,`)
+
+    // New blocks count like any others.
+    expect exchange("feed", "REQUEST m c 10:02 north") == label_reply("10:00", "on")
+    expect exchange("feed", "REQUEST m d 11:02 north")
+      == label_reply("11:00", "off", "recent_switch")
+    expect exchange("feed", "REQUEST m e 11:10 north") == label_reply("11:00", "off", "neighbor")
+    expect exchange("feed", "REQUEST m f 11:40 north") == label_reply("11:00", "off")
+    expect_confirmed("COMPLETE m c 10:20 1600\nCANCEL m d 11:15\nCANCEL m e 11:15")
+    expect_confirmed("COMPLETE m f 11:50 1100\nCLOCK m 12:00")
+    expect exchange("reader", "SUMMARIES m").count(`"zone":`) == 8
+    expect estimate_values("ESTIMATE m 08:00 12:00 3600")
+      == "4 0 [] {four_hours} 2 2 {hourly_interval}"
+
+    // So does a gap before them.
+    after_gap = "EXTEND m north 13:00 on 14:00"
+    expect_confirmed(after_gap)
+    if each(false, true) { scenarios.power_loss() } else { scenarios.send_sigterm() }
+    scenarios.start([])
+    expect exchange("later", "REQUEST m g 12:30 north").ends_with(`"reason":"unscheduled"}`)
+    expect exchange("later", "REQUEST m h 13:02 north")
+      == label_reply("13:00", "on", "recent_switch")
+    status = exchange("later", "STATUS m")
+    expect status.contains(`"blocks":9,`) and status.contains(`"requests":8,"included":4,`)
+
+    again = "{two_hours}\n{two_more_hours}\n{after_gap}"
+    expect reply_words(exchange("later", again)) == again.lines().map(_ => Text("OK"))
+    expect exchange("later", "STATUS m") == status
+
+    for (line, verdict) in [
+      ("EXTEND m north 13:30 off 15:00", "conflict"),
+      ("EXTEND m north 13:00 off 14:00", "conflict"),
+      ("EXTEND m north 13:00 on 14:00 off 15:00", "conflict"),
+      ("EXTEND m north 12:00 off 12:15", "conflict"),
+      ("EXTEND m east 14:00 on 15:00", "unknown_zone"),
+      ("EXTEND nowhere north 14:00 on 15:00", "unknown_experiment"),
+      ("EXTEND m north 14:00 gap 15:00", "bad_schedule"),
+      ("EXTEND nowhere north 15:00 on 14:00", "bad_schedule"),
+      ("SCHEDULE m east 14:00 on 15:00", "started"),
+    ] {
+      expect reply_words(exchange("later", line)) == [verdict]
+      expect exchange("later", "STATUS m") == status
+    }
+  })
 }

@@ -1,9 +1,10 @@
 // These tests run the real main on a simulated network, disk and clock.
-import json
 import random
 import runtime
 import tasks
 import server/scenarios { checkpoint, power_loss, send_sigterm, set_disk_fault, start, write_bytes }
+import ./estimates { estimate_values, hourly, three_hours, with_hourly_trips }
+import ./extensions { two_hours }
 import ./helpers { city, label_reply, mismatch_reply, with_dates }
 import ./scenes { exchange, expect_confirmed, reply_words, with_city, with_server }
 
@@ -379,71 +380,6 @@ test "when TOUCH races with START and a request, the label follows the plan that
   })
 }
 
-test "a START with numbers refuses a plan that didn't all arrive" {
-  with_server(() => {
-    // A typo leaves the plan open.
-    replies = exchange(
-      "script",
-      """
-        EXPERIMENT a 300 3600
-        SCHEDULE a north 08:00 on 09:00
-        SCHEDULE a south 08:00 off 09:00
-        TOUCH a north suoth
-        START a 2 1
-        REQUEST a t1 08:30 north
-        """,
-    )
-    expect reply_words(replies)
-      == ["OK", "OK", "OK", "unknown_zone", "plan_mismatch", "not_started"]
-    expect replies.lines()[4] == mismatch_reply(2, 0)
-    expect exchange("script", "STATUS a")
-      .contains(`"zones":2,"blocks":2,"borders":0,"started":false,"clock":null,"requests":0,`)
-
-    // Once it's finished, only the right numbers start it.
-    expect exchange("script", "TOUCH a north south\nTOUCH a south north") == "OK\nOK"
-    for numbers in ["2 2", "2 0", "1 1", "1 2"] {
-      expect exchange("script", "START a {numbers}") == mismatch_reply(2, 1)
-    }
-
-    expect exchange("script", "START a 2 1") == "OK"
-    expect exchange("script", "REQUEST a t1 08:30 north").ends_with(`"reason":"neighbor"}`)
-
-    // The numbers are still checked after it has started, and after a restart.
-    send_sigterm()
-    start([])
-    expect exchange("later", "START a 2 1\nSTART a\nSTART a 3 1")
-      == "OK\nOK\n{mismatch_reply(2, 1)}"
-    expect exchange("later", "STATUS a")
-      .contains(`"zones":2,"blocks":2,"borders":1,"started":true,"clock":null,"requests":1,`)
-
-    // A START that came too early doesn't fix half a plan when it's sent again.
-    early = "START b 2 1\nEXPERIMENT b 0 60\nSCHEDULE b north 08:00 on 09:00"
-    expect reply_words(exchange("later", early)) == ["unknown_experiment", "OK", "OK"]
-    expect exchange("later", early) == "{mismatch_reply(1, 0)}\nOK\nOK"
-    expect exchange("later", "STATUS b").contains(`"started":false`)
-
-    // Nothing of a discarded plan is counted.
-    anew = "SCHEDULE b south 08:00 off 09:00\nTOUCH b north south\nDISCARD b\nEXPERIMENT b 0 60"
-    expect reply_words(exchange("later", anew)) == ["OK", "OK", "OK", "OK"]
-    expect reply_words(exchange("later", "START b 0 0\nSTART b 2 1")) == ["no_zones", "no_zones"]
-    expect exchange("later", "SCHEDULE b north 08:00 on 09:00\nSTART b 1 0") == "OK\nOK"
-
-    // A malformed START is rejected first, and leaves the connection open.
-    for (line, verdict) in [
-      ("START a 2", "bad_arguments"),
-      ("START a 2 1 2", "bad_arguments"),
-      ("START a two 1", "bad_count"),
-      ("START a 2 -1", "bad_count"),
-      ("START a 2 1000001", "bad_count"),
-      ("START nowhere 1.5 0", "bad_count"),
-      ("START a 2 1000000", "plan_mismatch"),
-      ("STATUS a", "OK"),
-    ] {
-      expect reply_words(exchange("later", line)) == [verdict]
-    }
-  })
-}
-
 test "a START with numbers that races with the rest of its plan only starts all of it" {
   with_server(() => {
     expect reply_words(exchange("planner", city[..3].join("\n"))) == ["OK", "OK", "OK"]
@@ -459,225 +395,16 @@ test "a START with numbers that races with the rest of its plan only starts all 
   })
 }
 
-test "a script that begins with DISCARD replaces a plan, and ERR started points to EXTEND" {
-  with_server(() => {
-    expect_confirmed("EXPERIMENT n 30 3600\nSCHEDULE n north 08:00 on 09:00 off 10:00")
-    expect_confirmed("""
-      DISCARD n
-      EXPERIMENT n 300 3600
-      SCHEDULE n north 08:00 off 09:00 on 10:00
-      START n 1 0
-      """)
-    expect exchange("feed", "REQUEST n t 09:02 north")
-      == label_reply("09:00", "on", "recent_switch")
-
-    for line in ["DISCARD n", "SCHEDULE n east 08:00 on 09:00", "TOUCH n north east"] {
-      expect exchange("feed", line)
-        == "ERR started a started experiment can't be discarded or gain zones or borders, "
-          + "but EXTEND adds blocks"
-    }
-  })
-}
-
-// ## ESTIMATE
-
-const hourly = "ESTIMATE s 08:00 12:00 3600"
-
-fn plan_four_hours(name: Str) {
-  expect_confirmed("EXPERIMENT {name} 0 3600")
-  for zone in ["north", "south"] {
-    expect_confirmed("SCHEDULE {name} {zone} 08:00 on 09:00 off 10:00 on 11:00 off 12:00")
-  }
-}
-
-fn send_hourly_trips(name: Str) {
-  for zone in ["north", "south"] {
-    for (hour, fare) in [("08", 1200), ("09", 1000), ("10", 1600), ("11", 1100)] {
-      expect_confirmed("REQUEST {name} {zone}{hour} {hour}:10 {zone}")
-      expect_confirmed("COMPLETE {name} {zone}{hour} {hour}:20 {fare}")
-    }
-  }
-}
-
-fn with_hourly_trips(scenario: fn()) {
-  with_server(() => {
-    plan_four_hours("s")
-    expect_confirmed("TOUCH s north south\nSTART s 2 1")
-    send_hourly_trips("s")
-    scenario()
-  })
-}
-
-// The reply's first three values and then the measure's nine, with spaces between them.
-fn estimate(line: Str, measure: Str = "fare_per_request", connection: Str = "reader") -> Text {
-  reply = json.parse(exchange(connection, line).trim_prefix("OK "))
-  head = ["ready", "waiting", "one_sided"].map(field => Text(reply.at(field).json()))
-  (head + reply.at(measure).entries().map(entry => Text(entry.value.json()))).join(" ")
-}
-
-const three_hours = "3 1 [] 1400.000000 1000.000000 400.000000 4 2 3 null null null"
-const four_hours = "1400.000000 1050.000000 350.000000"
-const hourly_interval = "4 252.487623 -453.415618 1153.415618"
-
-test "ESTIMATE says how sure the comparison is, as its periods finish, reopen and are rewound" {
-  with_hourly_trips(() => {
-    expect_confirmed("CLOCK s 11:30")
-    expect estimate(hourly) == three_hours
-
-    expect_confirmed("CLOCK s 12:00")
-    whole = exchange("reader", hourly)
-    expect whole.starts_with(`OK {"ready":4,"waiting":0,"one_sided":[],"completion_rate":`)
-    expect whole.contains(
-      `"fare_per_request":{"on":1400.000000,"off":1050.000000,"difference":350.000000,`
-        + `"on_blocks":4,"off_blocks":4,"periods":4,`
-        + `"std_error":252.487623,"low":-453.415618,"high":1153.415618}`
-    )
-    expect estimate(hourly, "completion_rate").ends_with(" 4 0.000000 0.000000 0.000000")
-    expect estimate(hourly, "wait_seconds") == "4 0 [] null null null 0 0 0 null null null"
-    north = "4 0 [] {four_hours} 2 2 {hourly_interval}"
-    expect estimate("{hourly} north north") == north
-
-    // Other dates and periods.
-    expect estimate("ESTIMATE s 08:00 12:00 7200")
-      == "2 0 [] {four_hours} 4 4 2 150.000000 -1555.900000 2255.900000"
-    expect estimate("ESTIMATE s 08:30 11:30 5400")
-      == "2 0 [] 1600.000000 1050.000000 550.000000 2 4 2 null null null"
-    expect exchange("reader", "ESTIMATE s 0001-01-01T00:00:00Z 9999-01-01T00:00:00Z 1") == whole
-    expect estimate("ESTIMATE s 12:00 13:00 60") == "0 0 [] null null null 0 0 0 null null null"
-
-    // A late request makes its period wait again, unless its zone isn't covered.
-    expect_confirmed("REQUEST s late 11:50 south")
-    expect estimate(hourly) == three_hours
-    expect exchange("reader", "COMPARE s").contains(`"on_blocks":4,"off_blocks":3}`)
-    expect estimate("{hourly} north") == north
-
-    expect_confirmed("CANCEL s late 11:55")
-    expect estimate(hourly)
-      == "4 0 [] 1400.000000 912.500000 487.500000 4 4 4 267.365620 -363.257404 1338.257404"
-    expect estimate(hourly, "completion_rate").contains(" 0.125000 4 4 4 0.153093 ")
-
-    corrected = exchange("reader", hourly)
-    send_sigterm()
-    start([])
-    expect exchange("later", hourly) == corrected
-    expect exchange("later", "REWIND s 11:30") == "OK"
-    expect estimate(hourly, connection: "later") == three_hours
-  })
-}
-
-test "ESTIMATE works before START, and points out a zone that kept only its off trips" {
-  with_server(() => {
-    line = "ESTIMATE t 08:00 12:00 3600"
-    plan_four_hours("t")
-    expect_confirmed("SCHEDULE t suburb 2026-03-01T00:00:00Z off 2026-03-01T00:00:01Z")
-    expect_confirmed("TOUCH t north suburb")
-    expect estimate(line) == "0 4 [] null null null 0 0 0 null null null"
-
-    expect_confirmed("START t 3 1")
-    send_hourly_trips("t")
-    expect_confirmed("CLOCK t 12:00")
-    expect estimate(line) == "4 0 [\"north\"] {four_hours} 2 4 {hourly_interval}"
-    expect estimate("{line} south") == "4 0 [] {four_hours} 2 2 {hourly_interval}"
-  })
-}
-
-test "a rejected ESTIMATE gets the first word that applies, and leaves the connection open" {
-  with_hourly_trips(() => {
-    for (line, verdict) in [
-      (Text("ESTIMATE s 08:00 12:00"), "bad_arguments"),
-      ("ESTIMATE s noon 12:00 3600", "bad_time"),
-      ("ESTIMATE s 08:00 12:00 0", "bad_period"),
-      ("ESTIMATE s 08:00 12:00 2592001", "bad_period"),
-      ("ESTIMATE s 08:00 08:00 60", "bad_period"),
-      ("ESTIMATE nowhere 12:00 08:00 60", "bad_period"),
-      ("ESTIMATE nowhere 08:00 12:00 60 north", "unknown_experiment"),
-      ("{hourly} north suoth", "unknown_zone"),
-      ("{hourly} no/rth", "bad_name"),
-      (hourly, "OK"),
-    ] {
-      expect reply_words(exchange("reader", line)) == [verdict]
-    }
-  })
-}
-
 test "an ESTIMATE that races with a late request sees all of it or none" {
   with_hourly_trips(() => {
     expect_confirmed("CLOCK s 12:00")
     before = exchange("reader", hourly)
     lines: List<Str> = [hourly, "REQUEST s late 11:50 south", hourly]
     replies = simulate(only: [], () => tasks.map_index(3, i => exchange("client-{i}", lines[i])))
-    expect estimate(hourly) == three_hours
+    expect estimate_values(hourly) == three_hours
 
     after = exchange("reader", hourly)
     for reply in [replies[0], replies[2]] { expect reply == before or reply == after }
-  })
-}
-
-// ## EXTEND
-
-const two_hours = """
-  EXPERIMENT m 300 3600
-  SCHEDULE m north 08:00 off 09:00 on 10:00
-  SCHEDULE m south 08:00 off 09:00 on 10:00
-  TOUCH m north south
-  START m 2 1
-  REQUEST m a 08:10 north
-  COMPLETE m a 08:20 1000
-  REQUEST m b 09:10 north
-  COMPLETE m b 09:20 1200
-  CLOCK m 09:30
-  """
-
-const two_more_hours = """
-  EXTEND m north 10:00 on 11:00 off 12:00
-  EXTEND m south 10:00 on 11:30 off 12:00
-  """
-
-test "an experiment runs longer, through a restart, repeats and mistakes" {
-  with_server(() => {
-    expect_confirmed("{two_hours}\n{two_more_hours}")
-    expect exchange("reader", "STATUS m").contains(`"zones":2,"blocks":8,"borders":1,`)
-
-    // New blocks count like any others.
-    expect exchange("feed", "REQUEST m c 10:02 north") == label_reply("10:00", "on")
-    expect exchange("feed", "REQUEST m d 11:02 north")
-      == label_reply("11:00", "off", "recent_switch")
-    expect exchange("feed", "REQUEST m e 11:10 north") == label_reply("11:00", "off", "neighbor")
-    expect exchange("feed", "REQUEST m f 11:40 north") == label_reply("11:00", "off")
-    expect_confirmed("COMPLETE m c 10:20 1600\nCANCEL m d 11:15\nCANCEL m e 11:15")
-    expect_confirmed("COMPLETE m f 11:50 1100\nCLOCK m 12:00")
-    expect exchange("reader", "SUMMARIES m").count(`"zone":`) == 8
-    expect estimate("ESTIMATE m 08:00 12:00 3600") == "4 0 [] {four_hours} 2 2 {hourly_interval}"
-
-    // So does a gap before them.
-    after_gap = "EXTEND m north 13:00 on 14:00"
-    expect_confirmed(after_gap)
-    if each(false, true) { power_loss() } else { send_sigterm() }
-    start([])
-    expect exchange("later", "REQUEST m g 12:30 north").ends_with(`"reason":"unscheduled"}`)
-    expect exchange("later", "REQUEST m h 13:02 north")
-      == label_reply("13:00", "on", "recent_switch")
-    status = exchange("later", "STATUS m")
-    expect status.contains(`"blocks":9,`) and status.contains(`"requests":8,"included":4,`)
-
-    again = "{two_hours}\n{two_more_hours}\n{after_gap}"
-    expect reply_words(exchange("later", again)) == again.lines().map(_ => Text("OK"))
-    expect exchange("later", "STATUS m") == status
-
-    for (line, verdict) in [
-      ("EXTEND m north 13:30 off 15:00", "conflict"),
-      ("EXTEND m north 13:00 off 14:00", "conflict"),
-      ("EXTEND m north 13:00 on 14:00 off 15:00", "conflict"),
-      ("EXTEND m north 12:00 off 12:15", "conflict"),
-      ("EXTEND m east 14:00 on 15:00", "unknown_zone"),
-      ("EXTEND nowhere north 14:00 on 15:00", "unknown_experiment"),
-      ("EXTEND m north 14:00 gap 15:00", "bad_schedule"),
-      ("EXTEND nowhere north 15:00 on 14:00", "bad_schedule"),
-      ("SCHEDULE m east 14:00 on 15:00", "started"),
-    ] {
-      expect reply_words(exchange("later", line)) == [verdict]
-      expect exchange("later", "STATUS m") == status
-    }
   })
 }
 

@@ -1,4 +1,6 @@
-import ./helpers { ask, send, send_all, verdict }
+import server/scenarios
+import ./helpers { ask, label_reply, mismatch_reply, send, send_all, verdict }
+import ./scenes { exchange, expect_confirmed, reply_words, with_server }
 
 const plan: List<Str> = [
   "EXPERIMENT x 300 3600",
@@ -111,4 +113,92 @@ test "an experiment has at most 10,000 zones, and a zone has at most 100 neighbo
   for zone in 1..=100 { send_all(edit state, ["TOUCH x 0 {zone}"]) }
   expect verdict(edit state, "TOUCH x 0 101") == "too_large"
   expect verdict(edit state, "TOUCH x 101 0") == "too_large"
+}
+
+// ## Through the server
+
+test "a START with numbers refuses a plan that didn't all arrive" with scenarios {
+  with_server(() => {
+    // A typo leaves the plan open.
+    replies = exchange(
+      "script",
+      """
+        EXPERIMENT a 300 3600
+        SCHEDULE a north 08:00 on 09:00
+        SCHEDULE a south 08:00 off 09:00
+        TOUCH a north suoth
+        START a 2 1
+        REQUEST a t1 08:30 north
+        """,
+    )
+    expect reply_words(replies)
+      == ["OK", "OK", "OK", "unknown_zone", "plan_mismatch", "not_started"]
+    expect replies.lines()[4] == mismatch_reply(2, 0)
+    expect exchange("script", "STATUS a")
+      .contains(`"zones":2,"blocks":2,"borders":0,"started":false,"clock":null,"requests":0,`)
+
+    // Once it's finished, only the right numbers start it.
+    expect exchange("script", "TOUCH a north south\nTOUCH a south north") == "OK\nOK"
+    for numbers in ["2 2", "2 0", "1 1", "1 2"] {
+      expect exchange("script", "START a {numbers}") == mismatch_reply(2, 1)
+    }
+
+    expect exchange("script", "START a 2 1") == "OK"
+    expect exchange("script", "REQUEST a t1 08:30 north").ends_with(`"reason":"neighbor"}`)
+
+    // The numbers are still checked after it has started, and after a restart.
+    scenarios.send_sigterm()
+    scenarios.start([])
+    expect exchange("later", "START a 2 1\nSTART a\nSTART a 3 1")
+      == "OK\nOK\n{mismatch_reply(2, 1)}"
+    expect exchange("later", "STATUS a")
+      .contains(`"zones":2,"blocks":2,"borders":1,"started":true,"clock":null,"requests":1,`)
+
+    // A START that came too early doesn't fix half a plan when it's sent again.
+    early = "START b 2 1\nEXPERIMENT b 0 60\nSCHEDULE b north 08:00 on 09:00"
+    expect reply_words(exchange("later", early)) == ["unknown_experiment", "OK", "OK"]
+    expect exchange("later", early) == "{mismatch_reply(1, 0)}\nOK\nOK"
+    expect exchange("later", "STATUS b").contains(`"started":false`)
+
+    // Nothing of a discarded plan is counted.
+    anew = "SCHEDULE b south 08:00 off 09:00\nTOUCH b north south\nDISCARD b\nEXPERIMENT b 0 60"
+    expect reply_words(exchange("later", anew)) == ["OK", "OK", "OK", "OK"]
+    expect reply_words(exchange("later", "START b 0 0\nSTART b 2 1")) == ["no_zones", "no_zones"]
+    expect exchange("later", "SCHEDULE b north 08:00 on 09:00\nSTART b 1 0") == "OK\nOK"
+
+    // A malformed START is rejected first, and leaves the connection open.
+    for (line, verdict) in [
+      ("START a 2", "bad_arguments"),
+      ("START a 2 1 2", "bad_arguments"),
+      ("START a two 1", "bad_count"),
+      ("START a 2 -1", "bad_count"),
+      ("START a 2 1000001", "bad_count"),
+      ("START nowhere 1.5 0", "bad_count"),
+      ("START a 2 1000000", "plan_mismatch"),
+      ("STATUS a", "OK"),
+    ] {
+      expect reply_words(exchange("later", line)) == [verdict]
+    }
+  })
+}
+
+test "a script that begins with DISCARD replaces a plan, and ERR started points to EXTEND"
+    with scenarios {
+  with_server(() => {
+    expect_confirmed("EXPERIMENT n 30 3600\nSCHEDULE n north 08:00 on 09:00 off 10:00")
+    expect_confirmed("""
+      DISCARD n
+      EXPERIMENT n 300 3600
+      SCHEDULE n north 08:00 off 09:00 on 10:00
+      START n 1 0
+      """)
+    expect exchange("feed", "REQUEST n t 09:02 north")
+      == label_reply("09:00", "on", "recent_switch")
+
+    for line in ["DISCARD n", "SCHEDULE n east 08:00 on 09:00", "TOUCH n north east"] {
+      expect exchange("feed", line)
+        == "ERR started a started experiment can't be discarded or gain zones or borders, "
+          + "but EXTEND adds blocks"
+    }
+  })
 }
