@@ -117,27 +117,39 @@ test "an experiment has at most 10,000 zones, and a zone has at most 100 neighbo
 
 // ## Through the server
 
-test "a START with numbers refuses a plan that didn't all arrive" with scenarios {
+const plan_with_typo = """
+  EXPERIMENT a 300 3600
+  SCHEDULE a north 08:00 on 09:00
+  SCHEDULE a south 08:00 off 09:00
+  TOUCH a north suoth
+  START a 2 1
+  REQUEST a t1 08:30 north
+  """
+
+fn with_mended_plan(scenario: fn()) {
   with_server(() => {
-    // A typo leaves the plan open.
-    replies = exchange(
-      "script",
-      """
-        EXPERIMENT a 300 3600
-        SCHEDULE a north 08:00 on 09:00
-        SCHEDULE a south 08:00 off 09:00
-        TOUCH a north suoth
-        START a 2 1
-        REQUEST a t1 08:30 north
-        """,
+    _ = exchange("script", plan_with_typo)
+    expect_confirmed(
+      "TOUCH a north south\nTOUCH a south north\nSTART a 2 1\nREQUEST a t1 08:30 north"
     )
+    scenario()
+  })
+}
+
+test "a START with numbers leaves a plan with a typo open" with scenarios {
+  with_server(() => {
+    replies = exchange("script", plan_with_typo)
     expect reply_words(replies)
       == ["OK", "OK", "OK", "unknown_zone", "plan_mismatch", "not_started"]
     expect replies.lines()[4] == mismatch_reply(2, 0)
     expect exchange("script", "STATUS a")
       .contains(`"zones":2,"blocks":2,"borders":0,"started":false,"clock":null,"requests":0,`)
+  })
+}
 
-    // Once it's finished, only the right numbers start it.
+test "once a refused plan is finished, only the right numbers start it" with scenarios {
+  with_server(() => {
+    _ = exchange("script", plan_with_typo)
     expect exchange("script", "TOUCH a north south\nTOUCH a south north") == "OK\nOK"
     for numbers in ["2 2", "2 0", "1 1", "1 2"] {
       expect exchange("script", "START a {numbers}") == mismatch_reply(2, 1)
@@ -145,29 +157,45 @@ test "a START with numbers refuses a plan that didn't all arrive" with scenarios
 
     expect exchange("script", "START a 2 1") == "OK"
     expect exchange("script", "REQUEST a t1 08:30 north").ends_with(`"reason":"neighbor"}`)
+  })
+}
 
-    // The numbers are still checked after it has started, and after a restart.
+test "a START's numbers are still checked after it has started, and after a restart"
+    with scenarios {
+  with_mended_plan(() => {
     scenarios.send_sigterm()
     scenarios.start([])
     expect exchange("later", "START a 2 1\nSTART a\nSTART a 3 1")
       == "OK\nOK\n{mismatch_reply(2, 1)}"
     expect exchange("later", "STATUS a")
       .contains(`"zones":2,"blocks":2,"borders":1,"started":true,"clock":null,"requests":1,`)
+  })
+}
 
-    // A START that came too early doesn't fix half a plan when it's sent again.
-    early = "START b 2 1\nEXPERIMENT b 0 60\nSCHEDULE b north 08:00 on 09:00"
-    expect reply_words(exchange("later", early)) == ["unknown_experiment", "OK", "OK"]
-    expect exchange("later", early) == "{mismatch_reply(1, 0)}\nOK\nOK"
-    expect exchange("later", "STATUS b").contains(`"started":false`)
+const early_start = "START b 2 1\nEXPERIMENT b 0 60\nSCHEDULE b north 08:00 on 09:00"
 
-    // Nothing of a discarded plan is counted.
-    anew = "SCHEDULE b south 08:00 off 09:00\nTOUCH b north south\nDISCARD b\nEXPERIMENT b 0 60"
-    expect reply_words(exchange("later", anew)) == ["OK", "OK", "OK", "OK"]
-    expect reply_words(exchange("later", "START b 0 0\nSTART b 2 1")) == ["no_zones", "no_zones"]
-    expect exchange("later", "SCHEDULE b north 08:00 on 09:00\nSTART b 1 0") == "OK\nOK"
+test "a START with numbers that came too early doesn't start half a plan when it's sent again"
+    with scenarios {
+  with_mended_plan(() => {
+    expect reply_words(exchange("script", early_start)) == ["unknown_experiment", "OK", "OK"]
+    expect exchange("script", early_start) == "{mismatch_reply(1, 0)}\nOK\nOK"
+    expect exchange("script", "STATUS b").contains(`"started":false`)
+  })
+}
 
-    // A malformed START is rejected first, and leaves the connection open.
-    for (line, verdict) in [
+test "a START counts nothing of a discarded plan" with scenarios {
+  with_mended_plan(() => {
+    _ = exchange("script", early_start)
+    expect_confirmed("SCHEDULE b south 08:00 off 09:00\nTOUCH b north south")
+    expect_confirmed("DISCARD b\nEXPERIMENT b 0 60")
+    expect reply_words(exchange("script", "START b 0 0\nSTART b 2 1")) == ["no_zones", "no_zones"]
+    expect exchange("script", "SCHEDULE b north 08:00 on 09:00\nSTART b 1 0") == "OK\nOK"
+  })
+}
+
+test "a malformed START is rejected first, and leaves the connection open" with scenarios {
+  with_mended_plan(() => {
+    for (line, word) in [
       ("START a 2", "bad_arguments"),
       ("START a 2 1 2", "bad_arguments"),
       ("START a two 1", "bad_count"),
@@ -177,7 +205,7 @@ test "a START with numbers refuses a plan that didn't all arrive" with scenarios
       ("START a 2 1000000", "plan_mismatch"),
       ("STATUS a", "OK"),
     ] {
-      expect reply_words(exchange("later", line)) == [verdict]
+      expect reply_words(exchange("script", line)) == [word]
     }
   })
 }
