@@ -1,6 +1,6 @@
 import server/scenarios
 import ./estimates { estimate_values, four_hours, hourly_interval }
-import ./helpers { ask, label_reply, send, send_all, verdict }
+import ./helpers { ask, label_reply, send, send_all, verdict, village }
 import ./scenes { exchange, expect_confirmed, reply_words, with_server }
 
 const plan: List<Str> = ["EXPERIMENT p 0 60", "SCHEDULE p north 08:00 on 09:00"]
@@ -206,5 +206,23 @@ test "an experiment runs longer, through a restart, repeats and mistakes" with s
       expect reply_words(exchange("later", line)) == [verdict]
       expect exchange("later", "STATUS m") == status
     }
+  })
+}
+
+test "a good EXTEND after a rejected one leaves a gap that can't be filled" with scenarios {
+  with_server(() => {
+    expect_confirmed(village.join("\n"))
+    replies = exchange(
+      "planner",
+      """
+        EXTEND x north 10:00 of 11:00
+        EXTEND x north 11:00 on 12:00
+        EXTEND x north 10:00 off 11:00
+        """,
+    )
+    expect reply_words(replies) == ["bad_schedule", "OK", "conflict"]
+    expect replies.ends_with("at 2026-03-02T12:00:00Z")
+    expect exchange("reader", "STATUS x").contains(`"blocks":3,`)
+    expect exchange("feed", "REQUEST x t 10:30 north").ends_with(`"reason":"unscheduled"}`)
   })
 }
