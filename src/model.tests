@@ -58,6 +58,9 @@ fn Model.group(self, ask: Ask) -> Text {
   "included"
 }
 
+// All that a label says.
+fn Model.place(self, ask: Ask) -> (Span?, Text) { (@span_at(ask.zone, ask.at), @group(ask)) }
+
 fn Model.has_reached(self, moment: Moment) -> Bool { @clock is some(clock) and clock >= moment }
 
 fn Model.over_at(self, id: Str, ask: Ask) -> Moment {
@@ -121,6 +124,116 @@ fn nearest(total: Int, count: Int) -> Int? {
   total / count + if 2 * (total % count) >= count { 1 } else { 0 }
 }
 
+// ## What each command does
+// These return the line's verdict, which is "OK" or the word for its rejection.
+
+fn Model.spans_of(self, zone: Str) -> List<Span> { @spans.filter(span => span.zone == zone) }
+
+fn Model.zone_count(self) -> Int { Set.of(@spans.map(span => span.zone)).size }
+
+fn create(edit models: Map<Text, Model>, fresh: Model) -> Text {
+  model = models.get_or_insert(fresh.name, fresh)
+  if model.washout == fresh.washout and model.timeout == fresh.timeout { "OK" } else { "conflict" }
+}
+
+fn discard(edit models: Map<Text, Model>, name: Str) -> Text {
+  if models[name].is_started { return "started" }
+  _ = models.swap_remove(name)
+  "OK"
+}
+
+fn Model.schedule(edit self, zone: Str, spans: List<Span>) -> Text {
+  if @originals.get(zone) == spans { return "OK" }
+  if not @spans_of(zone).is_empty() { return "conflict" }
+  if @is_started { return "started" }
+  @originals[zone] = spans
+  @spans.extend(spans)
+  "OK"
+}
+
+fn Model.extend(edit self, zone: Str, spans: List<Span>) -> Text {
+  known = @spans_of(zone)
+  if known.is_empty() { return "unknown_zone" }
+  for at in 0..known.size {
+    if known[at..].first_items(spans.size) == spans { return "OK" }
+  }
+
+  extended = Model { ..self, spans: @spans + spans }
+  if known.any(span => span.end > spans[0].start)
+      or @asks.any((_, ask) => extended.place(ask) != @place(ask)) {
+    return "conflict"
+  }
+
+  @spans.extend(spans)
+  "OK"
+}
+
+fn Model.touch(edit self, first: Text, second: Text) -> Text {
+  if first == second { return "same_zone" }
+  if @borders.has((first, second)) or @borders.has((second, first)) { return "OK" }
+  if @is_started { return "started" }
+  if @spans_of(first).is_empty() or @spans_of(second).is_empty() { return "unknown_zone" }
+  @borders.push((first, second))
+  "OK"
+}
+
+fn Model.start(edit self, zones_and_borders: (Int, Int)?) -> Text {
+  if @spans.is_empty() { return "no_zones" }
+  if zones_and_borders is some(numbers) and numbers != (@zone_count(), @borders.size) {
+    return "plan_mismatch"
+  }
+
+  @is_started = true
+  "OK"
+}
+
+fn Model.request(edit self, id: Str, ask: Ask) -> Text {
+  if not @is_started { return "not_started" }
+  offered = offer(edit @asks, id, ask)
+  @verdict_on(id, ask.at, offered)
+}
+
+fn Model.pick_up(edit self, id: Str, at: Moment) -> Text {
+  if not @is_started { return "not_started" }
+  offered = offer(edit @pickups, id, at)
+  @verdict_on(id, at, offered)
+}
+
+fn Model.end(edit self, id: Str, end: End) -> Text {
+  if not @is_started { return "not_started" }
+  offered = offer(edit @ends, id, end)
+  @verdict_on(id, end.at, offered)
+}
+
+type Offered = new | repeated | conflicting
+
+// The first of each kind of event stands.
+fn offer<T: Equal + Copy + Owned>(edit events: Map<Text, T>, id: Str, event: T) -> Offered {
+  if events.get(id) is some(first) {
+    return if first == event { :repeated } else { :conflicting }
+  }
+
+  events[id] = event
+  :new
+}
+
+fn Model.verdict_on(edit self, id: Str, at: Moment, offered: Offered) -> Text {
+  if offered is :new and @has_reached(at + 1us) { @late.push(@asks.get(id)) }
+  if offered is :conflicting { "conflict" } else { "OK" }
+}
+
+fn Model.advance_clock(edit self, to: Moment) -> Text {
+  if not @is_started { return "not_started" }
+  if not @has_reached(to) { @clock = to }
+  "OK"
+}
+
+fn Model.rewind_clock(edit self, to: Moment) -> Text {
+  if not @is_started { return "not_started" }
+  if @has_reached(to) { @clock = to }
+  "OK"
+}
+
 // ## The replies that they call for
 
 fn stamp(moment: Moment) -> Text { "{Timestamp.of(moment)}" }
@@ -156,8 +269,6 @@ fn Model.trip_ids(self) -> List<Text> {
   Set.of(@asks.keys() + @pickups.keys() + @ends.keys()).keys().sorted()
 }
 
-fn Model.zone_count(self) -> Int { Set.of(@spans.map(span => span.zone)).size }
-
 fn Model.status(self) -> Text {
   var groups = Map<Text, Int>()
   for _, ask in @asks { groups.increment(@group(ask)) }
@@ -178,7 +289,7 @@ fn Model.status(self) -> Text {
 }
 
 fn Model.label(self, ask: Ask) -> Text {
-  (span, group) = (@span_at(ask.zone, ask.at), @group(ask))
+  (span, group) = @place(ask)
   object([
     ("block", quoted_time(span?.start)),
     ("arm", quoted(span?.arm)),
@@ -395,8 +506,6 @@ fn near(edit rng: random.Rng, second: Int) -> Moment {
 // `verdict` is the one that the line should get. `at` is its time, unless it's part of a plan.
 data Step { line: Text, verdict: Text = "OK", at: Moment? = none }
 
-fn Model.spans_of(self, zone: Str) -> List<Span> { @spans.filter(span => span.zone == zone) }
-
 // Returns the words from the zone on, and their blocks.
 fn random_blocks(
   edit rng: random.Rng,
@@ -439,13 +548,7 @@ fn Model.random_schedule(edit self, edit rng: random.Rng, zone: Str) -> Step {
     random_blocks(edit rng, zone, first_second, steps)
   }
 
-  line = "SCHEDULE {@name} {words}"
-  if @originals.get(zone) == spans { return Step { line } }
-  if not @spans_of(zone).is_empty() { return Step { line, verdict: "conflict" } }
-  if @is_started { return Step { line, verdict: "started" } }
-  @originals[zone] = spans
-  @spans.append(spans)
-  Step { line }
+  Step { line: "SCHEDULE {@name} {words}", verdict: @schedule(zone, spans) }
 }
 
 // Most begin near the end of the zone's last block, on either side of it.
@@ -459,52 +562,17 @@ fn Model.random_extension(edit self, edit rng: random.Rng, zone: Str) -> Step {
     random_blocks(edit rng, zone, first_second, steps)
   }
 
-  line = "EXTEND {@name} {words}"
-  if known.is_empty() { return Step { line, verdict: "unknown_zone" } }
-  for at in 0..known.size {
-    if known[at..].first_items(spans.size) == spans { return Step { line } }
-  }
-
-  extended = Model { ..self, spans: @spans + spans }
-  if known.any(span => span.end > spans[0].start)
-      or @asks.any((_, ask) => extended.label(ask) != @label(ask)) {
-    return Step { line, verdict: "conflict" }
-  }
-
-  @spans.append(spans)
-  Step { line }
+  Step { line: "EXTEND {@name} {words}", verdict: @extend(zone, spans) }
 }
 
-fn Model.touch(edit self, first: Text, second: Text) -> Step {
-  line = "TOUCH {@name} {first} {second}"
-  if first == second { return Step { line, verdict: "same_zone" } }
-  if @borders.has((first, second)) or @borders.has((second, first)) { return Step { line } }
-  if @is_started { return Step { line, verdict: "started" } }
-  if @spans_of(first).is_empty() or @spans_of(second).is_empty() {
-    return Step { line, verdict: "unknown_zone" }
-  }
+// Most have numbers, each of which is right more often than not.
+fn Model.random_start(edit self, edit rng: random.Rng) -> Step {
+  if rng.below(4) == 0 { return Step { line: "START {@name}", verdict: @start(none) } }
 
-  @borders.push((first, second))
-  Step { line }
-}
-
-fn Model.start(edit self) -> Step {
-  @is_started = not @spans.is_empty()
-  Step { line: "START {@name}", verdict: if @is_started { "OK" } else { "no_zones" } }
-}
-
-// Each number is right more often than not.
-fn Model.random_counted_start(edit self, edit rng: random.Rng) -> Step {
   zone_count = if rng.below(3) == 0 { rng.below(5) } else { @zone_count() }
   border_count = if rng.below(3) == 0 { rng.below(5) } else { @borders.size }
   line = "START {@name} {zone_count} {border_count}"
-  if @spans.is_empty() { return Step { line, verdict: "no_zones" } }
-  if zone_count != @zone_count() or border_count != @borders.size {
-    return Step { line, verdict: "plan_mismatch" }
-  }
-
-  @is_started = true
-  Step { line }
+  Step { line, verdict: @start((zone_count, border_count)) }
 }
 
 fn random_zone(edit rng: random.Rng) -> Text { zones[rng.below(zones.size)] }
@@ -520,48 +588,31 @@ fn random_question(edit rng: random.Rng) -> Question {
   }
 }
 
-type Offered = new | repeated | conflicting
-
-// The first of each kind of event stands.
-fn offer<T: Equal + Copy + Owned>(edit events: Map<Text, T>, id: Str, event: T) -> Offered {
-  if events.get(id) is some(first) {
-    return if first == event { :repeated } else { :conflicting }
-  }
-
-  events[id] = event
-  :new
-}
-
-fn Model.verdict_on(edit self, id: Str, at: Moment, offered: Offered) -> Text {
-  if offered is :new and @has_reached(at + 1us) { @late.push(@asks.get(id)) }
-  if offered is :conflicting { "conflict" } else { "OK" }
-}
-
 fn Model.random_event(edit self, edit rng: random.Rng) -> Step {
   (kind, number) = (rng.below(10), rng.below(trip_count))
   (id, at) = ("{number}", near(edit rng, 2 * number + rng.below(if kind <= 2 { 3 } else { 8 })))
-  (line, offered) = match kind {
+  (line, expected) = match kind {
     0..=2 => {
       ask = Ask { zone: random_zone(edit rng), at }
-      ("REQUEST {@name} {id} {stamp(at)} {ask.zone}", offer(edit @asks, id, ask))
+      ("REQUEST {@name} {id} {stamp(at)} {ask.zone}", @request(id, ask))
     }
-    3..=4 => ("PICKUP {@name} {id} {stamp(at)}", offer(edit @pickups, id, at))
-    5 => ("CANCEL {@name} {id} {stamp(at)}", offer(edit @ends, id, End { at, fare: none }))
+    3..=4 => ("PICKUP {@name} {id} {stamp(at)}", @pick_up(id, at))
+    5 => ("CANCEL {@name} {id} {stamp(at)}", @end(id, End { at, fare: none }))
     6..=7 => {
       fare = rng.below(5_000)
-      ("COMPLETE {@name} {id} {stamp(at)} {fare}", offer(edit @ends, id, End { at, fare }))
+      ("COMPLETE {@name} {id} {stamp(at)} {fare}", @end(id, End { at, fare }))
     }
     8 => {
-      if not @has_reached(at + 6s) { @clock = at + 6s }
-      return Step { line: "CLOCK {@name} {stamp(at + 6s)}", at: at + 6s }
+      to = at + 6s
+      return Step { line: "CLOCK {@name} {stamp(to)}", verdict: @advance_clock(to), at: to }
     }
     else => {
-      if @has_reached(at + 12s) { @clock = at + 12s }
-      return Step { line: "REWIND {@name} {stamp(at + 12s)}", at: at + 12s }
+      to = at + 12s
+      return Step { line: "REWIND {@name} {stamp(to)}", verdict: @rewind_clock(to), at: to }
     }
   }
 
-  Step { line, verdict: @verdict_on(id, at, offered), at }
+  Step { line, verdict: expected, at }
 }
 
 // Most lines suit the experiment's stage, but any may come too early or too late.
@@ -572,17 +623,16 @@ fn Model.random_step(edit self, edit rng: random.Rng) -> Step {
   }
 
   is_event = (rng.below(12) > 0) == @is_started
-  if is_event and @is_started { return @random_event(edit rng) }
-  if is_event {
-    var unused = copy self
-    return Step { line: unused.random_event(edit rng).line, verdict: "not_started" }
-  }
+  if is_event { return @random_event(edit rng) }
 
   zone = random_zone(edit rng)
   match rng.below(12) {
     0..=5 => @random_schedule(edit rng, zone)
-    6..=10 => @touch(zone, random_zone(edit rng))
-    else => if rng.below(4) == 0 { @start() } else { @random_counted_start(edit rng) }
+    6..=10 => {
+      other = random_zone(edit rng)
+      Step { line: "TOUCH {@name} {zone} {other}", verdict: @touch(zone, other) }
+    }
+    else => @random_start(edit rng)
   }
 }
 
@@ -591,18 +641,14 @@ fn random_line(edit rng: random.Rng, edit models: Map<Text, Model>, name: Str) -
   var fresh = Model { name, washout: 1s * rng.below(4), timeout: 1s * (1 + rng.below(12)) }
   if rng.below(40) < if models.has(name) { 1 } else { 20 } {
     line = "EXPERIMENT {name} {fresh.washout.seconds()} {fresh.timeout.seconds()}"
-    model = models.get_or_insert(name, fresh)
-    is_same = model.washout == fresh.washout and model.timeout == fresh.timeout
-    return Step { line, verdict: if is_same { "OK" } else { "conflict" } }
+    return Step { line, verdict: create(edit models, fresh) }
   }
 
   edit model = models.get(name)
     else return Step { line: fresh.random_step(edit rng).line, verdict: "unknown_experiment" }
 
   if rng.below(40) > 0 { return model.random_step(edit rng) }
-  if model.is_started { return Step { line: "DISCARD {name}", verdict: "started" } }
-  _ = models.swap_remove(name)
-  Step { line: "DISCARD {name}" }
+  Step { line: "DISCARD {name}", verdict: discard(edit models, name) }
 }
 
 fn summaries(edit state: State, name: Str) -> Set<Text> {
@@ -653,8 +699,13 @@ fn busy_experiment(edit rng: random.Rng) -> (Model, List<Text>) {
     lines.push(line)
   }
 
-  if rng.below(2) == 0 { lines.push(model.touch("c", "outside").line) }
-  lines.push(model.start().line)
+  if rng.below(2) == 0 {
+    model.borders.push(("c", "outside"))
+    lines.push("TOUCH x c outside")
+  }
+
+  model.is_started = true
+  lines.push("START x")
 
   (lowest_fare, spread) = [(0, 5_000), (0, 1_000_000_001), (999_999_998, 3)][rng.below(3)]
   for span in model.spans {
