@@ -6,7 +6,6 @@ import ./extensions
 import ./labels { Label }
 import ./plans
 import ./protocol { Command }
-import ./rejection { ExtendConflict, PlanMismatch, Rejection, UnknownZone }
 import ./reports
 import ./state { State, TripKey, ZoneKey }
 import ./validity { flags_corrections, is_valid, keeps_summaries }
@@ -26,14 +25,7 @@ pub fn reply(edit state: State, experiment: Name, command: Command) -> Text {
     result.starts_with("OK") == should
   }
 
-  run(edit state, experiment, command) catch e {
-    match e {
-      Rejection(rejection) => rejection.reply()
-      PlanMismatch(mismatch) => mismatch.reply()
-      UnknownZone(unknown) => unknown.reply()
-      ExtendConflict(conflict) => conflict.reply()
-    }
-  }
+  run(edit state, experiment, command) catch rejection { rejection.reply() }
 }
 
 fn run(edit state: State, experiment: Name, command: Command) -> Text {

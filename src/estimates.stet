@@ -7,7 +7,7 @@ import ./contrasts { block_values }
 import ./coverage { Coverage, Period }
 import ./jackknife { Jackknife, Uncertainty }
 import ./periods { Periods }
-import ./rejection { UnknownZone }
+import ./rejection { Rejection }
 import ./reports { ContrastReport }
 import ./schedule { Arm, Block }
 import ./state { State }
@@ -56,7 +56,7 @@ pub fn estimate(state: State, name: Name, clock: Moment?, coverage: Coverage) ->
   }
 
   for zone in coverage.zones {
-    if not state.schedules.has((name, zone)) { fail UnknownZone { zone } }
+    if not state.schedules.has((name, zone)) { fail Rejection.unknown_zone(zone) }
   }
 
   found = periods.find(state, name, clock, coverage)

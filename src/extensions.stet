@@ -1,6 +1,6 @@
 // Carries out EXTEND, which adds blocks to the end of a zone's schedule.
 import ./plans { max_blocks }
-import ./rejection { ExtendConflict, Rejection, UnknownZone }
+import ./rejection { Rejection }
 import ./relabeling { relabeled_trip, would_mislabel }
 import ./schedule { Schedule }
 import ./state { Experiment, State }
@@ -30,12 +30,12 @@ pub fn extend(edit state: State, name: Name, zone: Name, more: Schedule) {
   claim if is_valid(old state) {
     match ((old state).experiments.row(name), earlier) {
       (none, _) => fails Rejection.unknown_experiment
-      (some(_), none) => fails UnknownZone(_)
+      (some(_), none) => fails Rejection.unknown_zone(some(_))
       (some(plan), some(was)) => if was.has_in_a_row(more) {
         succeeds
       } else if was.overlap_end(more) is not none {
-        fails ExtendConflict(:too_early(_))
-      } else if fails ExtendConflict(:relabels(trip)) {
+        fails Rejection.conflict(:too_early(_))
+      } else if fails Rejection.conflict(:relabels(trip)) {
         would_mislabel(old state, name, zone, more, trip)
       } else if plan.block_count + more.blocks.size > 1_000_000 {
         fails Rejection.too_large
@@ -46,15 +46,15 @@ pub fn extend(edit state: State, name: Name, zone: Name, more: Schedule) {
   }
 
   experiment = state.experiment(name)
-  schedule = state.schedules.get((name, zone)) else fail UnknownZone { zone }
+  schedule = state.schedules.get((name, zone)) else fail Rejection.unknown_zone(zone)
   if schedule.has_in_a_row(more) { return }
-  if schedule.overlap_end(more) is some(end) { fail ExtendConflict.too_early(end) }
+  if schedule.overlap_end(more) is some(end) { fail Rejection.conflict(:too_early(end)) }
 
   // The blocks are tried on a copy, which shares its rows, so a refusal has nothing to undo.
   var extended = copy state
   extended.schedules.put((name, zone), Frozen.of(schedule.followed_by(more)))
   if relabeled_trip(state, extended, name, experiment, zone, more) is some(trip) {
-    fail ExtendConflict.relabels(trip)
+    fail Rejection.conflict(:relabels(trip))
   }
 
   block_count = experiment.block_count + more.blocks.size

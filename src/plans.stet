@@ -1,7 +1,7 @@
 // Sets up an experiment. Repeating a step is harmless, so a client that's unsure what was saved can
 // send its whole plan again.
 import ./borders
-import ./rejection { PlanMismatch, Rejection }
+import ./rejection { Rejection }
 import ./schedule { Schedule }
 import ./state { Experiment, Neighbors, State, ZoneKey }
 import ./validity { has_schedule, is_valid }
@@ -25,7 +25,7 @@ pub fn create(edit state: State, name: Name, washout: WashoutSeconds, timeout: T
 
   if state.experiments.get(name) is some(existing) {
     if existing.washout_seconds == washout and existing.timeout_seconds == timeout { return }
-    fail Rejection.conflict
+    fail Rejection.conflict(:earlier_line)
   }
 
   state.experiments.insert(name, Experiment {
@@ -58,7 +58,7 @@ pub fn add_schedule(edit state: State, name: Name, zone: Name, schedule: Schedul
   var experiment = state.experiment(name)
   if state.schedules.get((name, zone)) is some(existing) {
     if existing.original() == schedule.blocks { return }
-    fail Rejection.conflict
+    fail Rejection.conflict(:earlier_line)
   }
 
   if experiment.is_started { fail Rejection.started }
@@ -100,7 +100,7 @@ pub fn touch(edit state: State, name: Name, first: Name, second: Name) {
 
   if experiment.is_started { fail Rejection.started }
   if not state.schedules.has((name, first)) or not state.schedules.has((name, second)) {
-    fail Rejection.unknown_zone
+    fail Rejection.unknown_zone(none)
   }
 
   if max(around_first.size, around_second.size) >= max_neighbors { fail Rejection.too_large }
@@ -132,7 +132,8 @@ pub fn start(edit state: State, name: Name, expected: PlanSize?) {
     } else if not has_schedule((old state).schedules, name) {
       fails Rejection.no_zones
     } else {
-      fails PlanMismatch(told) and has_size(old state, name, told.zones, told.borders)
+      fails Rejection.plan_mismatch(zone_count, border_count)
+        and has_size(old state, name, zone_count, border_count)
     }
   }
 
@@ -145,7 +146,7 @@ pub fn start(edit state: State, name: Name, expected: PlanSize?) {
 fn check_size(state: State, name: Name, expected: PlanSize) {
   (zone_count, border_count) = (state.schedules.count_under(name), borders.count(state, name))
   if expected.zones != zone_count or expected.borders != border_count {
-    fail PlanMismatch { zones: zone_count, borders: border_count }
+    fail Rejection.plan_mismatch(zone_count, border_count)
   }
 }
 

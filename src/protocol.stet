@@ -115,7 +115,7 @@ fn parse_coverage(from_word: Str, until_word: Str, seconds_word: Str, names: [St
   for name in names { zones.add(parse_name(name)) }
 
   seconds = parse_period(seconds_word)
-  if until <= from { fail Rejection.empty_range }
+  if until <= from { fail Rejection.bad_period(:empty_range) }
   Coverage { from, until, seconds, zones }
 }
 
@@ -132,8 +132,8 @@ fn parse_count(word: Str) -> Count {
 }
 
 fn parse_period(word: Str) -> PeriodSeconds {
-  seconds = word.parse_digits(10) else fail Rejection.bad_period
-  PeriodSeconds.of(seconds) else fail Rejection.bad_period
+  seconds = word.parse_digits(10) else fail Rejection.bad_period(:length)
+  PeriodSeconds.of(seconds) else fail Rejection.bad_period(:length)
 }
 
 fn parse_washout(word: Str) -> WashoutSeconds {

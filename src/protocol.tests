@@ -46,14 +46,14 @@ test "a malformed line is told what's wrong with it" {
     ("ESTIMATE x noon 12:00 60", :bad_time),
     ("ESTIMATE x 08:00 noon 0", :bad_time),
     ("ESTIMATE x 12:00 08:00 0 no/rth", :bad_name),
-    ("ESTIMATE x 08:00 12:00 0", :bad_period),
-    ("ESTIMATE x 08:00 12:00 +60", :bad_period),
-    ("ESTIMATE x 08:00 12:00 1.5", :bad_period),
-    ("ESTIMATE x 08:00 12:00 north", :bad_period),
-    ("ESTIMATE x 08:00 12:00 2592001", :bad_period),
-    ("ESTIMATE x 08:00 12:00 99999999999999999999", :bad_period),
-    ("ESTIMATE x 08:00 08:00 60", :empty_range),
-    ("ESTIMATE x 12:00 08:00 60", :empty_range),
+    ("ESTIMATE x 08:00 12:00 0", :bad_period(:length)),
+    ("ESTIMATE x 08:00 12:00 +60", :bad_period(:length)),
+    ("ESTIMATE x 08:00 12:00 1.5", :bad_period(:length)),
+    ("ESTIMATE x 08:00 12:00 north", :bad_period(:length)),
+    ("ESTIMATE x 08:00 12:00 2592001", :bad_period(:length)),
+    ("ESTIMATE x 08:00 12:00 99999999999999999999", :bad_period(:length)),
+    ("ESTIMATE x 08:00 08:00 60", :bad_period(:empty_range)),
+    ("ESTIMATE x 12:00 08:00 60", :bad_period(:empty_range)),
   ] {
     _ = parse(with_dates(line)) catch actual {
       expect actual == rejection

@@ -6,7 +6,7 @@ import ./comparison { Measure }
 import ./contrasts { block_values, due_blocks }
 import ./estimates
 import ./protocol { Query }
-import ./rejection { Rejection, UnknownZone }
+import ./rejection { Rejection }
 import ./reports { ContrastReport, Excluded, Summary, TripReport }
 import ./state { Experiment, State }
 import ./summaries { Listing, counts_exclusions }
@@ -41,12 +41,7 @@ data SummaryPage { blocks: List<Summary>, next: Text? }
 SummaryPage is Json { writes_null = true }
 
 pub fn reply(state: State, name: Name, query: Query) -> Text {
-  ("OK {answer(state, name, query)}") catch e {
-    match e {
-      Rejection(rejection) => rejection.reply()
-      UnknownZone(unknown) => unknown.reply()
-    }
-  }
+  ("OK {answer(state, name, query)}") catch rejection { rejection.reply() }
 }
 
 fn answer(state: State, name: Name, query: Query) -> Text {

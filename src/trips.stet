@@ -68,7 +68,7 @@ pub spec fn Trip.contradicts(self, event: Event) -> Bool {
 
 fn fill<T: Equal + Copy>(edit slot: T?, take value: T) -> Bool {
   if slot is some(earlier) {
-    if earlier != value { fail Rejection.conflict }
+    if earlier != value { fail Rejection.conflict(:earlier_line) }
     return false
   }
 
