@@ -6,6 +6,8 @@ import ./schedule { Arm, Block, Schedule }
 import ./trips { Ending }
 import ./values { Count, Fare, Name, PeriodSeconds, PlanSize, TimeoutSeconds, WashoutSeconds }
 
+pub const max_line_size = 1 << 20
+
 // Every line names its experiment, so a connection has no state of its own.
 pub type Message =
   | command(experiment: Name, command: Command)

@@ -3,21 +3,15 @@
 import error
 import net
 import server/listener
-import server/rules
 import server/slots
 import server/store
-import ./commands
+import ./batches
 import ./outages { Down, Outage }
-import ./protocol { Command, Query }
+import ./protocol { Query, max_line_size }
 import ./queries
 import ./rejection { Rejection }
 import ./state { database }
 import ./values { Name }
-
-const max_line_size = 1 << 20
-const max_batch_size = 1_000     // Other writers wait while a batch runs.
-const max_extends_in_batch = 20  // Each copies a schedule, which may have a million blocks.
-const max_batch_time = 500ms
 
 pub const options: listener.Options = listener.Options {
   idle_timeout: 1h,          // A feed may be quiet for a long time at night.
@@ -58,15 +52,7 @@ fn respond(line: [u8], waiting: [u8]) -> List<Text> {
   match protocol.parse(line) {
     :query(name, query) if query is :estimate(_) => [in_turn(name, () => answer(name, query))]
     :query(name, query) => [answer(name, query)]
-    :command(name, command) => {
-      var batch: List<(Name, Command)> = [(name, command)], rest = waiting
-      while batch.size < max_batch_size and next_in_batch(rest, batch) is some((next, size)) {
-        batch.push(next)
-        rest = rest[size..]
-      }
-
-      save_first_few(batch)
-    }
+    :command(name, command) => batches.run(name, command, waiting)
   }
 }
 
@@ -78,52 +64,6 @@ fn answer(name: Name, query: Query) -> Text {
 // take turns. Other lines don't wait for them.
 fn in_turn(name: Name, work: fn() -> Text fails error.Error) -> Text {
   slots.run_when_free(name, () => 1, forever, work) else fail error.new(503, "it's shutting down")
-}
-
-// Returns the next line's command and its size in bytes, if all of it has arrived. Any other line
-// is left for `handle_connection`, so that the replies stay in order.
-fn next_in_batch(waiting: [u8], batch: [(Name, Command)]) -> ((Name, Command), Size)? {
-  end = try waiting.first_items(max_line_size).find('\n')
-  message = protocol.parse(waiting[..end]) catch _ { return none }
-  :command(name, command) = take message else return none
-
-  // These go through a whole plan, so many of them might be too much for one change.
-  if command is :discard | :start(some(_)) { return none }
-
-  // A change saves the whole of each schedule that it extends, so it only extends one plan's.
-  if command is :extend(_, _) and (name != batch[0].0 or batch.size >= max_extends_in_batch) {
-    return none
-  }
-
-  ((name, command), end + 1)
-}
-
-// One command may fail a whole batch. This then tries fewer, so that those before it get their
-// replies, and it's the one that gets `ERR down`.
-fn save_first_few(batch: [(Name, Command)]) -> List<Text> {
-  var size = batch.size
-  loop {
-    return outages.contain(() => save(batch[..size])) catch Down(down) {
-      if size == 1 or not down.fewer_may_work { fail down }
-      size /= 2
-      continue
-    }
-  }
-}
-
-// Runs the commands as one change, so that a stream doesn't wait for the disk after every line. If
-// they're slow, it leaves the rest for another change, so that other writers get a turn.
-fn save(batch: [(Name, Command)]) -> List<Text> {
-  database.change(rules.no_caller(), (state, _) => {
-    began = Clock.monotonic()
-    var replies = List<Text>()
-    for (name, command) in batch {
-      replies.push(commands.reply(edit state, name, command))
-      if Clock.monotonic() - began > max_batch_time { break }
-    }
-
-    replies
-  })
 }
 
 pub fn send_goodbye(socket: net.Conn, reason: listener.EndReason) {
