@@ -7,6 +7,9 @@ import ./state { database }
 
 const max_search_time = 10s
 
+// The status of the store's error when it can't take a line, and doesn't say why.
+const store_unavailable = 503
+
 pub table Outage | advice: Str {
   memory         | "the server needs more memory before you send this line and those after it again"
   damaged        | "the saved data is damaged, so this line will fail until it's restored"
@@ -23,7 +26,11 @@ fn Outage.of_error(failure: error.Error) -> Outage {
   match failure.cause {
     :no_memory => :memory
     :damaged => :damaged
-    else => if failure.status == 503 and has_damaged_rows() { :damaged } else { :other }
+    else => if failure.status == store_unavailable and has_damaged_rows() {
+      :damaged
+    } else {
+      :other
+    }
   }
 }
 

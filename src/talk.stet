@@ -63,7 +63,10 @@ fn answer(name: Name, query: Query) -> Text {
 // An ESTIMATE of a large plan needs more memory than a connection is given, so each experiment's
 // take turns. Other lines don't wait for them.
 fn in_turn(name: Name, work: fn() -> Text fails error.Error) -> Text {
-  slots.run_when_free(name, () => 1, forever, work) else fail error.new(503, "it's shutting down")
+  slots.run_when_free(name, () => 1, forever, work) else {
+    Log.line("an ESTIMATE didn't get its turn, since the server is shutting down")
+    fail Down { outage: :other, fewer_may_work: false }
+  }
 }
 
 pub fn send_goodbye(socket: net.Conn, reason: listener.EndReason) {
