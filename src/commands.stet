@@ -75,7 +75,8 @@ fn run(edit state: State, experiment: Name, command: Command) -> Text {
 fn label_reply(label: Label) -> Text { "OK {json.encode(reports.label_report(label))}" }
 
 // An event or a clock is only refused if the experiment hasn't started, or the trip has a different
-// one. This is none for the commands that come before START, whose claims are in plans.stet.
+// one. This is none for the commands that build or discard a plan. The claims on when those are
+// accepted are in plans.stet and extensions.stet.
 spec fn should_accept(command: Command, name: Name, state: State) -> Bool? {
   conflicts = match command {
     :request(id, at, zone) =>

@@ -28,8 +28,8 @@ pub fn find(state: State, name: Name, clock: Moment?, coverage: Coverage) -> Per
 
   // A block with no requests has no row, and is finished as soon as it's over. So it needn't be
   // looked up on disk.
-  var ready = List<Period>(), waiting = List<Period>()
-  add_scheduled(state, name, clock, coverage, edit ready, edit waiting)
+  var over = List<Period>(), waiting = List<Period>()
+  add_scheduled(state, name, clock, coverage, edit over, edit waiting)
   add_unfinished(state, name, clock, coverage, edit waiting)
   prove every zone: Name, block: Block {
     if is_valid(state)
@@ -48,13 +48,14 @@ pub fn find(state: State, name: Name, clock: Moment?, coverage: Coverage) -> Per
   }
 
   prove every period: Period {
-    if has_block(state, name, coverage, period) { ready.has(period) or waiting.has(period) }
+    if has_block(state, name, coverage, period) { over.has(period) or waiting.has(period) }
   }
 
+  // A period with a block that's over is ready, unless it's waiting for that block or another.
   put_in_order(edit waiting)
-  put_in_order(edit ready)
-  ready.retain(period => position(waiting, period) is none)
-  Periods { coverage, ready, waiting }
+  put_in_order(edit over)
+  over.retain(period => position(waiting, period) is none)
+  Periods { coverage, ready: over, waiting }
 }
 
 // Adds each covered block's period to one of the lists, by whether the block is over.

@@ -114,7 +114,8 @@ spec fn has_room(state: State, name: Name, zone: Name) -> Bool {
     and (state.neighbors.row((name, zone))?.zones.size else 0) < max_neighbors
 }
 
-// Fixes the plan. Events are only taken after this, so that no label rests on half of a plan.
+// Fixes the zones and borders, and opens the plan for events. Those are only taken after this, so
+// that no label rests on half of a plan. An EXTEND can still add blocks.
 pub fn start(edit state: State, name: Name, expected: PlanSize?) {
   spec before = (old state).experiments.row(name)
 
