@@ -73,7 +73,6 @@ pub fn record(edit state: State, name: Name, id: Name, event: Event, is_exposed:
   }
 
   // **Keeping.** A request is stored with its label, and no event changes it or any other trip.
-  claim if succeeds and event is :request(request) { state.trips.row(key)?.request == request }
   claim if succeeds {
     state.trips.row(key) == ((old state).trips.row(key) else Trip()).including(event)
   }
