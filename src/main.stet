@@ -10,9 +10,9 @@ import tasks
 import server/listener
 import server/saved_state
 import server/saved_state_disk
-import ./exposed
 import ./state { database }
 import ./talk
+import ./upgrade
 
 data Options is cli.Cli {
   listen: net.Address,  // where clients connect
@@ -37,7 +37,7 @@ fn main() {
   folder: Path = options.data?.path() else "data"
   with saved_state.Store = saved_state_disk.open_in(database, folder) {
     database.upkeep().run(() => {
-      exposed.list_old_trips()
+      upgrade.list_old_trips()
       serve(options.listen)
     })
   }

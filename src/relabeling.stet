@@ -1,7 +1,7 @@
 // Checks that an EXTEND leaves every recorded label right. A label can't be changed, and it mustn't
 // disagree with the plan either, so an EXTEND that would call for another one has to be refused.
 import ./conditions { Condition, are_met }
-import ./exposed { Found }
+import ./exposed_search { Found, find_latest }
 import ./labels { Label }
 import ./schedule { Arm, Schedule }
 import ./state { Experiment, State, ZoneKey }
@@ -40,7 +40,7 @@ pub fn relabeled_trip(
   }
 
   (added, until) = (Frozen.of(more), (try more.blocks.last()).end + washout)
-  if exposed.find_latest(state, (name, zone), until, washout, [:in_block(added)]) is some(found) {
+  if find_latest(state, (name, zone), until, washout, [:in_block(added)]) is some(found) {
     return found.trip
   }
 
@@ -89,11 +89,11 @@ fn relabeled_beside(
   }
 
   // Usually no request is within reach, and there's no need to gather the schedules.
-  _ = try exposed.find_latest(state, near, until, washout, [:was_on(added)])
+  _ = try find_latest(state, near, until, washout, [:was_on(added)])
 
   later(
-    exposed.find_latest(state, near, until, washout, included_in_reach(state, near, added, :off)),
-    exposed.find_latest(state, near, until, washout, included_in_reach(extended, near, added, :on)),
+    find_latest(state, near, until, washout, included_in_reach(state, near, added, :off)),
+    find_latest(state, near, until, washout, included_in_reach(extended, near, added, :on)),
   )
 }
 
