@@ -58,13 +58,10 @@ fn run(edit state: State, experiment: Name, command: Command) -> Text {
     :touch(first, second) => plans.touch(edit state, experiment, first, second)
     :start(expected) => plans.start(edit state, experiment, expected)
     :discard => plans.discard(edit state, experiment)
-    :request(trip, at, zone) => {
-      (request, is_exposed) = events.new_request(state, experiment, zone, at)
-      events.record(edit state, experiment, trip, :request(request), is_exposed)
-      return label_reply(request.label)
-    }
-    :pickup(trip, at) => events.record(edit state, experiment, trip, :pickup(at))
-    :end(trip, ending) => events.record(edit state, experiment, trip, :end(ending))
+    :request(trip, at, zone) =>
+      return label_reply(events.record_request(edit state, experiment, trip, zone, at))
+    :pickup(trip, at) => events.record_pickup(edit state, experiment, trip, at)
+    :end(trip, ending) => events.record_ending(edit state, experiment, trip, ending)
     :advance_clock(to) => events.advance_clock(edit state, experiment, to)
     :rewind_clock(to) => events.rewind_clock(edit state, experiment, to)
   }

@@ -1,65 +1,70 @@
 // Records the events of a started experiment.
+import ./areas { Area }
 import ./exposed
-import ./labels
+import ./labels { Label }
 import ./schedule { Block }
 import ./state { Experiment, State }
 import ./totals { Figure, Scope, part, total }
-import ./trips { Event, Request, Trip, has_reached }
-import ./validity { flags_corrections, follows_plan, is_right_label, is_valid, keeps_summaries }
+import ./trips { Ending, Event, Request, Trip, has_reached }
+import ./validity { flags_corrections, follows_plan, is_valid, keeps_summaries }
 import ./values { Name }
 
-// Labels a request, without recording it. The Bool says whether it's exposed.
-pub fn new_request(state: State, name: Name, zone: Name, at: Moment) -> (Request, Bool) {
-  claim succeeds == (state.experiments.row(name)?.is_started == true)
+// Labels the request, records it, and lists it if it's exposed.
+pub fn record_request(edit state: State, name: Name, id: Name, zone: Name, at: Moment) -> Label {
+  claim if is_valid(old state) { is_valid(state) }
   claim if succeeds {
-    result.0.zone == zone
-      and result.0.at == at
-      and follows_plan(state, name, result.0)
-      and result.1 == validity.is_exposed(state, name, zone, at)
+    state.trips.row((name, id))?.request is some(stored)
+      and (stored.zone, stored.at, stored.label) == (zone, at, result)
+      and follows_plan(old state, name, stored)
   }
 
   experiment = state.started_experiment(name)
-  deadline = at + Duration.from_seconds(experiment.timeout_seconds)
-  found = find_label(state, name, experiment, zone, at)
-  (Request { zone, at, deadline, label: found.label }, found.is_exposed)
+  area = areas.around(state, name, zone)
+  request = new_request(experiment, area, zone, at)
+  prove follows_plan(state, name, request)
+  is_new = record(edit state, name, id, :request(request))
+  if is_new { exposed.list_if_exposed(edit state, name, id, request, area) }
+  request.label
 }
 
-pub data Finding { label: labels.Label, is_exposed: Bool }
-
-pub fn find_label(
-  state: State,
-  name: Name,
-  experiment: Experiment,
-  zone: Name,
-  at: Moment,
-) -> Finding {
-  spec since = at - Duration.from_seconds(experiment.washout_seconds)
-  claim is_right_label(state, (name, zone), since, at, result.label)
-  claim result.is_exposed == validity.is_exposed(state, name, zone, at)
-
-  schedule = state.schedules.get((name, zone))
-    else return Finding { label: :unscheduled, is_exposed: false }
-  neighbors = state.neighbors_of(name, zone).map(other => {
-    state.schedules.get((name, other)) else panic("only zones with schedules can touch")
-  })
-
-  Finding {
-    label: labels.label(schedule, neighbors, Duration.from_seconds(experiment.washout_seconds), at),
-    is_exposed: labels.is_exposed(schedule, neighbors, at),
+fn new_request(experiment: Experiment, area: Area?, zone: Name, at: Moment) -> Request {
+  washout = Duration.from_seconds(experiment.washout_seconds)
+  label = match area {
+    some(schedules) => labels.label(schedules.own, schedules.neighbors, washout, at)
+    none => :unscheduled
   }
+
+  Request { zone, at, deadline: at + Duration.from_seconds(experiment.timeout_seconds), label }
 }
 
-// An event that was recorded before changes nothing, so a client can send it again.
-pub fn record(edit state: State, name: Name, id: Name, event: Event, is_exposed: Bool = false) {
+pub fn record_pickup(edit state: State, name: Name, id: Name, at: Moment) {
+  claim if is_valid(old state) { is_valid(state) }
+
+  _ = record(edit state, name, id, :pickup(at))
+}
+
+pub fn record_ending(edit state: State, name: Name, id: Name, ending: Ending) {
+  claim if is_valid(old state) { is_valid(state) }
+
+  _ = record(edit state, name, id, :end(ending))
+}
+
+// Returns false if the event was recorded before. That changes nothing, so a client can send it
+// again.
+fn record(edit state: State, name: Name, id: Name, event: Event) -> Bool {
   spec key = (name, id)
   spec earlier_request = (old state).trips.row(key)?.request
 
-  proved require if event is :request(request) {
-    follows_plan(state, name, request)
-      and is_exposed == validity.is_exposed(state, name, request.zone, request.at)
-  }
+  proved require if event is :request(request) { follows_plan(state, name, request) }
 
-  claim if is_valid(old state) { is_valid(state) }
+  // The state stays valid, except that a new request is left for the caller to list.
+  claim if is_valid(old state) {
+    if succeeds and result and event is :request(_) {
+      validity.is_valid_once_listed(state, key)
+    } else {
+      is_valid(state)
+    }
+  }
 
   // **Counting.** A trip's first request adds one under its label, and nothing else adds anything.
   claim if succeeds {
@@ -96,7 +101,7 @@ pub fn record(edit state: State, name: Name, id: Name, event: Event, is_exposed:
   var experiment = state.started_experiment(name)
   before = state.trips.get((name, id)) else Trip()
   var trip = before
-  if not trip.record(event) { return }
+  if not trip.record(event) { return false }
 
   if event is :request(request) { experiment.counts = experiment.counts.plus(request.label) }
   if before.is_awaiting_request() { experiment.awaiting_request -= 1 }
@@ -105,7 +110,6 @@ pub fn record(edit state: State, name: Name, id: Name, event: Event, is_exposed:
   is_late = experiment.clock is some(clock) and event.at() < clock
   if is_late { experiment.late_events += 1 }
 
-  if is_exposed and event is :request(request) { exposed.add(edit state, name, id, request) }
   state.blocks.update(name, id, before, trip, is_late)
   state.trips.put((name, id), trip)
   state.experiments.put(name, experiment)
@@ -122,7 +126,7 @@ pub fn record(edit state: State, name: Name, id: Name, event: Event, is_exposed:
   proof if is_valid(old state) {
     prove validity.knows_if_scheduled(state)
     prove validity.has_right_labels(state)
-    prove validity.lists_exposed_requests(state)
+    prove validity.lists_other_exposed_requests(state, key)
     prove validity.has_only_scheduled_blocks(state)
     prove validity.knows_deadlines(state.blocks, state.trips)
     prove validity.knows_endings(state.blocks, state.trips)
@@ -138,6 +142,8 @@ pub fn record(edit state: State, name: Name, id: Name, event: Event, is_exposed:
       validity.punctual_event_spares_block(old state, name, id, event, zone, block)
     }
   }
+
+  true
 }
 
 // An earlier time is ignored, so that a stream can be sent again. Timeouts aren't stored, but are

@@ -59,11 +59,6 @@ pub fn label(
   :included(block)
 }
 
-// Whether an EXTEND could affect the label, since one of these schedules had run out by then.
-pub fn is_exposed(zone: Schedule, neighbors: [Frozen<Schedule>], at: Moment) -> Bool {
-  zone.is_over_at(at) or neighbors.any(other => other.is_over_at(at))
-}
-
 spec fn is_clear_of_rule(zone: Schedule, first: Moment, last: Moment) -> Bool {
   every block in zone.blocks {
     block.arm is :off or block.end <= first or block.start > last

@@ -1,5 +1,6 @@
 // Checks that an EXTEND leaves every recorded label right. A label can't be changed, and it mustn't
 // disagree with the plan either, so an EXTEND that would call for another one has to be refused.
+import ./areas
 import ./conditions { Condition, are_met }
 import ./exposed_search { Found, find_latest }
 import ./labels { Label }
@@ -111,14 +112,11 @@ fn included_in_reach(
         and is_included(state, zone, arm, at - washout, at))
   }
 
-  own = state.schedules.get(zone) else panic("only zones with schedules can touch")
-  theirs = state.neighbors_of(zone.0, zone.1).map(other => {
-    state.schedules.get((zone.0, other)) else panic("only zones with schedules can touch")
-  })
+  area = areas.around(state, zone.0, zone.1) else panic("only zones with schedules can touch")
 
   // The first is the only one that doesn't go through a whole washout's blocks.
-  [:in_block(own), :was_on(added), :stayed(own, arm)]
-    + theirs.map(schedule => Condition.stayed(schedule, arm))
+  [:in_block(area.own), :was_on(added), :stayed(area.own, arm)]
+    + area.neighbors.map(schedule => Condition.stayed(schedule, arm))
 }
 
 fn later(take first: Found?, take second: Found?) -> Found? {

@@ -1,6 +1,6 @@
 // Brings data from before EXTEND existed up to date, by listing its exposed requests.
 import server/rules
-import ./events
+import ./areas
 import ./exposed
 import ./state { Experiment, RequestKey, State, Unlisted, database }
 import ./validity { is_listed_if_exposed, is_valid, lists_only_requests }
@@ -55,9 +55,7 @@ fn add_unlisted(edit state: State, name: Name, experiment: Experiment, limit: Si
     done += 1
 
     request = row.value().request else continue
-    if events.find_label(state, name, experiment, request.zone, request.at).is_exposed {
-      exposed.add(edit state, name, id, request)
-    }
+    exposed.list_if_exposed(edit state, name, id, request, areas.around(state, name, request.zone))
   }
 
   :no_trips

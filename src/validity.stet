@@ -11,12 +11,20 @@ import ./trips { Event, Request, Trip }
 import ./values { Name }
 
 pub spec fn is_valid(state: State) -> Bool {
+  is_valid_apart_from_exposed(state) and lists_exposed_requests(state)
+}
+
+// The same, except that this trip's request may still have to be listed as exposed.
+pub spec fn is_valid_once_listed(state: State, key: TripKey) -> Bool {
+  is_valid_apart_from_exposed(state) and lists_other_exposed_requests(state, key)
+}
+
+spec fn is_valid_apart_from_exposed(state: State) -> Bool {
   has_valid_plans(state)
     and lists_neighbors_once(state)
     and knows_if_scheduled(state)
     and has_no_early_clocks(state)
     and has_right_labels(state)
-    and lists_exposed_requests(state)
     and has_only_scheduled_blocks(state)
     and knows_deadlines(state.blocks, state.trips)
     and knows_endings(state.blocks, state.trips)
@@ -135,6 +143,15 @@ pub spec fn lists_exposed_requests(state: State) -> Bool {
   (every key: TripKey {
     if state.experiments.row(key.0) is some(experiment) and not experiment.unlisted.has(key.1) {
       is_listed_if_exposed(state, key)
+    }
+  }) and lists_only_requests(state)
+}
+
+pub spec fn lists_other_exposed_requests(state: State, pending: TripKey) -> Bool {
+  opaque
+  (every key: TripKey {
+    if state.experiments.row(key.0) is some(experiment) and not experiment.unlisted.has(key.1) {
+      key == pending or is_listed_if_exposed(state, key)
     }
   }) and lists_only_requests(state)
 }
