@@ -2,10 +2,10 @@
 // disagree with the plan either, so an EXTEND that would call for another one has to be refused.
 import ./areas
 import ./conditions { Condition, are_met }
-import ./exposed_search { Found, find_latest }
+import ./exposed_search { ExposedRequest, find_latest }
 import ./labels { Label }
 import ./schedule { Arm, Schedule }
-import ./state { Experiment, State, ZoneKey }
+import ./state { Experiment, State }
 import ./trips { Request }
 import ./validity { follows_plan, is_exposed, is_right_label, is_valid }
 import ./values { Name }
@@ -41,7 +41,7 @@ pub fn relabeled_trip(
   }
 
   (added, until) = (Frozen.of(more), (try more.blocks.last()).end + washout)
-  if find_latest(state, (name, zone), until, washout, [:in_block(added)]) is some(found) {
+  if find_latest(state, name, zone, until, washout, [:in_block(added)]) is some(found) {
     return found.trip
   }
 
@@ -49,7 +49,7 @@ pub fn relabeled_trip(
   if more.blocks.all(block => block.arm is :off) { return none }
 
   neighbors = state.neighbors_of(name, zone)
-  for done, near in neighbors {
+  for done, neighbor in neighbors {
     invariant if is_valid(state) {
       every seen: Name, at: Moment {
         if state.exposed.row((name, seen, at)) is not none
@@ -59,7 +59,7 @@ pub fn relabeled_trip(
       }
     }
 
-    found = relabeled_beside(state, extended, (name, near), added, until, washout) else continue
+    found = relabeled_beside(state, extended, name, neighbor, added, until, washout) else continue
     return found.trip
   }
 
@@ -70,31 +70,34 @@ pub fn relabeled_trip(
 fn relabeled_beside(
   state: State,
   extended: State,
-  near: ZoneKey,
+  name: Name,
+  neighbor: Name,
   added: Frozen<Schedule>,
   until: Moment,
   washout: Duration,
-) -> Found? {
+) -> ExposedRequest? {
   require washout >= 0s
   claim if result is some(found) {
-    found.is_listed(state, near)
-      and is_relabeled_beside(state, extended, near, added, washout, found.at)
+    found.is_listed(state, name, neighbor)
+      and is_relabeled_beside(state, extended, name, neighbor, added, washout, found.at)
   }
 
   claim if result is none {
     every at: Moment {
-      if at < until and state.exposed.row((near.0, near.1, at)) is not none {
-        not is_relabeled_beside(state, extended, near, added, washout, at)
+      if at < until and state.exposed.row((name, neighbor, at)) is not none {
+        not is_relabeled_beside(state, extended, name, neighbor, added, washout, at)
       }
     }
   }
 
   // Usually no request is within reach, and there's no need to gather the schedules.
-  _ = try find_latest(state, near, until, washout, [:was_on(added)])
+  if find_latest(state, name, neighbor, until, washout, [:was_on(added)]) is none { return none }
 
+  newly_tainted = included_in_reach(state, name, neighbor, added, :off)
+  newly_included = included_in_reach(extended, name, neighbor, added, :on)
   later(
-    find_latest(state, near, until, washout, included_in_reach(state, near, added, :off)),
-    find_latest(state, near, until, washout, included_in_reach(extended, near, added, :on)),
+    find_latest(state, name, neighbor, until, washout, newly_tainted),
+    find_latest(state, name, neighbor, until, washout, newly_included),
   )
 }
 
@@ -102,24 +105,25 @@ fn relabeled_beside(
 // washout.
 fn included_in_reach(
   state: State,
-  zone: ZoneKey,
+  name: Name,
+  zone: Name,
   added: Frozen<Schedule>,
   arm: Arm,
 ) -> List<Condition> {
   claim every washout: Duration, at: Moment {
     are_met(result, washout, at)
       == (not added.always_had(:off, at - washout, at)
-        and is_included(state, zone, arm, at - washout, at))
+        and is_included(state, name, zone, arm, at - washout, at))
   }
 
-  area = areas.around(state, zone.0, zone.1) else panic("only zones with schedules can touch")
+  area = areas.around(state, name, zone) else panic("only zones with schedules can touch")
 
   // The first is the only one that doesn't go through a whole washout's blocks.
   [:in_block(area.own), :was_on(added), :stayed(area.own, arm)]
     + area.neighbors.map(schedule => Condition.stayed(schedule, arm))
 }
 
-fn later(take first: Found?, take second: Found?) -> Found? {
+fn later(take first: ExposedRequest?, take second: ExposedRequest?) -> ExposedRequest? {
   if first is some(one) and second is some(other) and one.at < other.at {
     second
   } else {
@@ -156,37 +160,44 @@ spec fn is_relabeled(
   zone: Name,
   more: Schedule,
   washout: Duration,
-  near: Name,
+  request_zone: Name,
   at: Moment,
 ) -> Bool {
-  if near == zone {
+  if request_zone == zone {
     any block in more.blocks { block.start <= at < block.end }
   } else {
-    before.touches(name, zone, near)
-      and is_relabeled_beside(before, after, (name, near), more, washout, at)
+    before.touches(name, zone, request_zone)
+      and is_relabeled_beside(before, after, name, request_zone, more, washout, at)
   }
 }
 
 spec fn is_relabeled_beside(
   before: State,
   after: State,
-  near: ZoneKey,
+  name: Name,
+  neighbor: Name,
   more: Schedule,
   washout: Duration,
   at: Moment,
 ) -> Bool {
   not more.always_had(:off, at - washout, at)
-    and (is_included(before, near, :off, at - washout, at)
-      or is_included(after, near, :on, at - washout, at))
+    and (is_included(before, name, neighbor, :off, at - washout, at)
+      or is_included(after, name, neighbor, :on, at - washout, at))
 }
 
-spec fn is_included(state: State, zone: ZoneKey, arm: Arm, since: Moment, at: Moment) -> Bool {
-  own = state.schedules.row(zone) else return false
+spec fn is_included(
+  state: State,
+  name: Name,
+  zone: Name,
+  arm: Arm,
+  since: Moment,
+  at: Moment,
+) -> Bool {
+  own = state.schedules.row((name, zone)) else return false
   (any block in own.blocks { block.start <= at < block.end })
     and own.always_had(arm, since, at)
     and every other: Name {
-      if state.touches(zone.0, zone.1, other)
-          and state.schedules.row((zone.0, other)) is some(theirs) {
+      if state.touches(name, zone, other) and state.schedules.row((name, other)) is some(theirs) {
         theirs.always_had(arm, since, at)
       }
     }
@@ -256,33 +267,41 @@ proof fn labels_elsewhere(
   washout: Duration,
   request: Request,
 ) {
-  spec near = (name, request.zone)
+  spec key = (name, request.zone)
   spec since = request.at - washout
 
   require validity.has_valid_plans(before),
     is_extension(before, after, name, zone, more),
     washout >= 0s
-  require request.zone != zone, is_right_label(before, near, since, request.at, request.label)
+  require request.zone != zone, is_right_label(before, key, since, request.at, request.label)
 
   claim if is_relabeled(before, after, name, zone, more, washout, request.zone, request.at) {
     is_exposed(before, name, request.zone, request.at)
-      and not is_right_label(after, near, since, request.at, request.label)
+      and not is_right_label(after, key, since, request.at, request.label)
   } else {
-    is_right_label(after, near, since, request.at, request.label)
+    is_right_label(after, key, since, request.at, request.label)
   }
 
   was = before.schedules.row((name, zone)) else return
   now = after.schedules.row((name, zone)) else return
   only_on_blocks_are_news(was, now, more, since, request.at)
-  inclusion_is_label(before, near, since, request.at, request.label)
-  inclusion_is_label(after, near, since, request.at, request.label)
+  inclusion_is_label(before, name, request.zone, since, request.at, request.label)
+  inclusion_is_label(after, name, request.zone, since, request.at, request.label)
 }
 
-proof fn inclusion_is_label(state: State, zone: ZoneKey, since: Moment, at: Moment, label: Label) {
+proof fn inclusion_is_label(
+  state: State,
+  name: Name,
+  zone: Name,
+  since: Moment,
+  at: Moment,
+  label: Label,
+) {
   require since <= at
-  claim if is_right_label(state, zone, since, at, label) {
+  claim if is_right_label(state, (name, zone), since, at, label) {
     every arm: Arm {
-      is_included(state, zone, arm, since, at) == (label is :included(block) and block.arm == arm)
+      is_included(state, name, zone, arm, since, at)
+        == (label is :included(block) and block.arm == arm)
     }
   }
 }

@@ -101,12 +101,12 @@ pub spec fn follows_plan(state: State, name: Name, request: Request) -> Bool {
 // This is README.md's table of labels, for a request whose washout began at `since`.
 pub spec fn is_right_label(
   state: State,
-  zone: ZoneKey,
+  key: ZoneKey,
   since: Moment,
   at: Moment,
   label: Label,
 ) -> Bool {
-  schedule = state.schedules.row(zone) else return label is :unscheduled
+  schedule = state.schedules.row(key) else return label is :unscheduled
   block = label.block()
     else return not any block in schedule.blocks { block.start <= at < block.end }
   schedule.blocks.has(block)
@@ -114,8 +114,8 @@ pub spec fn is_right_label(
     and if not schedule.always_had(block.arm, since, at) {
       label is :tainted(_, :recent_switch)
     } else if any other: Name {
-      state.touches(zone.0, zone.1, other)
-        and state.schedules.row((zone.0, other)) is some(theirs)
+      state.touches(key.0, key.1, other)
+        and state.schedules.row((key.0, other)) is some(theirs)
         and not theirs.always_had(block.arm, since, at)
     } {
       label is :tainted(_, :neighbor)
