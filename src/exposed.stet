@@ -5,13 +5,14 @@
 import ./areas { Area }
 import ./state { Exposed, State }
 import ./trips { Request }
-import ./validity { is_exposed, is_valid, is_valid_once_listed }
+import ./validity { is_exposed, is_listed_if_exposed, is_valid, is_valid_once_listed }
 import ./values { Name }
 
 // `area` is the one around the request's zone.
 pub fn list_if_exposed(edit state: State, name: Name, id: Name, request: Request, area: Area?) {
   proved require state.trips.row((name, id))?.request == request
   proved require has_run_out(area, request.at) == is_exposed(state, name, request.zone, request.at)
+  claim is_listed_if_exposed(state, (name, id))
   claim if is_valid_once_listed(old state, (name, id)) { is_valid(state) }
 
   if has_run_out(area, request.at) {
