@@ -1,57 +1,158 @@
 # Switchback
-A TCP server for a pricing experiment that's switched on and off by zone. You send it the schedule
-and which zones touch, and then stream ride requests, pickups, cancellations and completions. It
-labels each trip, excludes those tainted by a recent switch or by a neighboring zone, summarizes
-each finished block, and compares the two settings with every block weighed equally. It can also say
-how sure that comparison is.
+Switchback is a TCP server for economists who test a pricing rule by switching it on and off in
+different parts of a city. You send it the schedule, and then stream ride requests, pickups,
+cancellations and completions. It tells you which setting each trip counts for, and leaves out the
+trips that the other setting may have affected. Then it compares the two settings, and says how sure
+that comparison is.
+
+## The main ideas
+- A **zone** is a part of the city with a schedule of its own. Zones that touch are **neighbors**,
+  and each such pair is a **border**.
+- A **block** is a stretch of time in which one zone has the rule `on` or `off`. A trip belongs to
+  the block in which it was requested, whatever happens to it afterward. In the comparison, a busy
+  block counts for no more than a quiet one.
+- The **washout** is how long a setting's effects take to wear off. A trip is excluded if its zone,
+  or a neighbor, had the other setting within the washout before its request.
+- A trip's **label** gives its block and that block's setting, and says whether the trip is included.
+  If it isn't, the label says why. A label never changes.
+- The **clock** is the time before which you promise that every event has been sent. It only moves
+  when you move it, so a replay of last week gives the same answers as the live stream did.
+- The **timeout** is how long after its request a trip has to end. A block is **finished** once the
+  clock has reached its end, and all of its trips have ended or timed out. Only finished blocks are
+  summarized and compared.
+
+## Running an experiment
+Build the server and start it. There's no sign-in or encryption, so listen only where you trust
+everyone who can connect.
 
     stet build
     tmp/main --listen 127.0.0.1:7070 --data data
 
-There's no sign-in or encryption, so listen only where you trust everyone who can connect.
+In another terminal, paste each of the following steps into the same bash.
 
-## An example
-With the server running, paste this into bash. It sends everything at once, where a real script
-should check its plan's replies before START (see "What can't be undone").
+**1. Connect.** You send lines of text, and each gets one line in reply.
 
 ```bash
 exec 3<> /dev/tcp/127.0.0.1/7070
-cat >&3 <<'END'
-EXPERIMENT surge 300 3600
-SCHEDULE surge north 2026-03-02T08:00:00Z off 2026-03-02T09:00:00Z on 2026-03-02T10:00:00Z
-SCHEDULE surge south 2026-03-02T08:00:00Z off 2026-03-02T09:30:00Z on 2026-03-02T10:00:00Z
-TOUCH surge north south
-START surge 2 1
-REQUEST surge t1 2026-03-02T08:55:00Z north
-PICKUP surge t1 2026-03-02T09:01:00Z
-REQUEST surge t2 2026-03-02T09:02:00Z north
-REQUEST surge t3 2026-03-02T09:10:00Z north
-COMPLETE surge t1 2026-03-02T09:20:00Z 1200
-REQUEST surge t4 2026-03-02T09:40:00Z north
-PICKUP surge t4 2026-03-02T09:44:00Z
-COMPLETE surge t4 2026-03-02T09:58:00Z 1500
-CLOCK surge 2026-03-02T10:30:00Z
-COMPARE surge
-END
-head -n 15 <&3
+send() { echo "$*" >&3; read -r reply <&3; echo "$reply"; }
+at() { echo "2026-03-02T$1:00Z"; }
 ```
 
-Each line gets one reply. t1 counts as `off`, though it was driven after the switch. t2 comes too
-soon after that switch, t3 comes while the south is still off, and t4 counts as `on`:
+**2. Send the plan.** This experiment is named `surge`. Its washout is 300 seconds, and its timeout
+is 3600. It has two zones that touch, and the south makes its last switch half an hour late.
 
-    OK {"block":"2026-03-02T08:00:00Z","arm":"off","included":true,"reason":null}
-    OK {"block":"2026-03-02T09:00:00Z","arm":"on","included":false,"reason":"recent_switch"}
-    OK {"block":"2026-03-02T09:00:00Z","arm":"on","included":false,"reason":"neighbor"}
-    OK {"block":"2026-03-02T09:00:00Z","arm":"on","included":true,"reason":null}
+```bash
+send EXPERIMENT surge 300 3600
+send SCHEDULE surge north $(at 08:00) on $(at 09:00) off $(at 10:00) on $(at 11:00) off $(at 12:00)
+send SCHEDULE surge south $(at 08:00) on $(at 09:00) off $(at 10:00) on $(at 11:30) off $(at 12:00)
+send TOUCH surge north south
+```
 
-The last reply has an entry like this for each measure:
+**3. Start it.** This [can't be undone](#what-cant-be-undone), so first check that every line got
+`OK`. The numbers say that you expect the plan to have two zones and one border.
 
-    "fare_per_request":{"on":1500.000000,"off":1200.000000,"difference":300.000000,"on_blocks":1,"off_blocks":1}
+```bash
+send START surge 2 1
+```
 
-## The protocol
+**4. Send the trips.** The reply to a request is its label.
+
+```bash
+send REQUEST surge t1 $(at 09:02) north
+send REQUEST surge t2 $(at 11:10) north
+for zone in north south; do
+  for trip in 08=1200 09=1000 10=1600 11=1100; do
+    hour=${trip%=*} cents=${trip#*=}
+    send REQUEST surge $zone$hour $(at $hour:40) $zone
+    send PICKUP surge $zone$hour $(at $hour:44)
+    send COMPLETE surge $zone$hour $(at $hour:55) $cents
+  done
+done
+```
+
+The trip t1 comes too soon after the north's switch, and t2 comes while the south is still on, so
+both are excluded. The other eight are included. The first three replies are:
+
+    OK {"block":"2026-03-02T09:00:00Z","arm":"off","included":false,"reason":"recent_switch"}
+    OK {"block":"2026-03-02T11:00:00Z","arm":"off","included":false,"reason":"neighbor"}
+    OK {"block":"2026-03-02T08:00:00Z","arm":"on","included":true,"reason":null}
+
+**5. Move the clock, and ask for an estimate.** By 12:30, t1 and t2 have timed out, and every block
+is finished. ESTIMATE takes the times to cover, and the length in seconds of the periods that it
+treats as independent.
+
+```bash
+send CLOCK surge $(at 12:30)
+send ESTIMATE surge $(at 08:00) $(at 12:00) 3600
+```
+
+The reply begins `OK {"ready":4,"waiting":0,"one_sided":[],` and has an entry like this for each
+measure:
+
+    "fare_per_request":{"on":1400.000000,"off":1050.000000,"difference":350.000000,"on_blocks":4,"off_blocks":4,"periods":4,"std_error":252.487623,"low":-453.415618,"high":1153.415618}
+
+Fares were 350 cents higher with the rule on. But the 95% interval, from `low` to `high`, includes
+0, so these four hours can't tell that from noise. Before a real experiment, read
+[how to choose the period](#how-sure-the-comparison-is) and the [warnings](#warnings).
+
+## What's proved, and what's only tested
+These rules are **proved**, for data that began empty and was written by this server:
+- Every request is in the block that it was made in, and is excluded exactly when the table under
+  [Labels](#labels) says so. Zones touch both ways. Nothing changes a request or its label, not even
+  an EXTEND, and a trip's report has that label.
+- STATUS counts each request once, and each trip that's awaiting one. Each number in a summary, apart
+  from `late_events`, is the total over that block's trips. An excluded trip adds nothing to a measure.
+- A trip that ends before its timeout has run out has that ending as its outcome. Any other requested
+  trip times out exactly when the clock reaches that deadline.
+- A block is finished exactly when the clock has reached its end, and the ending or deadline of each
+  of its trips. A page of SUMMARIES has only finished blocks, in order and once each, and skips none.
+- Only a REWIND or a late event, which is one stamped before the clock, changes or takes back a
+  summary. An event that changes a finished block adds one to the block's stored count of late events.
+- In COMPARE, each finished block with something to measure gives one value to its own setting, and
+  no other block gives any. A setting's mean is the plain mean of its values, and the difference is
+  on minus off. Values and means are rounded to the nearest millionth.
+- ESTIMATE counts its ready and waiting periods rightly, and compares just the ready ones' covered
+  blocks. When every block is covered and finished, that comparison is COMPARE's, whatever the period.
+- A rejected command changes nothing. What an accepted one says is stored, and it changes nothing
+  else that you've sent. An event, a CLOCK or a REWIND is rejected only if its experiment hasn't
+  started, or the event contradicts an earlier one.
+- A START with numbers gets OK exactly when the plan has a schedule, and just that many zones and
+  borders. A mismatch is reported with the plan's own numbers. So if you count your borders rightly
+  and the plan has no others, it can't start with one missing.
+- A started plan only changes by gaining blocks at the end of a zone's schedule. An EXTEND adds all
+  of its blocks or none, and repeating one that got OK changes nothing. Its checks only refuse it for
+  a reason under [Running longer](#running-longer), and a trip that they name really would need
+  another label.
+
+The proofs begin once a line is parsed, and end before its reply is written as text. They take the
+store's word for what it saves and reads back, and they don't rule out a panic, or running out of
+memory or time. For example, a block's totals could overflow if it had over 3 billion trips.
+
+Four rules are also **checked on every write**, which isn't saved if it breaks one. A started plan
+only gains blocks at a zone's end, a request never changes, the experiments' counts add up to the
+number of requests, and each trip's block has a record of its ending or its deadline to wait for.
+
+Everything else is **only tested**:
+- ESTIMATE's standard error and interval are only tested. So are its `one_sided` and `periods`, that
+  all of those use just the ready periods, and that a copy of every zone changes no difference,
+  standard error or interval. Student's t is checked up to 5,000 degrees of freedom.
+- Parsing, JSON, the text after `ERR`, passing each query its arguments, `next`, `late_events`, and
+  the rest of STATUS, TRIP and TRIPS are only tested. Every query's whole reply is compared with a
+  plain model's after each line of random streams.
+- For EXPERIMENT, SCHEDULE, EXTEND, TOUCH and DISCARD, it's proved when each one's own checks accept
+  a line, but only tested that nothing else turns it away. So are the count of a plan's blocks, the
+  limits behind `too_large`, and that an EXTEND's `conflict` over a trip comes before `too_large`.
+- Simulations test that confirmed lines survive crashes, power cuts and a failing disk. They also
+  try clients that race, lines that are sent together or slowly, and `ERR down`.
+- Scripts test the time and memory that the largest plans take, that feeds go on meanwhile, that
+  trips don't fill the memory, and the reasons for `ERR down`. EXTEND's memory and disk under
+  queries, and opening an older build's actual files, were only tried by hand.
+
+## Reference
+### Commands
 A command is a line of words, the second of which is the experiment's name. The reply is one line:
-`OK`, `OK` and some JSON, or `ERR`, a word and an explanation (src/rejection.stet lists them). Names
-are 1 to 64 letters, digits or `-_.:`, and times are RFC 3339 with any offset.
+`OK`, `OK` and some JSON, or `ERR`, a word and an explanation. Names are 1 to 64 letters, digits or
+`-_.:`, and times are RFC 3339 with any offset.
 
 | Command | What it does |
 |-|-|
@@ -77,11 +178,10 @@ A listing has up to 1,000 items. If its `next` isn't null, add that to the comma
 `OK` means that the line is on disk. Events, CLOCK and the lines that build a plan are harmless to
 repeat, so after `ERR down` or a lost connection, go on from the line that got `ERR down`, or the
 first that got no reply. Send many events at once for speed, but read the replies as you go. START
-and EXTEND need more care, as the next section says.
+and EXTEND need more care, as the [warnings](#warnings) say.
 
-The server closes a connection after `ERR down`, after an unknown command, and after an hour of
-silence. A line may take up to an hour to arrive. After that the connection is closed, and the
-partial line isn't run.
+The server closes a connection after an hour of silence. A line may take up to an hour to arrive.
+After that the connection is closed, and the partial line isn't run.
 
 **A script should always give START its numbers.** A border is a pair of zones that touch, and counts
 once, however often and in whichever order it was sent. If a zone or a border is missing, or there's
@@ -92,6 +192,144 @@ discard:
 
 Only the numbers are compared, so this won't catch a TOUCH that names the wrong scheduled zone.
 
+### Errors
+One of these words follows `ERR`. Except after `down`, the line has changed nothing.
+
+| Word | Meaning |
+|-|-|
+| `unknown_command` | There's no such command. The connection is then closed. |
+| `bad_arguments` | The command has too many words, or too few. |
+| `bad_name`, `bad_time`, `bad_fare` | A name, a time or a fare is malformed or out of range. |
+| `bad_seconds` | A washout isn't from 0 to 2592000, or a timeout isn't from 1 to 2592000. |
+| `bad_count` | One of START's numbers is malformed or out of range. |
+| `bad_schedule` | The times don't rise, they lack `on`, `off` or `gap` between them, or there's no block. |
+| `bad_period` | ESTIMATE's `seconds` isn't from 1 to 2592000, or its `until` isn't after its `from`. |
+| `unknown_experiment`, `unknown_trip` | There's no such experiment or trip. |
+| `unknown_zone` | A TOUCH, an EXTEND or an ESTIMATE names a zone with no schedule. |
+| `same_zone` | A TOUCH names one zone twice. |
+| `no_zones` | A START came before any schedule. |
+| `plan_mismatch` | START's numbers aren't the plan's. |
+| `too_large` | The plan would go over the [limits](#limits) on zones, blocks or neighbors. |
+| `started` | A started experiment can't be discarded, or gain a zone or a border. |
+| `not_started` | An event, a CLOCK or a REWIND came before START. |
+| `conflict` | The line contradicts an earlier one, which stands. |
+| `too_long` | The line is over 1 MiB. The connection is then closed. |
+| `busy` | The server has no room for this connection, and closes it. |
+| `down` | The server [couldn't carry out the line](#after-err-down), and closes the connection. |
+
+### Labels
+A request belongs to its zone's block at that time. It's included unless one of these applies:
+
+| Reason | Meaning |
+|-|-|
+| `unscheduled` | The zone has no block then, or no schedule at all. |
+| `recent_switch` | Its zone had the other setting within the washout before it. |
+| `neighbor` | Its own zone didn't, but one that touches it did, or does now. |
+
+Outside its blocks, a zone counts as off. So a zone's first block begins with a switch if it's `on`,
+but not if it's `off`. A schedule that always keeps touching zones on opposite settings excludes
+every trip.
+
+### A zone outside the experiment
+A TOUCH needs a schedule for both zones, since that's what catches a typo. To make a zone outside the
+experiment taint its neighbor, give it one `off` block before the experiment begins, at a time when
+you'll send no requests. Count it and its border in START. The example's plan would then end with:
+
+    SCHEDULE surge suburb 2026-03-01T00:00:00Z off 2026-03-01T00:00:01Z
+    TOUCH surge north suburb
+    START surge 3 2
+
+The suburb is always off, so all of the north's `on` trips are excluded, and its `off` trips aren't
+affected. The suburb's own requests are `unscheduled`. Its empty block is listed in SUMMARIES, and
+adds nothing to COMPARE.
+
+### Running longer
+This goes on from the example, in the same bash, and adds two blocks to each zone:
+
+```bash
+send EXTEND surge north $(at 12:00) off $(at 13:00) on $(at 14:00)
+send EXTEND surge south $(at 12:00) off $(at 13:00) on $(at 14:00)
+send REQUEST surge t3 $(at 12:40) north
+```
+
+Both EXTENDs get `OK`, and t3 is in the first of the new blocks, which count like any others:
+
+    OK {"block":"2026-03-02T12:00:00Z","arm":"off","included":true,"reason":null}
+
+Blocks are never merged, and any time between the old ones and the new is a gap. An EXTEND adds all
+of its blocks or none. The first row that applies gives its reply:
+
+| If | Reply |
+|-|-|
+| The line is malformed. | As for SCHEDULE |
+| There's no such experiment. | `ERR unknown_experiment` |
+| The zone has no schedule. | `ERR unknown_zone` |
+| The zone already has all of the line's blocks, in a row. | `OK`, and nothing changes |
+| The first block starts before the end of the zone's last. | `ERR conflict`, with that end |
+| With these blocks, a request that's already recorded would get a different label. | `ERR conflict`, with such a trip |
+| The experiment would have over 1,000,000 blocks. | `ERR too_large` |
+| Otherwise, whatever the clock says. | `OK`, and the blocks are added |
+
+**Extend every zone before you send requests for the new time.** A label never changes, so a
+recorded request stands in the way of an EXTEND that would:
+- put it in a block, when it was `unscheduled`.
+- taint it, when it was included as `off` in a zone that touches the extended one.
+- include it, when it was excluded from an `on` block as `neighbor` only because of the extended zone.
+
+No other request does. If you get that `conflict`, start the new blocks after the requests that have
+been sent, or leave a gap around them. The zone's original SCHEDULE line still gets `OK` after an
+EXTEND, and changes nothing. Any other SCHEDULE for that zone gets `ERR conflict`.
+
+### Summaries and the comparison
+A trip's `outcome` is `completed` or `cancelled` if it ended less than a timeout after its request.
+Otherwise it's `open` until the clock reaches that deadline, and then `timed_out`. A block is
+finished once the clock has reached its end, and the ending or deadline of each of its trips. A block
+with no requests is summarized too.
+
+A summary counts all of the block's requests, and measures the included ones. An event that's
+stamped before the clock still counts: its block is corrected, or reopened, and adds one to
+`late_events`. If it arrives before its trip's request, only STATUS counts it as late.
+
+**After a REWIND, list the summaries again from the start.** A summary carries no sign of one, so a
+block can come back with new numbers and the same `late_events`.
+
+The measures are `completion_rate`, `cancellation_rate`, `timeout_rate`, `fare_per_request` (in
+cents, with nothing for a trip that wasn't completed) and `wait_seconds` (over the trips that were
+picked up). Each is worked out for each block, and then averaged over a setting's blocks, leaving
+out those with nothing to measure. `difference` is on minus off. To tell it from noise, use
+ESTIMATE. A t-test over blocks is misleading, since zones that switch together share each hour's
+luck.
+
+### How sure the comparison is
+ESTIMATE covers the blocks that start at or after `from` and before `until`, in the zones that you
+name. Choosing zones changes no label. Time is cut into periods of `seconds`, from 1 to 2592000,
+beginning at `from`, and a block belongs wholly to the period in which it starts.
+
+**A period should hold whole draws of the random schedule,** so that blocks that were drawn together
+stay together. If you drew each hour's setting by itself, use 3600 with `from` on the hour. If one
+draw set a whole day's blocks, use 86400 with `from` at the start of such a day. Periods are taken
+to be independent, so one that splits a draw can make the interval wrong.
+
+| Field | Meaning |
+|-|-|
+| `ready` | The periods whose covered blocks are all finished, empty ones too. Only their blocks are used. |
+| `waiting` | The other periods that have a covered block. A late event, a REWIND or an EXTEND can make a period wait again. |
+| `one_sided` | The first 1,000 zones, by name, whose used blocks have included trips under just one setting. |
+| `on` to `off_blocks` | As in COMPARE, over the used blocks. |
+| `periods` | The number n of ready periods in which some block has a value for the measure. |
+| `std_error` | Each of those periods is left out in turn. The squares of the changes in the difference are added up and multiplied by (n − 1) / n, and this is the square root. |
+| `low`, `high` | The difference minus and plus t standard errors, where t is Student's two-sided 95% value for n − 1 degrees of freedom, to three decimals. |
+
+The last three are null unless each setting has values in at least two periods. They're worked out
+from unrounded means, and may be off by 0.00001 plus a millionth of the standard error.
+
+**Look at `one_sided` before you trust the difference.** Those zones' blocks are used all the same,
+and they weigh on only one setting. A zone beside an outside zone keeps only its `off` trips, so if
+its fares are dearer, the rule seems to lower fares. The standard error doesn't show that. Ask again
+and name just the other zones. Early in an experiment, a zone may be listed only because it hasn't
+yet had both settings.
+
+## Warnings
 ### What can't be undone
 **START fixes the washout, the timeout, the zones, the borders and the blocks so far,** and a started
 experiment can't be removed. It can get `OK` though an earlier line was rejected, even with the right
@@ -140,152 +378,7 @@ on whether the explanation has one of these words:
   as for a full disk. The server looks for damage for at most 10 s, so with very many trips it may
   be only the log that says `damaged`.
 
-### Labels
-A request belongs to its zone's block at that time. It's included unless one of these applies:
-
-| Reason | Meaning |
-|-|-|
-| `unscheduled` | The zone has no block then, or no schedule at all. |
-| `recent_switch` | Its zone had the other setting within the washout before it. |
-| `neighbor` | Its own zone didn't, but one that touches it did, or does now. |
-
-Outside its blocks, a zone counts as off. So a zone's first block begins with a switch if it's `on`,
-but not if it's `off`. A schedule that always keeps touching zones on opposite settings excludes
-every trip.
-
-### A zone outside the experiment
-A TOUCH needs a schedule for both zones, since that's what catches a typo. To make a zone outside the
-experiment taint its neighbor, give it one `off` block before the experiment begins, at a time when
-you'll send no requests. Count it and its border in START. The example's plan would then end with:
-
-    SCHEDULE surge suburb 2026-03-01T00:00:00Z off 2026-03-01T00:00:01Z
-    TOUCH surge north suburb
-    START surge 3 2
-
-The suburb is always off, so all of the north's `on` trips are excluded, and its `off` trips aren't
-affected. The suburb's own requests are `unscheduled`. Its empty block is listed in SUMMARIES, and
-adds nothing to COMPARE.
-
-### Running longer
-This goes on from the first example, on the same connection, and adds two hours to each zone:
-
-```bash
-cat >&3 <<'END'
-EXTEND surge north 2026-03-02T10:00:00Z on 2026-03-02T11:00:00Z off 2026-03-02T12:00:00Z
-EXTEND surge south 2026-03-02T10:00:00Z on 2026-03-02T11:30:00Z off 2026-03-02T12:00:00Z
-REQUEST surge t5 2026-03-02T10:40:00Z north
-END
-head -n 3 <&3
-```
-
-Both EXTENDs get `OK`, and t5 is in the first of the new blocks, which count like any others:
-
-    OK {"block":"2026-03-02T10:00:00Z","arm":"on","included":true,"reason":null}
-
-Blocks are never merged, and any time between the old ones and the new is a gap. An EXTEND adds all
-of its blocks or none. The first row that applies gives its reply:
-
-| If | Reply |
-|-|-|
-| The line is malformed. | As for SCHEDULE |
-| There's no such experiment. | `ERR unknown_experiment` |
-| The zone has no schedule. | `ERR unknown_zone` |
-| The zone already has all of the line's blocks, in a row. | `OK`, and nothing changes |
-| The first block starts before the end of the zone's last. | `ERR conflict`, with that end |
-| With these blocks, a request that's already recorded would get a different label. | `ERR conflict`, with such a trip |
-| The experiment would have over 1,000,000 blocks. | `ERR too_large` |
-| Otherwise, whatever the clock says. | `OK`, and the blocks are added |
-
-**Extend every zone before you send requests for the new time.** A label never changes, so a
-recorded request stands in the way of an EXTEND that would:
-- put it in a block, when it was `unscheduled`.
-- taint it, when it was included as `off` in a zone that touches the extended one.
-- include it, when it was excluded from an `on` block as `neighbor` only because of the extended zone.
-
-No other request does. If you get that `conflict`, start the new blocks after the requests that have
-been sent, or leave a gap around them. The zone's original SCHEDULE line still gets `OK` after an
-EXTEND, and changes nothing. Any other SCHEDULE for that zone gets `ERR conflict`.
-
-### Summaries and the comparison
-A trip's `outcome` is `completed` or `cancelled` if it ended less than a timeout after its request.
-Otherwise it's `open` until the clock reaches that deadline, and then `timed_out`. A block is
-finished once the clock has reached its end, and the ending or deadline of each of its trips. A block
-with no requests is summarized too.
-
-A summary counts all of the block's requests, and measures the included ones. An event that's
-stamped before the clock still counts: its block is corrected, or reopened, and adds one to
-`late_events`. If it arrives before its trip's request, only STATUS counts it as late.
-
-**After a REWIND, list the summaries again from the start.** A summary carries no sign of one, so a
-block can come back with new numbers and the same `late_events`.
-
-The measures are `completion_rate`, `cancellation_rate`, `timeout_rate`, `fare_per_request` (in
-cents, with nothing for a trip that wasn't completed) and `wait_seconds` (over the trips that were
-picked up). Each is worked out for each block, and then averaged over a setting's blocks, leaving
-out those with nothing to measure. `difference` is on minus off. To tell it from noise, use
-ESTIMATE. A t-test over blocks is misleading, since zones that switch together share each hour's
-luck.
-
-### How sure the comparison is
-This gives two zones four hours, with one trip in each hour, and asks for periods of an hour:
-
-```bash
-exec 3<> /dev/tcp/127.0.0.1/7070
-at() { echo "2026-03-02T$1:00Z"; }
-{
-  echo "EXPERIMENT s 0 3600"
-  for zone in north south; do
-    echo "SCHEDULE s $zone $(at 08:00) on $(at 09:00) off $(at 10:00) on $(at 11:00) off $(at 12:00)"
-  done
-  echo "TOUCH s north south"
-  echo "START s 2 1"
-  for zone in north south; do
-    for trip in 08=1200 09=1000 10=1600 11=1100; do
-      hour=${trip%=*} fare=${trip#*=}
-      echo "REQUEST s $zone$hour $(at $hour:10) $zone"
-      echo "COMPLETE s $zone$hour $(at $hour:20) $fare"
-    done
-  done
-  echo "CLOCK s $(at 12:00)"
-  echo "ESTIMATE s $(at 08:00) $(at 12:00) 3600"
-} >&3
-head -n 23 <&3 | tail -n 1
-```
-
-The reply begins `OK {"ready":4,"waiting":0,"one_sided":[],` and has an entry like this for each
-measure. The interval includes 0, so these four hours can't tell 350 cents from noise:
-
-    "fare_per_request":{"on":1400.000000,"off":1050.000000,"difference":350.000000,"on_blocks":4,"off_blocks":4,"periods":4,"std_error":252.487623,"low":-453.415618,"high":1153.415618}
-
-ESTIMATE covers the blocks that start at or after `from` and before `until`, in the zones that you
-name. Choosing zones changes no label. Time is cut into periods of `seconds`, from 1 to 2592000,
-beginning at `from`, and a block belongs wholly to the period in which it starts.
-
-**A period should hold whole draws of the random schedule,** so that blocks that were drawn together
-stay together. If you drew each hour's setting by itself, use 3600 with `from` on the hour. If one
-draw set a whole day's blocks, use 86400 with `from` at the start of such a day. Periods are taken
-to be independent, so one that splits a draw can make the interval wrong.
-
-| Field | Meaning |
-|-|-|
-| `ready` | The periods whose covered blocks are all finished, empty ones too. Only their blocks are used. |
-| `waiting` | The other periods that have a covered block. A late event, a REWIND or an EXTEND can make a period wait again. |
-| `one_sided` | The first 1,000 zones, by name, whose used blocks have included trips under just one setting. |
-| `on` to `off_blocks` | As in COMPARE, over the used blocks. |
-| `periods` | The number n of ready periods in which some block has a value for the measure. |
-| `std_error` | Each of those periods is left out in turn. The squares of the changes in the difference are added up and multiplied by (n − 1) / n, and this is the square root. |
-| `low`, `high` | The difference minus and plus t standard errors, where t is Student's two-sided 95% value for n − 1 degrees of freedom, to three decimals. |
-
-The last three are null unless each setting has values in at least two periods. They're worked out
-from unrounded means, and may be off by 0.00001 plus a millionth of the standard error.
-
-**Look at `one_sided` before you trust the difference.** Those zones' blocks are used all the same,
-and they weigh on only one setting. A zone beside an outside zone keeps only its `off` trips, so if
-its fares are dearer, the rule seems to lower fares. The standard error doesn't show that. Ask again
-and name just the other zones. Early in an experiment, a zone may be listed only because it hasn't
-yet had both settings.
-
-### Sizes
+## Limits
 An experiment may have 10,000 zones and 1,000,000 blocks, a zone may touch 100 others, and a line
 may be 1 MiB, which is about 43,000 blocks. EXTEND can give a zone more.
 
@@ -310,7 +403,8 @@ schedule, or a neighbor's, had run out.
 requests in the new blocks' time, and 100 neighbors with a million blocks among them. There was no
 washout, and a setting changed between every two requests, so none could be skipped. That's 10 s for
 each million such requests, and each further zone like it would add as much. Lines that are sent
-together take turns with other feeds, which wait for just one slow EXTEND at a time.
+together take turns with other feeds, which wait for just one slow EXTEND at a time. One that took
+many times this worst case could get `ERR down`.
 
 An EXTEND also saves the zone's whole schedule again, which takes 0.1 to 0.3 s if that has a million
 blocks. **To extend such a zone while queries run, allow `STET_MEMORY=512M`, and 0.4 GB of disk plus
@@ -323,76 +417,3 @@ after 100 EXTENDs, and 7.3 GB after 300. It shrank once they and the queries had
 The first start on data from before EXTEND existed reads every trip before it listens, at about 6 s
 for each million. It exits if it can't save, and the next start goes on from there. Older builds
 can't open the data after that.
-
-## How far it's checked
-**Proved,** for data that began empty and was written by this server:
-- **Labels.** Every recorded request is in the block that it was made in, and is excluded exactly
-  when the table above says so, by its own experiment's schedules, neighbors and washout. Zones
-  touch both ways. That stays true as schedules are extended. Nothing changes a recorded request or
-  its label, and a trip's report has that label whatever became of it. A started plan only changes
-  by gaining blocks at the end of a zone's schedule.
-- **Counting.** STATUS's counts of requests and of trips awaiting one are those of the stored trips,
-  each counted once. Each number in a summary, apart from `late_events`, is the total over the trips
-  that were requested in that block. An excluded trip adds nothing to a measure.
-- **Timeouts.** A trip's deadline is its request's time plus the timeout. If it ended before then,
-  its outcome is that ending. Otherwise it times out exactly when the clock reaches the deadline.
-- **Finished blocks.** A block is finished exactly when the clock has reached its end, and the
-  ending or deadline of every trip that was requested in it. A page of SUMMARIES has only finished
-  blocks, in order and once each, and skips none.
-- **Finality.** Only a REWIND or a late event, which is one stamped before the clock, changes or
-  takes back a summary. An event that changes a finished block adds one to the block's stored count
-  of late events. That the summary shows this count as `late_events` is only tested.
-- **The comparison.** Each finished block that has something to measure gives one value to its own
-  setting, worked out from its own trips, and no other block gives any. A setting's mean is the
-  plain mean of those values, and `difference` is on minus off. Values and means are rounded to the
-  nearest millionth.
-- **Estimates.** Of the periods that have a covered block, `ready` counts those whose covered blocks
-  are all finished, and `waiting` counts the rest. `on`, `off`, `difference`, `on_blocks` and
-  `off_blocks` compare just the ready periods' covered blocks. When every block is covered and
-  finished, they equal COMPARE's, whatever the period. The standard error, the interval and
-  ESTIMATE's other fields are only tested.
-- **Commands.** A rejected command changes nothing, and what an accepted one says is stored. No
-  command changes a setting, a schedule, a neighbor, a clock or an event that it isn't about. An
-  event, a CLOCK or a REWIND is rejected only if its experiment hasn't started, or the event
-  contradicts an earlier one.
-- **Extending.** An EXTEND adds all of its blocks after the zone's own, which stay as they were, or
-  it changes nothing. Repeating one that got OK changes nothing. Its checks accept a repeat, and
-  only refuse a line for a reason in the table under "Running longer". If they name a trip, its label
-  really would have to change. That this `conflict` comes before `too_large` is only tested.
-- **Starting.** A START with numbers gets OK exactly when the plan has a schedule, and just that
-  many zones and borders, with each pair of touching zones counted once. So if you count your
-  borders rightly and the plan has no others, it can't start with one missing. A refusal changes
-  nothing, and a mismatch is reported with the plan's own numbers.
-
-**Where the proofs stop:**
-- They begin once a line is parsed, and end before its reply is written as text. So the word and the
-  explanation after `ERR` are only tested.
-- For EXPERIMENT, SCHEDULE, EXTEND, TOUCH and DISCARD, it's proved when each one's own checks accept
-  a line. That nothing else turns the line away is only tested.
-- The count of a plan's blocks, and the limits behind `too_large`, are only tested.
-- They take the store's word for what it saves and reads back. `ERR down` isn't a rejection: that
-  line, and those after it, may have been saved.
-- They don't rule out a panic, or running out of memory or time. For example, an EXTEND that took
-  many times the worst case above could get `ERR down`, and a block's totals could overflow if it had
-  over 3 billion trips.
-
-**Checked on every write** as well, which isn't saved otherwise: a started plan only gains blocks at
-a zone's end, a recorded request never changes, the experiments' counts add up to the number of
-requests, and each trip's block has a record of its ending or its deadline to wait for.
-
-**Only tested:** everything else. That includes:
-- Parsing, JSON, passing each query its arguments, the text of `next`, the totals of `late_events`,
-  the rest of STATUS (its `borders` too), which trips TRIP and TRIPS give, and their other fields.
-  Every query's whole reply is compared with a plain model's after each line of random streams, for
-  two experiments.
-- ESTIMATE's `one_sided`, `periods`, `std_error`, `low` and `high`, that they use only the ready
-  periods, and that a copy of every zone changes no difference, standard error or interval.
-  Student's t is checked against the exact distribution, up to 5,000 degrees of freedom.
-- ESTIMATE's time and memory on the largest plan, and that feeds go on during a run of them.
-- EXTEND's time on the longest schedules, with many trips and on random plans, and that feeds go on
-  meanwhile. Its memory and disk under queries, and extending an experiment from an older build's
-  actual files, were only tried by hand.
-- That a line that fails gets `ERR down` and its reason, and that a line has an hour to arrive.
-- Batching, the order and promptness of replies, and clients that race.
-- That trips don't fill the memory.
-- That confirmed lines survive crashes, power cuts and a failing disk.
