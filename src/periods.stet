@@ -239,6 +239,7 @@ proof fn block_without_row_is_due_when_over(
   require state.blocks.progress.row((name, zone, block.start)) is none
   claim is_due(state.trips, name, zone, block, clock) == has_reached(clock, block.end)
 
+  // A trip that was requested in the block would be labeled with it, and so have given it a row.
   validity.labels_find_blocks(state, name, zone, block)
   prove every id: Name {
     not (state.trips.row((name, id)) is some(trip) and is_in_block(trip, zone, block.start))
