@@ -40,7 +40,7 @@ def check_worst_case():
         lines = [f"EXTEND w z{zone} {stamp(1)} on {stamp(seconds)}" for zone in range(95, 100)]
         first, alone, _ = time_extends(lines[:1])
         rest, reply_wait, feed_wait = time_extends(lines[1:])
-        print(f"the worst case: {alone:.2f} s alone, and {longest:.2f} s in a run", flush=True)
+        print(f"the worst case: {alone:.2f} s alone, and {reply_wait:.2f} s in a run", flush=True)
         assert first + rest == ["OK"] * len(lines)
         assert max(reply_wait, feed_wait) < 2 * alone, "a run of EXTENDs stalled a feed"
 

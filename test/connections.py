@@ -40,7 +40,8 @@ def check_too_many_connections():
 
 
 with serving("data"):
-    send_all(["EXPERIMENT x 0 3600", f"SCHEDULE x north {at(8)} on {at(9)} off {at(10)}", "START x 1 0"])
+    schedule = f"SCHEDULE x north {at(8)} on {at(9)} off {at(10)}"
+    send_all(["EXPERIMENT x 0 3600", schedule, "START x 1 0"])
     check_unended_last_line()
 
 with serving("data", STET_MEMORY="256M"):
